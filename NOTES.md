@@ -1,0 +1,17 @@
+# Notes
+
+## Open questions about the spec
+- **Which plain version?** Two formulas for a distance round differently, so they can disagree about
+  a near tie. The package and its plain version both compare squared distances times the segment's
+  squared length. That needs no division, so on a grid of modest whole numbers a tie is a true tie.
+- **Is a point exactly at the tolerance "within" it?** Taken as yes, so it's dropped. A tolerance
+  of 0 therefore still drops repeated points and those that lie on the segment.
+
+## Rules that must always hold
+1. My trail still starts and finishes where I did, even on a loop that ends where it began.
+2. No dropped point is farther than my tolerance from the segment that replaces it, allowing for
+   float rounding.
+3. I get exactly the points that measuring one by one would keep, and a tie goes to the earlier point.
+4. The slim trail has only points that I recorded, in the order that I walked them, and none twice.
+5. A broken position or tolerance is refused, and never gives a wrong trail or a crash.
+6. A thousand walks of about ten thousand points each take seconds at most.
