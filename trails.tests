@@ -1,0 +1,59 @@
+fn trail_of(pairs: [(Int, Int)]) -> List<Point> {
+  pairs.map(((x, y)) => Point { x: F64(x), y: F64(y) })
+}
+
+test "a corner is kept, and the wobbles on either side are dropped" {
+  trail = trail_of([(0, 0), (50, 1), (100, 0), (99, 40), (100, 80)])
+  expect kept_indices(trail, 2.0) == [0, 2, 4]
+  expect simplify(trail, 2.0) == trail_of([(0, 0), (100, 0), (100, 80)])
+  expect simplify(trail, 0.5) == trail
+}
+
+test "a trail of two points or fewer is left as it is" {
+  trail = trail_of([(3, 4), (3, 4)])[..each(0..=2)]
+  expect simplify(trail, 10.0) == trail
+}
+
+test "a loop keeps its start and its finish" {
+  square = trail_of([(0, 0), (3, 0), (3, 4), (0, 4), (0, 0)])
+  expect kept_indices(square, 1.0) == [0, 1, 2, 3, 4]
+  expect kept_indices(square, 4.9) == [0, 2, 4]
+  expect kept_indices(square, each(5.0, F64.infinity())) == [0, 4]
+}
+
+test "standing still leaves just the start and the finish" {
+  expect kept_indices(List.filled(40, Point { x: 0.1, y: 0.7 }), 0.0) == [0, 39]
+}
+
+test "a walk past either end is measured from that end, and not from the line" {
+  trail = trail_of([(0, 0), each((13, 4), (-3, 4), (15, 0), (-5, 0)), (10, 0)])
+  expect kept_indices(trail, 4.9) == [0, 1, 2]
+  expect kept_indices(trail, 5.0) == [0, 2]
+}
+
+test "a tolerance of 0 drops only what lies on the segment" {
+  expect kept_indices(trail_of([(0, 0), (1, 3), (1, 3), (7, 21), (7, 22)]), 0.0) == [0, 3, 4]
+}
+
+test "a tie goes to the earlier point, even on a slope" {
+  expect kept_indices(trail_of([(0, 0), (4, 5), (6, 5), (10, 0)]), 3.0) == [0, 1, 3]
+  expect kept_indices(trail_of([(0, 0), (7, 13), (14, 16), (21, 9)]), 5.0) == [0, 1, 3]
+}
+
+test "the first position that isn't finite is refused" {
+  bad = each(F64.nan(), F64.infinity(), -F64.infinity())
+  var trail = List.filled(20, Point { x: 1.0, y: 2.0 })
+  index = each(0, 7, 19)
+  trail[19].x = bad
+  trail[index] = each(Point { x: bad, y: 0.0 }, Point { x: 0.0, y: bad })
+  expect simplify(trail, 1.0) fails :not_finite(found) and found == index
+  expect simplify(trail[index..index + 1], 1.0) fails :not_finite(0)
+}
+
+test "a negative or NaN tolerance is refused" {
+  trail = trail_of([(0, 0), (1, 1), (2, 0)])[..each(0..=3)]
+  expect simplify(trail, each(-0.001, -F64.infinity(), F64.nan())) fails :bad_tolerance
+}
+
+expect "{Problem.not_finite(7)}" == "point 7 has a coordinate that isn't finite"
+expect "{Problem.bad_tolerance}" == "the tolerance has to be 0 or more"
