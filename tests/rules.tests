@@ -1,0 +1,49 @@
+// Checks the rules in NOTES.md on made-up walks, through the package's public names.
+
+import trails { Point }
+import ./exact
+import ./plain
+import ./walks
+
+type WalkSize = Int where 0 <= it <= 200
+type Cell = Int where -3 <= it <= 3
+
+fn expect_safe(trail: [Point], tolerance: F64) {
+  kept = trails.kept_indices(trail, tolerance)
+  if trail.size > 0 { expect kept.first() == 0 and kept.last() == trail.size - 1 }
+  for at in 1..kept.size { expect kept[at - 1] < kept[at] }
+  expect trails.simplify(trail, tolerance) == kept.map(index => trail[index])
+  expect exact.first_stray(trail, kept, tolerance) is none
+}
+
+fn expect_plain(trail: [Point], tolerance: F64) {
+  expect trails.kept_indices(trail, tolerance) == plain.kept_indices(trail, tolerance)
+}
+
+test "the exact judge notices a point that strays" {
+  stray = each(Point { x: 5.0, y: 5.0 }, Point { x: -3.0, y: 4.0 }, Point { x: 13.0, y: -4.0 })
+  trail = [Point { x: 0.0, y: 0.0 }, stray, Point { x: 10.0, y: 0.0 }]
+  expect exact.first_stray(trail, [0, 2], 5.0) is none
+  expect exact.first_stray(trail, [0, 2], 4.999_999_999_99) == 1
+}
+
+test "made-up walks keep the rules" (kind: walks.Kind, size: WalkSize, seed: Int, quarters: u8) {
+  trail = walks.made_up(kind, size, seed)
+  tolerance = F64(quarters % 32) / 4.0
+  expect_plain(trail, tolerance)
+  expect_safe(trail, tolerance)
+}
+
+test "scribbles on a tiny grid keep the rules" (cells: List<(Cell, Cell)>, halves: u8) {
+  trail = cells.map(((x, y)) => Point { x: F64(x), y: F64(y) })
+  tolerance = F64(halves % 8) / 2.0
+  expect_plain(trail, tolerance)
+  expect_safe(trail, tolerance)
+}
+
+test "a day's walk keeps the rules" {
+  trail = walks.made_up(each(walks.Kind.all), 10_000, 1)
+  expect_plain(trail, 0.0)
+  expect_plain(trail, 5.0)
+  expect_safe(trail, 5.0)
+}
