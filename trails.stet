@@ -6,10 +6,11 @@
 
 pub module
 
-import ./search
+import ./geometry
+import ./search { Columns }
 
-// A recorded position, in flat map coordinates.
-pub data Point { x: F64, y: F64 }
+// A recorded position in flat map coordinates, as in `Point { x: 12.5, y: -3.0 }`.
+pub type Point = geometry.Point
 
 // Why a trail can't be simplified. `not_finite` has the index of the first point with a NaN or an
 // infinite coordinate, and `bad_tolerance` means that the tolerance is negative or NaN.
@@ -37,14 +38,13 @@ pub fn kept_indices(trail: [Point], tolerance: F64) -> List<Size> fails Problem 
   if trail.find_where(point => not point.is_finite()) is some(index) { fail :not_finite(index) }
   if trail.size <= 2 { return List.filled_by(trail.size, index => index) }
 
-  xs = trail.map(point => point.x)
-  ys = trail.map(point => point.y)
+  columns = Columns.new(trail)
 
   // The trail is settled up to `start`, and `ends` has the end of each unfinished stretch after it,
   // with the nearest on top. Recursion could go as deep as the trail is long, and run out of stack.
   var kept: List<Size> = [0], ends: List<Size> = [trail.size - 1], start: Size = 0
   while ends.last() is some(end) {
-    if search.split_point(xs, ys, start, end, tolerance) is some(split) {
+    if columns.split_point(start, end, tolerance) is some(split) {
       ends.push(split)
     } else {
       kept.push(end)
@@ -55,5 +55,3 @@ pub fn kept_indices(trail: [Point], tolerance: F64) -> List<Size> fails Problem 
 
   kept
 }
-
-fn Point.is_finite(self) -> Bool { @x.is_finite() and @y.is_finite() }

@@ -1,0 +1,43 @@
+// Points, and how far they are from a segment.
+//
+// A point's *score* is its squared distance times a weight that's the same for the whole segment.
+// Scores sort as distances do, and need no division or square root, so they're quick to work out,
+// and exact on a grid of modest whole numbers.
+
+pub data Point { x: F64, y: F64 }
+
+pub fn Point.is_finite(self) -> Bool { @x.is_finite() and @y.is_finite() }
+
+// The segment runs from `start` along (dx, dy). The weight is that direction's squared length, and
+// `reach` is the dot product with it at which the segment ends.
+pub type Segment { start: Point, dx: F64, dy: F64, reach: F64, weight: F64 }
+
+pub inline fn Segment.new(start: Point, end: Point) -> Segment {
+  dx = end.x - start.x
+  dy = end.y - start.y
+  length_squared = dx * dx + dy * dy
+
+  // A loop's segment is a single point. With no reach, any direction gives the distance from it.
+  if length_squared == 0.0 {
+    return Segment { start, dx: 1.0, dy: 0.0, reach: 0.0, weight: 1.0 }
+  }
+
+  Segment { start, dx, dy, reach: length_squared, weight: length_squared }
+}
+
+pub inline fn Segment.score(self, point: Point) -> F64 {
+  x = point.x - @start.x
+  y = point.y - @start.y
+  across = x * @dy - y * @dx
+  along = x * @dx + y * @dy
+
+  // Each of these is one vector instruction. `min` and `max` take more, to pass on a NaN.
+  past_start = if along > 0.0 { along } else { 0.0 }
+  nearest = if past_start < @reach { past_start } else { @reach }
+
+  beyond = along - nearest
+  across * across + beyond * beyond
+}
+
+// Returns the score of a point at this distance.
+pub inline fn Segment.score_at(self, distance: F64) -> F64 { distance * @weight * distance }

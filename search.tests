@@ -1,0 +1,39 @@
+// Returns a straight trail along the x axis, except that each of `peaks` is 5 away from it.
+fn with_peaks(size: Size, peaks: [Size]) -> List<Point> {
+  List.filled_by(size, index => Point {
+    x: F64(index),
+    y: if peaks.has(index) { 5.0 } else { 0.0 },
+  })
+}
+
+test "the earlier of two equal peaks wins, whichever lanes and rows they're in" {
+  for end in 2..=4 * lanes {
+    for first in 1..end {
+      for second in first..end {
+        columns = Columns.new(with_peaks(end + 1, [first, second]))
+        expect columns.split_point(0, end, 1.0) == first
+      }
+    }
+  }
+}
+
+test "a later peak wins if it's farther by the least that a float can be" {
+  end = 4 * lanes
+  for first in 1..end {
+    for second in first + 1..end {
+      var trail = with_peaks(end + 1, [first])
+      trail[second].y = -F64(5.0).nextafter(6.0)
+      expect Columns.new(trail).split_point(0, end, 1.0) == second
+    }
+  }
+}
+
+test "neither the points outside a stretch nor the padding are measured" {
+  size = 4 * lanes
+  for start in 1..size {
+    for end in start + 1..size {
+      expect Columns.new(with_peaks(size, [start - 1, end + 1])).split_point(start, end, 0.0)
+        is none
+    }
+  }
+}
