@@ -8,6 +8,10 @@ pub data Point { x: F64, y: F64 }
 
 pub fn Point.is_finite(self) -> Bool { @x.is_finite() and @y.is_finite() }
 
+// A segment with a smaller squared length counts as a point, since its weight would make scores
+// vanish. Only a rescaled stretch, about 1e120 times its length, can have one that isn't a point.
+const negligible_square = 1e-120
+
 // The segment runs from `start` along (dx, dy). The weight is that direction's squared length, and
 // `reach` is the dot product with it at which the segment ends.
 pub type Segment { start: Point, dx: F64, dy: F64, reach: F64, weight: F64 }
@@ -18,7 +22,7 @@ pub inline fn Segment.new(start: Point, end: Point) -> Segment {
   length_squared = dx * dx + dy * dy
 
   // A loop's segment is a single point. With no reach, any direction gives the distance from it.
-  if length_squared == 0.0 {
+  if length_squared < negligible_square {
     return Segment { start, dx: 1.0, dy: 0.0, reach: 0.0, weight: 1.0 }
   }
 

@@ -7,6 +7,7 @@
 pub module
 
 import ./geometry
+import ./scale
 import ./search { Columns }
 
 // A recorded position in flat map coordinates, as in `Point { x: 12.5, y: -3.0 }`.
@@ -35,16 +36,25 @@ pub fn simplify(trail: [Point], tolerance: F64) -> List<Point> fails Problem {
 // heights or other readings over to the slim trail.
 pub fn kept_indices(trail: [Point], tolerance: F64) -> List<Size> fails Problem {
   if tolerance.is_nan() or tolerance < 0.0 { fail :bad_tolerance }
-  if trail.find_where(point => not point.is_finite()) is some(index) { fail :not_finite(index) }
+  is_ordinary = scale.is_ordinary(trail)
+  if not is_ordinary and trail.find_where(point => not point.is_finite()) is some(index) {
+    fail :not_finite(index)
+  }
+
   if trail.size <= 2 { return List.filled_by(trail.size, index => index) }
 
-  columns = Columns.new(trail)
+  columns = if is_ordinary { some(Columns.new(trail)) } else { none }
 
   // The trail is settled up to `start`, and `ends` has the end of each unfinished stretch after it,
   // with the nearest on top. Recursion could go as deep as the trail is long, and run out of stack.
   var kept: List<Size> = [0], ends: List<Size> = [trail.size - 1], start: Size = 0
   while ends.last() is some(end) {
-    if columns.split_point(start, end, tolerance) is some(split) {
+    farthest = match columns {
+      some(ordinary) => ordinary.split_point(start, end, tolerance)
+      none => rescaled_split_point(trail, start, end, tolerance)
+    }
+
+    if farthest is some(split) {
       ends.push(split)
     } else {
       kept.push(end)
@@ -54,4 +64,13 @@ pub fn kept_indices(trail: [Point], tolerance: F64) -> List<Size> fails Problem 
   }
 
   kept
+}
+
+// Does the job of `Columns.split_point` for a trail with extreme coordinates. Each stretch gets its
+// own scale, so that one absurd position doesn't cost the rest of the walk its precision.
+fn rescaled_split_point(trail: [Point], start: Size, end: Size, tolerance: F64) -> Size? {
+  require start < end < trail.size
+
+  (stretch, scaled_tolerance) = scale.rescaled(trail[start..end + 1], tolerance)
+  start + try Columns.new(stretch).split_point(0, end - start, scaled_tolerance)
 }

@@ -47,3 +47,40 @@ test "a day's walk keeps the rules" {
   expect_plain(trail, 5.0)
   expect_safe(trail, 5.0)
 }
+
+test "the unit of measure doesn't change what's kept" {
+  trail = walks.made_up(each(walks.Kind.all), 150, 2)
+  power = each(-1000, -540, -280, -120, 80, 250, 520, 1000)
+  scaled = trail.map(point => Point { x: point.x.ldexp(power), y: point.y.ldexp(power) })
+  expect trails.kept_indices(scaled, F64(2.0).ldexp(power)) == plain.kept_indices(trail, 2.0)
+}
+
+test "one absurd position doesn't spoil the rest of the walk" {
+  var trail = walks.made_up(:ramble, 60, 3)
+  absurd = each(F64.max_value(), F64.min_value(), 1e100, 1e-300)
+  trail[each(0, 30, 59)] = Point { x: absurd, y: absurd }
+  expect_safe(trail, 2.0)
+}
+
+test "a trail can span the whole range of floats" {
+  edge = F64.max_value()
+  trail = [Point { x: -edge, y: 0.0 }, Point { x: 0.0, y: 1e308 }, Point { x: edge, y: 0.0 }]
+  expect trails.kept_indices(trail, 0.99e308) == [0, 1, 2]
+  expect trails.kept_indices(trail, 1.01e308) == [0, 2]
+}
+
+test "a loop that all but closes is measured as a loop" {
+  gap = each(1e-100, 1e-161, 1e-220, 1e-222, F64.from_bits(1))
+  trail = [Point { x: 0.0, y: 0.0 }, Point { x: 3.0, y: 4.0 }, Point { x: gap, y: 0.0 }]
+  expect trails.kept_indices(trail, 4.999) == [0, 1, 2]
+  expect trails.kept_indices(trail, 5.001) == [0, 2]
+}
+
+// A float of any size, from those that round to 0 up to nearly the largest.
+data AnyFloat { digits: i8, power: Int } where -1085 <= power <= 1016
+
+fn AnyFloat.value(self) -> F64 { F64(@digits).ldexp(@power) }
+
+test "coordinates of any size are safe" (pairs: List<(AnyFloat, AnyFloat)>, tolerance: AnyFloat) {
+  expect_safe(pairs.map(((x, y)) => Point { x: x.value(), y: y.value() }), tolerance.value().abs())
+}
