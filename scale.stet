@@ -10,6 +10,10 @@ const rescaled_exponent = 200
 // Says whether the trail can be measured as it is, as any on a real map can. Its points are then
 // all finite, and a score that isn't 0 lies between 2^-610 and 2^410.
 pub simd fn is_ordinary(trail: [Point]) -> Bool {
+  claim if result {
+    every point in trail { point.x.is_finite() and point.y.is_finite() }
+  }
+
   // Counting has no early exit, which lets the loop run on vectors.
   var count = 0
   for point in trail { count += Int(is_moderate(point.x) & is_moderate(point.y)) }

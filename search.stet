@@ -21,12 +21,18 @@ pub simd fn Columns.new(trail: [Point]) -> Columns {
 // they're all within the tolerance.
 pub simd fn Columns.split_point(self, start: Size, end: Size, tolerance: F64) -> Size? {
   require start < end < @size
+  claim if result is some(split) { start < split < end }
 
   segment = Segment.new(@point(start), @point(end))
   limit = segment.score_at(tolerance)
 
   var candidates = Candidates { scores: [limit; lanes], rows: [0; lanes] }, row = start + 1
   while row + lanes <= end {
+    invariant start < row <= end
+    invariant every lane in 0..lanes {
+      if candidates.scores[lane] > limit { start < candidates.rows[lane] + lane < end }
+    }
+
     for lane in 0..lanes {
       candidates.offer(lane, row, segment.score(@point(row + lane)))
     }

@@ -6,6 +6,8 @@
 
 pub module
 
+must not panic
+
 import ./geometry
 import ./scale
 import ./search { Columns }
@@ -29,12 +31,27 @@ Problem is Shown {
 // Returns the points that keep the trail's shape, in order, always with its start and finish. Each
 // dropped point is within `tolerance` of the segment that replaces it, allowing for float rounding.
 pub fn simplify(trail: [Point], tolerance: F64) -> List<Point> fails Problem {
+  claim fails == not is_acceptable(trail, tolerance)
+  claim if succeeds and trail.size > 0 {
+    result.size > 0
+      and identical(result[0], trail[0])
+      and identical(result[result.size - 1], trail[trail.size - 1])
+  }
+
   kept_indices(trail, tolerance).map(index => trail[index])
 }
 
 // Returns the indices of the points that `simplify` keeps, in rising order. Use it to carry times,
 // heights or other readings over to the slim trail.
 pub fn kept_indices(trail: [Point], tolerance: F64) -> List<Size> fails Problem {
+  claim fails == not is_acceptable(trail, tolerance)
+  claim if succeeds and trail.size > 0 { result.first() == 0 and result.last() == trail.size - 1 }
+  claim if succeeds {
+    is_rising(result) and every index in result { index < trail.size }
+  }
+
+  claim terminates
+
   if tolerance.is_nan() or tolerance < 0.0 { fail :bad_tolerance }
   is_ordinary = scale.is_ordinary(trail)
   if not is_ordinary and trail.find_where(point => not point.is_finite()) is some(index) {
@@ -49,6 +66,16 @@ pub fn kept_indices(trail: [Point], tolerance: F64) -> List<Size> fails Problem 
   // with the nearest on top. Recursion could go as deep as the trail is long, and run out of stack.
   var kept: List<Size> = [0], ends: List<Size> = [trail.size - 1], start: Size = 0
   while ends.last() is some(end) {
+    invariant kept.first() == 0 and kept.last() == start and is_rising(kept)
+    invariant every index in kept { index <= start }
+    invariant every index in ends { start < index < trail.size }
+    invariant every at in 0..ends.size {
+      every later in at + 1..ends.size { ends[later] < ends[at] }
+    }
+
+    invariant (ends.first() else start) == trail.size - 1
+    decreases (trail.size - start, ends.last() else 0)
+
     farthest = match columns {
       some(ordinary) => ordinary.split_point(start, end, tolerance)
       none => rescaled_split_point(trail, start, end, tolerance)
@@ -70,7 +97,16 @@ pub fn kept_indices(trail: [Point], tolerance: F64) -> List<Size> fails Problem 
 // own scale, so that one absurd position doesn't cost the rest of the walk its precision.
 fn rescaled_split_point(trail: [Point], start: Size, end: Size, tolerance: F64) -> Size? {
   require start < end < trail.size
+  claim if result is some(split) { start < split < end }
 
   (stretch, scaled_tolerance) = scale.rescaled(trail[start..end + 1], tolerance)
   start + try Columns.new(stretch).split_point(0, end - start, scaled_tolerance)
+}
+
+spec fn is_acceptable(trail: [Point], tolerance: F64) -> Bool {
+  tolerance >= 0.0 and every point in trail { point.x.is_finite() and point.y.is_finite() }
+}
+
+spec fn is_rising(indices: [Size]) -> Bool {
+  every at in 1..indices.size { indices[at - 1] < indices[at] }
 }

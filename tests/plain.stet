@@ -10,6 +10,7 @@ pub fn kept_indices(trail: [Point], tolerance: F64) -> List<Size> {
   kept
 }
 
+// allow(may-not-terminate): Each call gets a shorter stretch, and only tests pass it a trail.
 fn keep_after(trail: [Point], start: Size, end: Size, tolerance: F64, edit kept: List<Size>) {
   a = trail[start]
   b = trail[end]
