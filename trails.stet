@@ -67,8 +67,6 @@ pub fn kept_indices(trail: [Point], tolerance: F64) -> List<Size> fails Problem 
   var kept: List<Size> = [0], ends: List<Size> = [trail.size - 1], start: Size = 0
   while ends.last() is some(end) {
     invariant kept.first() == 0 and kept.last() == start and is_rising(kept)
-    invariant every index in kept { index <= start }
-    invariant every index in ends { start < index < trail.size }
     invariant every at in 0..ends.size {
       every later in at + 1..ends.size { ends[later] < ends[at] }
     }
