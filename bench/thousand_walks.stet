@@ -1,5 +1,5 @@
 // Slims a thousand made-up walks of about ten thousand points each. It fails if that's slow, or if
-// any result differs from the plain version's. Build it to use it as a benchmark.
+// any result differs from the plain version's.
 
 import trails
 import /tests/plain

@@ -1,0 +1,15 @@
+#!/bin/sh
+# The other tests run vector code a lane at a time. This compares optimized builds with the plain
+# version at full size, on the widest vectors that the processor has, and again without AVX-512.
+set -e
+
+built=$(mktemp -d)
+trap 'rm -rf "$built"' EXIT
+
+for program in thousand_walks hard_trails; do
+  for flag in "" --no-avx512; do
+    stet build "bench/$program.stet" $flag --quiet -o "$built/$program"
+    echo "$program $flag"
+    "$built/$program"
+  done
+done
