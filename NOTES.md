@@ -4,8 +4,8 @@
 - **Which plain version?** Two formulas for a distance round differently, so they can disagree about
   a near tie. The package and its plain version both compare squared distances times the segment's
   squared length. That needs no division, so on a grid of modest whole numbers a tie is a true tie.
-- **Is a point exactly at the tolerance "within" it?** Taken as yes, so it's dropped. A tolerance
-  of 0 therefore still drops repeated points and those that lie on the segment.
+- **Is a point exactly at the tolerance "within" it?** Taken as yes, so it's dropped, unless
+  rounding tips it over. A tolerance of 0 still drops points that lie on the segment.
 
 ## Rules that must always hold
 1. My trail still starts and finishes where I did, even on a loop that ends where it began.
@@ -15,3 +15,10 @@
 4. The slim trail has only points that I recorded, in the order that I walked them, and none twice.
 5. A broken position or tolerance is refused, and never gives a wrong trail or a crash.
 6. A thousand walks of about ten thousand points each take seconds at most.
+
+## Other rules
+- A trail of two points or fewer comes back as it is, even if it's empty or its points are equal.
+- An infinite tolerance is allowed, and keeps just the start and the finish.
+- Any finite coordinate is accepted. If one is over 1e30 in size, or under 1e-30 and not 0, that
+  trail is rescaled a stretch at a time, which is slower. It keeps the rules above, except that it
+  differs from the plain version where that one's squares overflow or vanish.
