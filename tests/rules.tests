@@ -3,6 +3,7 @@
 import trails { Point }
 import ./exact
 import ./plain
+import ./recordings
 import ./walks
 
 type WalkSize = Int where 0 <= it <= 200
@@ -46,6 +47,12 @@ test "a day's walk keeps the rules" {
   expect_plain(trail, 0.0)
   expect_plain(trail, 5.0)
   expect_safe(trail, 5.0)
+}
+
+test "recorded walks keep the same points as the plain version" {
+  walk = recordings.recorded(each(recordings.Route.all), 5_000, 1)
+  trail = if each(false, true) { recordings.rounded(walk) } else { walk }
+  for tolerance in [1.0, 5.0, 25.0] { expect_plain(trail, tolerance) }
 }
 
 test "the unit of measure doesn't change what's kept" {
