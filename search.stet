@@ -4,79 +4,79 @@
 import ./geometry { Point, Segment }
 
 // How many points are measured together: one AVX-512 vector, or two of AVX2's.
-const lanes = 8
+pub const lanes = 8
 
-// A trail's coordinates, with each axis in a list of its own so that a row loads as a vector. Each
-// list ends in `lanes` unused items, so that a row can start at any point.
-pub type Columns { xs: List<F64>, ys: List<F64>, pub readonly size: Size }
-  where xs.size == size + lanes and ys.size == size + lanes
-
-pub simd fn Columns.new(trail: [Point]) -> Columns {
-  var xs = List.filled(trail.size + lanes, 0.0), ys = List.filled(trail.size + lanes, 0.0)
-  for index, point in trail { (xs[index], ys[index]) = (point.x, point.y) }
-  Columns { xs, ys, size: trail.size }
-}
+pub type Row = [F64; lanes]
 
 // Returns the farthest point between `start` and `end`, or the earliest of several. Returns none if
 // they're all within the tolerance.
-pub simd fn Columns.split_point(self, start: Size, end: Size, tolerance: F64) -> Size? {
-  require start < end < @size
-  claim if result is some(split) { start < split < end }
+pub simd fn split_point(trail: [Point], start: Size, end: Size, tolerance: F64) -> Size? {
+  require start < end < trail.size
+  tested claim if result is some(split) { start < split < end }
 
-  segment = Segment.new(@point(start), @point(end))
+  segment = Segment.new(trail[start], trail[end])
   limit = segment.score_at(tolerance)
+  var candidates = Candidates.new(limit)
 
-  var candidates = Candidates { scores: [limit; lanes], rows: [0; lanes] }, row = start + 1
-  while row + lanes <= end {
-    invariant start < row <= end
-    invariant every lane in 0..lanes {
-      if candidates.scores[lane] > limit { start < candidates.rows[lane] + lane < end }
+  if end - start > lanes {
+    // The last row is moved back to fit. Measuring a point twice does no harm.
+    var row = start + 1
+    while row + lanes < end {
+      candidates.measure_row(trail, row, segment)
+      row += lanes
     }
 
+    candidates.measure_row(trail, end - lanes, segment)
+  } else if end - start > 1 {
+    // The spare lanes measure the last point again, and lose the tie.
     for lane in 0..lanes {
-      candidates.offer(lane, row, segment.score(@point(row + lane)))
+      candidates.offer(lane, start + 1, segment.score(trail[min(start + 1 + lane, end - 1)]))
     }
-
-    row += lanes
   }
 
-  // The last row runs past the stretch, and the lanes that do so mustn't win.
-  for lane in 0..lanes {
-    score = segment.score(@point(row + lane))
-    candidates.offer(lane, row, if lane < end - row { score } else { limit })
-  }
-
-  highest = candidates.highest_score()
-  if highest > limit { candidates.earliest_with(highest) } else { none }
+  candidates.farthest_beyond(limit)
 }
 
-inline fn Columns.point(self, index: Size) -> Point { Point { x: @xs[index], y: @ys[index] } }
-
 // Each lane's highest score so far, and the start of the row that had it.
-type Candidates { scores: [F64; lanes], rows: [Int; lanes] }
+pub type Candidates { scores: Row, rows: [Int; lanes] }
+
+pub inline fn Candidates.new(limit: F64) -> Candidates {
+  Candidates { scores: [limit; lanes], rows: [0; lanes] }
+}
+
+pub inline fn Candidates.measure_row(edit self, trail: [Point], row: Size, segment: Segment) {
+  require row + lanes <= trail.size
+
+  for lane in 0..lanes { @offer(lane, row, segment.score(trail[row + lane])) }
+}
 
 // Only a higher score replaces a lane's candidate, so that a tie goes to the earlier row.
 inline fn Candidates.offer(edit self, lane: Size, row: Size, score: F64) {
   @rows[lane] = if score > @scores[lane] { row } else { @rows[lane] }
-  @scores[lane] = if score > @scores[lane] { score } else { @scores[lane] }
-}
-
-inline fn Candidates.highest_score(self) -> F64 {
-  var highest = @scores[0]
-  for lane in 1..lanes {
-    highest = if @scores[lane] > highest { @scores[lane] } else { highest }
-  }
-
-  highest
+  @scores[lane] = higher(score, @scores[lane])
 }
 
 // A later lane can hold an earlier point, so a tie between lanes is settled by index.
-inline fn Candidates.earliest_with(self, score: F64) -> Size {
+pub inline fn Candidates.farthest_beyond(self, limit: F64) -> Size? {
+  highest = highest_in_every_lane(@scores)
   var earliest = Int.max_value()
   for lane in 0..lanes {
     index = @rows[lane] + lane
-    earliest = min(earliest, if @scores[lane] == score { index } else { Int.max_value() })
+    earliest = min(earliest, if @scores[lane] == highest[lane] { index } else { Int.max_value() })
   }
 
-  earliest
+  if highest[0] > limit { earliest } else { none }
+}
+
+pub inline fn highest_in_every_lane(row: Row) -> Row {
+  var halves = [0.0; lanes], quarters = [0.0; lanes], highest = [0.0; lanes]
+  for lane in 0..lanes { halves[lane] = higher(row[lane], row[lane ^ 4]) }
+  for lane in 0..lanes { quarters[lane] = higher(halves[lane], halves[lane ^ 2]) }
+  for lane in 0..lanes { highest[lane] = higher(quarters[lane], quarters[lane ^ 1]) }
+  highest
+}
+
+// This is one vector instruction. `max` takes more, to pass on a NaN.
+pub inline fn higher(a: F64, b: F64) -> F64 {
+  if a > b { a } else { b }
 }

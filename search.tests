@@ -10,8 +10,7 @@ test "the earlier of two equal peaks wins, whichever lanes and rows they're in" 
   for end in 2..=4 * lanes {
     for first in 1..end {
       for second in first..end {
-        columns = Columns.new(with_peaks(end + 1, [first, second]))
-        expect columns.split_point(0, end, 1.0) == first
+        expect split_point(with_peaks(end + 1, [first, second]), 0, end, 1.0) == first
       }
     }
   }
@@ -23,17 +22,16 @@ test "a later peak wins if it's farther by the least that a float can be" {
     for second in first + 1..end {
       var trail = with_peaks(end + 1, [first])
       trail[second].y = -F64(5.0).nextafter(6.0)
-      expect Columns.new(trail).split_point(0, end, 1.0) == second
+      expect split_point(trail, 0, end, 1.0) == second
     }
   }
 }
 
-test "neither the points outside a stretch nor the padding are measured" {
+test "the points outside a stretch aren't measured" {
   size = 4 * lanes
   for start in 1..size {
     for end in start + 1..size {
-      expect Columns.new(with_peaks(size, [start - 1, end + 1])).split_point(start, end, 0.0)
-        is none
+      expect split_point(with_peaks(size, [start - 1, end + 1]), start, end, 0.0) is none
     }
   }
 }

@@ -10,7 +10,7 @@ must not panic
 
 import ./geometry
 import ./scale
-import ./search { Columns }
+import ./search
 
 // A recorded position in flat map coordinates, as in `Point { x: 12.5, y: -3.0 }`.
 pub type Point = geometry.Point
@@ -31,8 +31,8 @@ Problem is Shown {
 // Returns the points that keep the trail's shape, in order, always with its start and finish. Each
 // dropped point is within `tolerance` of the segment that replaces it, allowing for float rounding.
 pub fn simplify(trail: [Point], tolerance: F64) -> List<Point> fails Problem {
-  claim fails == not is_acceptable(trail, tolerance)
-  claim if succeeds and trail.size > 0 {
+  tested claim fails == not is_acceptable(trail, tolerance)
+  tested claim if succeeds and trail.size > 0 {
     result.size > 0
       and identical(result[0], trail[0])
       and identical(result[result.size - 1], trail[trail.size - 1])
@@ -44,9 +44,12 @@ pub fn simplify(trail: [Point], tolerance: F64) -> List<Point> fails Problem {
 // Returns the indices of the points that `simplify` keeps, in rising order. Use it to carry times,
 // heights or other readings over to the slim trail.
 pub fn kept_indices(trail: [Point], tolerance: F64) -> List<Size> fails Problem {
-  claim fails == not is_acceptable(trail, tolerance)
-  claim if succeeds and trail.size > 0 { result.first() == 0 and result.last() == trail.size - 1 }
-  claim if succeeds {
+  tested claim fails == not is_acceptable(trail, tolerance)
+  tested claim if succeeds and trail.size > 0 {
+    result.first() == 0 and result.last() == trail.size - 1
+  }
+
+  tested claim if succeeds {
     is_rising(result) and every index in result { index < trail.size }
   }
 
@@ -60,8 +63,6 @@ pub fn kept_indices(trail: [Point], tolerance: F64) -> List<Size> fails Problem 
 
   if trail.size <= 2 { return List.filled_by(trail.size, index => index) }
 
-  columns = if is_ordinary { some(Columns.new(trail)) } else { none }
-
   // The trail is settled up to `start`, and `ends` has the end of each unfinished stretch after it,
   // with the nearest on top. Recursion could go as deep as the trail is long, and run out of stack.
   var kept: List<Size> = [0], ends: List<Size> = [trail.size - 1], start: Size = 0
@@ -74,9 +75,10 @@ pub fn kept_indices(trail: [Point], tolerance: F64) -> List<Size> fails Problem 
     invariant (ends.first() else start) == trail.size - 1
     decreases (trail.size - start, ends.last() else 0)
 
-    farthest = match columns {
-      some(ordinary) => ordinary.split_point(start, end, tolerance)
-      none => rescaled_split_point(trail, start, end, tolerance)
+    farthest = if is_ordinary {
+      search.split_point(trail, start, end, tolerance)
+    } else {
+      rescaled_split_point(trail, start, end, tolerance)
     }
 
     if farthest is some(split) {
@@ -91,14 +93,14 @@ pub fn kept_indices(trail: [Point], tolerance: F64) -> List<Size> fails Problem 
   kept
 }
 
-// Does the job of `Columns.split_point` for a trail with extreme coordinates. Each stretch gets its
+// Does the job of `search.split_point` for a trail with extreme coordinates. Each stretch gets its
 // own scale, so that one absurd position doesn't cost the rest of the walk its precision.
 fn rescaled_split_point(trail: [Point], start: Size, end: Size, tolerance: F64) -> Size? {
   require start < end < trail.size
-  claim if result is some(split) { start < split < end }
+  tested claim if result is some(split) { start < split < end }
 
   (stretch, scaled_tolerance) = scale.rescaled(trail[start..end + 1], tolerance)
-  start + try Columns.new(stretch).split_point(0, end - start, scaled_tolerance)
+  start + try search.split_point(stretch, 0, end - start, scaled_tolerance)
 }
 
 spec fn is_acceptable(trail: [Point], tolerance: F64) -> Bool {
