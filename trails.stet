@@ -9,8 +9,10 @@ pub module
 must not panic
 
 import ./geometry
+import ./marks { Mark }
 import ./scale
 import ./search
+import ./short
 
 // A recorded position in flat map coordinates, as in `Point { x: 12.5, y: -3.0 }`.
 pub type Point = geometry.Point
@@ -38,7 +40,7 @@ pub fn simplify(trail: [Point], tolerance: F64) -> List<Point> fails Problem {
       and identical(result[result.size - 1], trail[trail.size - 1])
   }
 
-  kept_indices(trail, tolerance).map(index => trail[index])
+  marks.collect(marked(trail, tolerance), index => trail[index])
 }
 
 // Returns the indices of the points that `simplify` keeps, in rising order. Use it to carry times,
@@ -55,42 +57,55 @@ pub fn kept_indices(trail: [Point], tolerance: F64) -> List<Size> fails Problem 
 
   claim terminates
 
+  marks.collect(marked(trail, tolerance), index => index)
+}
+
+fn marked(trail: [Point], tolerance: F64) -> List<Mark> fails Problem {
   if tolerance.is_nan() or tolerance < 0.0 { fail :bad_tolerance }
   is_ordinary = scale.is_ordinary(trail)
   if not is_ordinary and trail.find_where(point => not point.is_finite()) is some(index) {
     fail :not_finite(index)
   }
 
-  if trail.size <= 2 { return List.filled_by(trail.size, index => index) }
+  var marked = marks.all_dropped(trail.size)
+  if trail.size > 0 { marked[trail.size - 1] = marks.kept }
+  if trail.size <= 1 { return marked }
 
   // The trail is settled up to `start`, and `ends` has the end of each unfinished stretch after it,
   // with the nearest on top. Recursion could go as deep as the trail is long, and run out of stack.
-  var kept: List<Size> = [0], ends: List<Size> = [trail.size - 1], start: Size = 0
+  var ends: List<Size> = [trail.size - 1], start: Size = 0
+  var queues = short.Queues.new(), section: Size = 0
   while ends.last() is some(end) {
-    invariant kept.first() == 0 and kept.last() == start and is_rising(kept)
-    invariant every at in 0..ends.size {
-      every later in at + 1..ends.size { ends[later] < ends[at] }
-    }
+    if is_ordinary and end - start <= short.max_span {
+      if end - section > short.max_section {
+        last = min(start, section + short.max_section)
+        queues.finish(trail[section..last + 1], edit marked[section..last], tolerance)
+        section = start
+      }
 
-    invariant (ends.first() else start) == trail.size - 1
-    decreases (trail.size - start, ends.last() else 0)
-
-    farthest = if is_ordinary {
-      search.split_point(trail, start, end, tolerance)
+      queues.add(edit marked[section..], start - section, end - start)
     } else {
-      rescaled_split_point(trail, start, end, tolerance)
+      farthest = if is_ordinary {
+        search.split_point(trail, start, end, tolerance)
+      } else {
+        rescaled_split_point(trail, start, end, tolerance)
+      }
+
+      if farthest is some(split) {
+        ends.push(split)
+        continue
+      }
+
+      marked[start] = marks.kept
     }
 
-    if farthest is some(split) {
-      ends.push(split)
-    } else {
-      kept.push(end)
-      start = end
-      _ = ends.pop()
-    }
+    start = end
+    _ = ends.pop()
   }
 
-  kept
+  last = min(start, section + short.max_section)
+  queues.finish(trail[section..last + 1], edit marked[section..last], tolerance)
+  marked
 }
 
 // Does the job of `search.split_point` for a trail with extreme coordinates. Each stretch gets its

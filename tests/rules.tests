@@ -55,6 +55,10 @@ test "recorded walks keep the same points as the plain version" {
   for tolerance in [1.0, 5.0, 25.0] { expect_plain(trail, tolerance) }
 }
 
+test "a walk of several sections keeps the same points as the plain version" {
+  expect_plain(recordings.recorded(:ramble, 40_000, 2), each(1.0, 25.0))
+}
+
 test "the unit of measure doesn't change what's kept" {
   trail = walks.made_up(each(walks.Kind.all), 150, 2)
   power = each(-1000, -540, -280, -120, 80, 250, 520, 1000)

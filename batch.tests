@@ -1,0 +1,36 @@
+import arrays
+
+// Returns a straight trail along the x axis, except that each of `peaks` is 5 away from it.
+fn with_peaks(size: Size, peaks: [Size]) -> List<Point> {
+  List.filled_by(size, index => Point {
+    x: F64(index),
+    y: if peaks.has(index) { 5.0 } else { 0.0 },
+  })
+}
+
+test "the earlier of two equal peaks wins, and only in its own stretch" {
+  span = each(2..=9)
+  starts = arrays.map([0, 1, 2, 3, 4, 5, 6, 7], lane => lane * span)
+  for lane, start in starts {
+    for first in 1..span {
+      for second in first..span {
+        trail = with_peaks(lanes * span + 1, [start + first, start + second])
+        var expected = [0; lanes]
+        expected[lane] = first
+        expect split_offsets(trail, starts, span, 0.0) == expected
+        expect split_offsets(trail, starts, span, 5.0) == [0; lanes]
+      }
+    }
+  }
+}
+
+test "a later peak wins if it's farther by the least that a float can be" {
+  span = 8
+  for first in 1..span {
+    for second in first + 1..span {
+      var trail = with_peaks(span + 1, [first])
+      trail[second].y = -F64(5.0).nextafter(6.0)
+      expect split_offsets(trail, [0; lanes], span, 1.0) == [second; lanes]
+    }
+  }
+}
