@@ -2,7 +2,7 @@
 // of its points are measured at a time, and the two lanes' candidates are compared at the end.
 
 import ./geometry { Point, Segment }
-import ./search { Row, higher, lanes }
+import ./rows { Row, higher, lanes }
 
 // Returns how far each stretch's farthest point is from its start, or 0 if all its points are
 // within the tolerance. The coordinates have to be ordinary, as scale.stet defines it.
@@ -69,7 +69,7 @@ inline fn points_at(trail: [Point], starts: [Int; lanes], offset: Int) -> Points
 // Returns `points_at` for `offset` and for the offset after it. Loading each pair as it lies in
 // memory, and then transposing, takes fewer instructions than two calls of that would.
 inline fn pairs_at(trail: [Point], starts: [Int; lanes], offset: Int) -> [Points; 2] {
-  var loaded = [[0.0; lanes]; 4], rows = [[0.0; lanes]; 4]
+  var loaded = [[0.0; lanes]; 4], turned = [[0.0; lanes]; 4]
   for row in 0..4 {
     for lane in 0..lanes {
       point = trail[starts[lane / 4 * 4 + row] + offset + lane / 2 % 2]
@@ -78,8 +78,8 @@ inline fn pairs_at(trail: [Point], starts: [Int; lanes], offset: Int) -> [Points
   }
 
   for row in 0..4 {
-    for lane in 0..lanes { rows[row][lane] = loaded[lane % 4][lane / 4 * 4 + row] }
+    for lane in 0..lanes { turned[row][lane] = loaded[lane % 4][lane / 4 * 4 + row] }
   }
 
-  [Points { x: rows[0], y: rows[1] }, Points { x: rows[2], y: rows[3] }]
+  [Points { x: turned[0], y: turned[1] }, Points { x: turned[2], y: turned[3] }]
 }

@@ -14,7 +14,13 @@ const negligible_square = 1e-120
 
 // The segment runs from `start` along (dx, dy). The weight is that direction's squared length, and
 // `reach` is the dot product with it at which the segment ends.
-pub type Segment { start: Point, dx: F64, dy: F64, reach: F64, weight: F64 }
+pub type Segment {
+  start: Point,
+  dx: F64,
+  dy: F64,
+  pub readonly reach: F64,
+  pub readonly weight: F64,
+}
 
 pub inline fn Segment.new(start: Point, end: Point) -> Segment {
   dx = end.x - start.x

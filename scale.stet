@@ -7,6 +7,10 @@ import ./geometry { Point }
 // A rescaled stretch reaches about 2^200 from its start, so its scores stay under 2^810.
 const rescaled_exponent = 200
 
+// An ordinary coordinate is 0, or has a size in this range.
+pub const smallest = 1e-30
+pub const largest = 1e30
+
 // Says whether the trail can be measured as it is, as any on a real map can. Its points are then
 // all finite, and a score that isn't 0 lies between 2^-610 and 2^410.
 pub simd fn is_ordinary(trail: [Point]) -> Bool {
@@ -20,7 +24,7 @@ pub simd fn is_ordinary(trail: [Point]) -> Bool {
   count == trail.size
 }
 
-fn is_moderate(x: F64) -> Bool { (x == 0.0) | ((1e-30 <= x.abs()) & (x.abs() <= 1e30)) }
+fn is_moderate(x: F64) -> Bool { (x == 0.0) | ((smallest <= x.abs()) & (x.abs() <= largest)) }
 
 // Moves a stretch to the origin, and scales it and the tolerance by a power of two so that it's
 // safe to measure. Measuring starts with the same subtraction, so this adds no rounding that

@@ -2,11 +2,7 @@
 // at a time.
 
 import ./geometry { Point, Segment }
-
-// How many points are measured together: one AVX-512 vector, or two of AVX2's.
-pub const lanes = 8
-
-pub type Row = [F64; lanes]
+import ./rows { Row, higher, highest_in_every_lane, lanes }
 
 // Returns the farthest point between `start` and `end`, or the earliest of several. Returns none if
 // they're all within the tolerance.
@@ -66,17 +62,4 @@ pub inline fn Candidates.farthest_beyond(self, limit: F64) -> Size? {
   }
 
   if highest[0] > limit { earliest } else { none }
-}
-
-pub inline fn highest_in_every_lane(row: Row) -> Row {
-  var halves = [0.0; lanes], quarters = [0.0; lanes], highest = [0.0; lanes]
-  for lane in 0..lanes { halves[lane] = higher(row[lane], row[lane ^ 4]) }
-  for lane in 0..lanes { quarters[lane] = higher(halves[lane], halves[lane ^ 2]) }
-  for lane in 0..lanes { highest[lane] = higher(quarters[lane], quarters[lane ^ 1]) }
-  highest
-}
-
-// This is one vector instruction. `max` takes more, to pass on a NaN.
-pub inline fn higher(a: F64, b: F64) -> F64 {
-  if a > b { a } else { b }
 }

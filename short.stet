@@ -9,7 +9,8 @@ import hint
 import ./batch
 import ./geometry { Point }
 import ./marks { Mark }
-import ./search { lanes }
+import ./rows { lanes }
+import ./search
 
 // The longest span that's queued.
 pub const max_span = 128

@@ -10,6 +10,7 @@ must not panic
 
 import ./geometry
 import ./marks { Mark }
+import ./outline { Outline }
 import ./scale
 import ./search
 import ./short
@@ -62,7 +63,8 @@ pub fn kept_indices(trail: [Point], tolerance: F64) -> List<Size> fails Problem 
 
 fn marked(trail: [Point], tolerance: F64) -> List<Mark> fails Problem {
   if tolerance.is_nan() or tolerance < 0.0 { fail :bad_tolerance }
-  is_ordinary = scale.is_ordinary(trail)
+  var outline = if trail.size > short.max_span + 1 { Outline.of(trail) } else { none }
+  is_ordinary = outline is not none or scale.is_ordinary(trail)
   if not is_ordinary and trail.find_where(point => not point.is_finite()) is some(index) {
     fail :not_finite(index)
   }
@@ -85,8 +87,8 @@ fn marked(trail: [Point], tolerance: F64) -> List<Mark> fails Problem {
 
       queues.add(edit marked[section..], start - section, end - start)
     } else {
-      farthest = if is_ordinary {
-        search.split_point(trail, start, end, tolerance)
+      farthest = if edit outline is some(known) {
+        known.split_point(trail, start, end, tolerance)
       } else {
         rescaled_split_point(trail, start, end, tolerance)
       }

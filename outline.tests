@@ -1,0 +1,49 @@
+import ./search
+
+fn straight(size: Size) -> List<Point> {
+  List.filled_by(size, index => Point { x: 1_000.0 + F64(index), y: 2_000.0 })
+}
+
+fn outline_of(trail: [Point]) -> Outline { Outline.of(trail) else panic("the trail is ordinary") }
+
+test "a peak is found wherever it is in a block, and only inside the stretch" {
+  size = 2 * group + 5
+  peak = each(0..size)
+  var trail = straight(size)
+  trail[peak].y += 5.0
+  var outline = outline_of(trail)
+  for (start, end) in [(0, size - 1), (block, group), (block + 3, group + 7)] {
+    if peak == start or peak == end { continue }
+    expected = if start < peak < end { some(peak) } else { none }
+    expect outline.split_point(trail, start, end, 4.999) == expected
+    expect outline.split_point(trail, start, end, 5.0) is none
+  }
+}
+
+// These points are exactly in line, so only the margin gives them any slack, and rounding alone
+// decides which is the farthest. The segment is long, which makes that rounding large.
+test "rounding never hides the farthest point of a path beside the segment" (dx: u8, dy: u8) {
+  along = Point { x: 1.0 + F64(dx), y: 1.0 + F64(dy) }
+  var trail = List.filled_by(200, step => Point { x: F64(step) * along.x, y: F64(step) * along.y })
+  reach = each(300.1, 1e9 / 7.0)
+  trail[0] = Point { x: -reach * along.x, y: -reach * along.y + 0.3 }
+  trail[199] = Point { x: reach * along.x, y: reach * along.y + 0.3 }
+  var outline = outline_of(trail)
+  expect outline.split_point(trail, 0, 199, 0.0) == search.split_point(trail, 0, 199, 0.0)
+}
+
+test "one coordinate that isn't ordinary is noticed, wherever it is" {
+  odd = each(F64.nan(), F64.infinity(), -1.01e30, 0.99e-30)
+  size = group + block + 2
+  for index in 0..size {
+    var trail = straight(size)
+    if index % 2 == 0 { trail[index].x = odd } else { trail[index].y = odd }
+    expect Outline.of(trail) is none
+  }
+}
+
+test "zero and the edges of the ordinary range are ordinary" {
+  var trail = straight(2 * group)
+  trail[each(0, 7, group, 2 * group - 1)].x = each(0.0, -1e30, 1e-30)
+  expect Outline.of(trail) is not none
+}
