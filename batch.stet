@@ -5,69 +5,69 @@ import ./geometry { Point, Segment }
 import ./rows { Row, higher, lanes }
 
 // Returns how far each stretch's farthest point is from its start, or 0 if all its points are
-// within the tolerance. The coordinates have to be ordinary, as scale.stet defines it.
+// within the tolerance.
 pub inline fn split_offsets(
   trail: [Point],
   starts: [Int; lanes],
   span: Int,
   tolerance: F64,
 ) -> [Int; lanes] {
-  first = points_at(trail, starts, 0)
-  last = points_at(trail, starts, span)
-  var limits = [0.0; lanes]
+  [first, second] = pairs_at(trail, starts, 0)
+  [next_to_last, last] = pairs_at(trail, starts, span - 1)
+  segments = Segments { first, last }
+
+  var odd = Candidates.new(segments, tolerance), even = Candidates.new(segments, tolerance)
+  odd.measure(segments, second, 1)
+  for offset in 2..span - 1 by 2 {
+    [points, next] = pairs_at(trail, starts, offset)
+    even.measure(segments, points, offset)
+    odd.measure(segments, next, offset + 1)
+  }
+
+  if span % 2 == 1 { even.measure(segments, next_to_last, span - 1) }
+
+  var offsets = [0; lanes]
   for lane in 0..lanes {
-    limits[lane] = segment_in(lane, first, last).score_at(tolerance)
+    (a, b) = (odd.offsets[lane], even.offsets[lane])
+    farther = if odd.scores[lane] > even.scores[lane] { a } else { b }
+    offsets[lane] = if odd.scores[lane] == even.scores[lane] { min(a, b) } else { farther }
   }
 
-  // If the span is even, its end is measured too. That scores exactly 0, so it never wins.
-  var scores = [limits; 2], offsets = [[0; lanes]; 2]
-  for offset in 1..span by 2 {
-    pair = pairs_at(trail, starts, offset)
-    for row in 0..2 {
-      for lane in 0..lanes {
-        score = segment_in(lane, first, last).score(pair[row].point(lane))
-        offsets[row][lane] = if score > scores[row][lane] {
-          offset + row
-        } else {
-          offsets[row][lane]
-        }
-
-        scores[row][lane] = higher(score, scores[row][lane])
-      }
-    }
-  }
-
-  var farthest = [0; lanes]
-  for lane in 0..lanes {
-    (odd, even) = (offsets[0][lane], offsets[1][lane])
-    winner = if scores[0][lane] > scores[1][lane] { odd } else { even }
-    farthest[lane] = if scores[0][lane] == scores[1][lane] { min(odd, even) } else { winner }
-  }
-
-  farthest
+  offsets
 }
 
 // A point of each stretch.
 type Points { x: Row, y: Row }
 
-inline fn Points.point(self, lane: Size) -> Point { Point { x: @x[lane], y: @y[lane] } }
+inline fn Points.in_lane(self, lane: Size) -> Point { Point { x: @x[lane], y: @y[lane] } }
 
-inline fn segment_in(lane: Size, first: Points, last: Points) -> Segment {
-  Segment.new(first.point(lane), last.point(lane))
+// The compiler works out each segment's direction once, outside the loop that measures from it.
+type Segments { first: Points, last: Points }
+
+inline fn Segments.in_lane(self, lane: Size) -> Segment {
+  Segment.new(@first.in_lane(lane), @last.in_lane(lane))
 }
 
-inline fn points_at(trail: [Point], starts: [Int; lanes], offset: Int) -> Points {
-  var x = [0.0; lanes], y = [0.0; lanes]
+// Each lane's highest score so far, and the offset of the point that had it.
+type Candidates { scores: Row, offsets: [Int; lanes] }
+
+inline fn Candidates.new(segments: Segments, tolerance: F64) -> Candidates {
+  var scores = [0.0; lanes]
+  for lane in 0..lanes { scores[lane] = segments.in_lane(lane).score_at(tolerance) }
+  Candidates { scores, offsets: [0; lanes] }
+}
+
+// Only a higher score replaces a lane's candidate, so that a tie goes to the earlier point.
+inline fn Candidates.measure(edit self, segments: Segments, points: Points, offset: Int) {
   for lane in 0..lanes {
-    point = trail[starts[lane] + offset]
-    (x[lane], y[lane]) = (point.x, point.y)
+    score = segments.in_lane(lane).score(points.in_lane(lane))
+    @offsets[lane] = if score > @scores[lane] { offset } else { @offsets[lane] }
+    @scores[lane] = higher(score, @scores[lane])
   }
-
-  Points { x, y }
 }
 
-// Returns `points_at` for `offset` and for the offset after it. Loading each pair as it lies in
-// memory, and then transposing, takes fewer instructions than two calls of that would.
+// Returns each stretch's point at `offset`, and its point after that. Each pair is loaded as it
+// lies in memory and then transposed, which takes the fewest instructions.
 inline fn pairs_at(trail: [Point], starts: [Int; lanes], offset: Int) -> [Points; 2] {
   var loaded = [[0.0; lanes]; 4], turned = [[0.0; lanes]; 4]
   for row in 0..4 {

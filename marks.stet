@@ -1,4 +1,4 @@
-// Records which points of a trail are kept, so that stretches can be finished in any order.
+// Records which points of a section are kept, so that its stretches can be finished in any order.
 
 import masks
 
@@ -11,29 +11,44 @@ pub const kept: Mark = 0xfffe
 // Marks are read this many at a time.
 const word = 64
 
-// Returns marks that drop every point of a trail.
-pub fn all_dropped(size: Size) -> List<Mark> { List.filled(size.round_up(word), dropped) }
-
-// Returns `item(index)` for each point that's kept, in order.
-pub simd fn collect<T>(marks: [Mark], item: fn(Size) -> T) -> List<T> {
-  var count = 0
-  for first in 0..marks.size by word { count += kept_bits(marks, first).count_ones() }
-
-  var items = List<T>()
-  items.reserve_exact(count)
-  for first in 0..marks.size by word {
-    var bits = kept_bits(marks, first)
-    while bits != 0 {
-      items.push(item(first + masks.first_set_bit(bits)))
-      bits = masks.clear_first_set_bit(bits)
+// For each byte, the positions of the bits that are set in it.
+const set_bits: List<[u8; 8]> = List.filled_by(256, byte => {
+  var positions = [u8(0); 8], count = 0
+  for bit in 0..8 {
+    if (byte >> bit) % 2 == 1 {
+      positions[count] = u8(bit)
+      count += 1
     }
   }
 
-  items
-}
+  positions
+})
 
-inline fn kept_bits(marks: [Mark], first: Size) -> u64 {
-  require first + word <= marks.size
+// Returns marks that drop every point of a section.
+pub fn all_dropped(size: Size) -> List<Mark> { List.filled(size.round_up(word), dropped) }
 
-  masks.bitmask_x64(bit => marks[first + bit] != dropped)
+// Returns the offsets of the points that are kept, in order. They're written over the marks.
+pub simd fn kept_offsets(take marks: List<Mark>) -> List<u16> {
+  require marks.size <= 1 << 15
+
+  var count: Size = 0, first: Size = 0
+  while first + word <= marks.size {
+    invariant count <= first
+
+    bits = masks.bitmask_x64(bit => marks[first + bit] != dropped)
+    for eighth in 0..8 {
+      byte = u8.wrap(bits >> (eighth * 8))
+      positions = set_bits[byte]
+      for slot in 0..8 {
+        marks[count + slot] = u16(first + eighth * 8) + positions[slot]
+      }
+
+      count += byte.count_ones()
+    }
+
+    first += word
+  }
+
+  marks.truncate(count)
+  marks
 }

@@ -11,6 +11,7 @@ import ./geometry { Point, Segment }
 import ./scale
 import ./rows { Row, higher, highest_in_every_lane, highest_of_each, lanes }
 import ./search { Candidates }
+import ./sharing
 
 const block = 16
 
@@ -24,39 +25,48 @@ const lookahead = 256
 // than 1e-14 of those, so a block is never skipped because of it.
 const margin = 1e-12
 
-// `scores` is scratch space for the knots' scores. The lists run at least a row past the last knot.
-pub type Outline { xs: List<F64>, ys: List<F64>, slacks: List<F64>, scores: List<F64> }
-  where ys.size == xs.size and slacks.size == xs.size and scores.size == xs.size
+type Group { xs: Row, ys: Row, slacks: Row }
+type NotOrdinary {}
+
+pub type Outline { groups: List<Group> }
 
 // Returns none unless the trail is ordinary, as scale.stet defines it.
-pub simd fn Outline.of(trail: [Point]) -> Outline? {
+pub fn Outline.of(trail: [Point]) -> Outline? {
   require trail.size > 0
 
-  groups = (trail.size - 1) / group
-  size = (groups + 3) * lanes
-  var outline = Outline {
-    xs: List.filled(size, 0.0),
-    ys: List.filled(size, 0.0),
-    slacks: List.filled(size, 0.0),
-    scores: List.filled(size, 0.0),
+  count = (trail.size - 1).ceil_div(block) / lanes + 1
+  zeros = [0.0; lanes]
+  var groups = List.filled(count, Group { xs: zeros, ys: zeros, slacks: zeros })
+  share = count.ceil_div(sharing.count(trail.size))
+  groups.parallel_chunks(
+    share,
+    (first, edit part) => outline_part(trail, first, edit part),
+  ) catch _ {
+    return none
   }
 
-  for number in 0..groups {
-    if not outline.add_group(number * lanes, trail[number * group..][..group + 1]) { return none }
-  }
-
-  // The last group is filled out by standing still at the finish.
-  finish = trail[trail.size - 1]
-  var rest = [finish; group + 1]
-  rest[..trail.size - groups * group].copy_from(trail[groups * group..])
-  if not outline.add_group(groups * lanes, rest) { return none }
-  (outline.xs[(groups + 1) * lanes], outline.ys[(groups + 1) * lanes]) = (finish.x, finish.y)
-  outline
+  Outline { groups }
 }
 
-// Returns whether the points are ordinary.
-simd fn Outline.add_group(edit self, first: Size, points: [Point]) -> Bool {
-  require points.size == group + 1, first + lanes <= @xs.size
+simd fn outline_part(trail: [Point], first: Size, edit groups: [Group]) {
+  require trail.size > 0
+
+  for number in 0..groups.size {
+    start = (first + number) * group
+    if start + group < trail.size {
+      groups[number] = Group.of(trail[start..][..group + 1])
+    } else {
+      // The last group is filled out by standing still at the finish.
+      rest = trail[min(start, trail.size)..]
+      var points = [trail[trail.size - 1]; group + 1]
+      points[..rest.size].copy_from(rest)
+      groups[number] = Group.of(points)
+    }
+  }
+}
+
+inline fn Group.of(points: [Point]) -> Group {
+  require points.size == group + 1
 
   // `higher` can lose a NaN, but `total` doesn't.
   var strays = [[0.0; lanes]; lanes], total = [0.0; lanes]
@@ -85,10 +95,8 @@ simd fn Outline.add_group(edit self, first: Size, points: [Point]) -> Bool {
     doubts |= if is_clear & is_bounded { 0 } else { u8(1) << lane }
   }
 
-  for lane in 0..lanes { @xs[first + lane] = xs[lane] }
-  for lane in 0..lanes { @ys[first + lane] = ys[lane] }
-  for lane in 0..lanes { @slacks[first + lane] = slacks[lane] }
-  doubts == 0 or scale.is_ordinary(points)
+  if doubts != 0 and not scale.is_ordinary(points) { fail NotOrdinary {} }
+  Group { xs, ys, slacks }
 }
 
 // Returns the squared distances of a block's points, in no special order, from where they'd be if
@@ -128,26 +136,32 @@ inline fn coordinate(point: Point, lane: Size) -> F64 {
 
 // Does the job of `search.split_point` for a stretch of the trail that was outlined.
 pub simd fn Outline.split_point(
-  edit self,
+  self,
   trail: [Point],
   start: Size,
   end: Size,
   tolerance: F64,
-) -> Size? {
-  require start + block < end < trail.size, end / block + lanes + 2 <= @xs.size
+  edit scores: List<F64>,
+) -> Int {
+  require start + block < end < trail.size
 
   segment = Segment.new(trail[start], trail[end])
   limit = segment.score_at(tolerance)
 
-  // The first knot and the last can lie outside the stretch.
-  first = start / block
-  last = (end + block - 1) / block
+  // Knots are counted from the first of these groups. Knots `first` and `last` can lie outside the
+  // stretch.
+  groups = @groups[start / group..(end + block - 1) / group + 1]
+  origin = start / group * group
+  first = (start - origin) / block
+  last = (end - origin + block - 1) / block
+  scores.grow_to(groups.size * lanes + 1, 0.0)
+  edit knot_scores = scores[..groups.size * lanes + 1]
   var highest = [limit; lanes]
-  for knot in first..=last by lanes {
+  for number, knots in groups {
     for lane in 0..lanes {
-      score = segment.score(Point { x: @xs[knot + lane], y: @ys[knot + lane] })
-      @scores[knot + lane] = score
-      is_inside = u64.wrap(knot - first - 1 + lane) < u64.wrap(last - first - 1)
+      score = segment.score(Point { x: knots.xs[lane], y: knots.ys[lane] })
+      knot_scores[number * lanes + lane] = score
+      is_inside = u64.wrap(number * lanes - first - 1 + lane) < u64.wrap(last - first - 1)
       highest[lane] = if is_inside { higher(score, highest[lane]) } else { highest[lane] }
     }
   }
@@ -156,28 +170,29 @@ pub simd fn Outline.split_point(
   length = segment.weight.sqrt()
   target = highest_in_every_lane(highest)[0].sqrt() * (1.0 - margin) - margin * segment.reach
 
-  var candidates = Candidates.new(limit)
-  for word in first..last by 64 {
+  var candidates = Candidates.new(start, limit), inside = u64.max_value() <<% first
+  for word in 0..last by 64 {
     var hopeful: u64 = 0
-    for knot in word..min(word + 64, last) by lanes {
+    for number in word / lanes..min(word / lanes + 8, groups.size) {
       var bits: u8 = 0
       for lane in 0..lanes {
-        needed = higher(target - @slacks[knot + lane] * length, 0.0)
-        score = higher(@scores[knot + lane], @scores[knot + lane + 1])
+        needed = higher(target - groups[number].slacks[lane] * length, 0.0)
+        score = higher(knot_scores[number * lanes + lane], knot_scores[number * lanes + lane + 1])
         bits |= if score >= needed * needed { u8(1) << lane } else { 0 }
       }
 
-      hopeful |= u64(bits) <<% (knot - word)
+      hopeful |= u64(bits) <<% (number * lanes - word)
     }
 
-    hopeful &= u64.max_value() >> max(64 - (last - word), 0)
+    hopeful &= inside & (u64.max_value() >> max(64 - (last - word), 0))
+    inside = u64.max_value()
     while hopeful != 0 {
-      row = min(max((word + masks.first_set_bit(hopeful)) * block, start + 1), end - block)
+      row = min(max(origin + (word + masks.first_set_bit(hopeful)) * block, start + 1), end - block)
       candidates.measure_row(trail, row, segment)
       candidates.measure_row(trail, row + lanes, segment)
       hopeful = masks.clear_first_set_bit(hopeful)
     }
   }
 
-  candidates.farthest_beyond(limit)
+  candidates.farthest()
 }

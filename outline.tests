@@ -11,12 +11,13 @@ test "a peak is found wherever it is in a block, and only inside the stretch" {
   peak = each(0..size)
   var trail = straight(size)
   trail[peak].y += 5.0
-  var outline = outline_of(trail)
+  outline = outline_of(trail)
+  var scores = List<F64>()
   for (start, end) in [(0, size - 1), (block, group), (block + 3, group + 7)] {
     if peak == start or peak == end { continue }
-    expected = if start < peak < end { some(peak) } else { none }
-    expect outline.split_point(trail, start, end, 4.999) == expected
-    expect outline.split_point(trail, start, end, 5.0) is none
+    expected = if start < peak < end { peak } else { start }
+    expect outline.split_point(trail, start, end, 4.999, edit scores) == expected
+    expect outline.split_point(trail, start, end, 5.0, edit scores) == start
   }
 }
 
@@ -28,8 +29,10 @@ test "rounding never hides the farthest point of a path beside the segment" (dx:
   reach = each(300.1, 1e9 / 7.0)
   trail[0] = Point { x: -reach * along.x, y: -reach * along.y + 0.3 }
   trail[199] = Point { x: reach * along.x, y: reach * along.y + 0.3 }
-  var outline = outline_of(trail)
-  expect outline.split_point(trail, 0, 199, 0.0) == search.split_point(trail, 0, 199, 0.0)
+  outline = outline_of(trail)
+  var scores = List<F64>()
+  expect outline.split_point(trail, 0, 199, 0.0, edit scores)
+    == search.split_point(trail, 0, 199, 0.0)
 }
 
 test "one coordinate that isn't ordinary is noticed, wherever it is" {

@@ -4,15 +4,14 @@
 import ./geometry { Point, Segment }
 import ./rows { Row, higher, highest_in_every_lane, lanes }
 
-// Returns the farthest point between `start` and `end`, or the earliest of several. Returns none if
-// they're all within the tolerance.
-pub simd fn split_point(trail: [Point], start: Size, end: Size, tolerance: F64) -> Size? {
+// Returns the farthest point between `start` and `end`, or the earliest of several. Returns `start`
+// if they're all within the tolerance, so that a caller can do without a branch.
+pub simd fn split_point(trail: [Point], start: Size, end: Size, tolerance: F64) -> Int {
   require start < end < trail.size
-  tested claim if result is some(split) { start < split < end }
+  tested claim start <= result < end
 
   segment = Segment.new(trail[start], trail[end])
-  limit = segment.score_at(tolerance)
-  var candidates = Candidates.new(limit)
+  var candidates = Candidates.new(start, segment.score_at(tolerance))
 
   if end - start > lanes {
     // The last row is moved back to fit. Measuring a point twice does no harm.
@@ -30,14 +29,17 @@ pub simd fn split_point(trail: [Point], start: Size, end: Size, tolerance: F64) 
     }
   }
 
-  candidates.farthest_beyond(limit)
+  candidates.farthest()
 }
 
 // Each lane's highest score so far, and the start of the row that had it.
 pub type Candidates { scores: Row, rows: [Int; lanes] }
 
-pub inline fn Candidates.new(limit: F64) -> Candidates {
-  Candidates { scores: [limit; lanes], rows: [0; lanes] }
+// Every lane begins with `start` as its candidate, which only a score over `limit` replaces.
+pub inline fn Candidates.new(start: Size, limit: F64) -> Candidates {
+  var rows = [0; lanes]
+  for lane in 0..lanes { rows[lane] = start - lane }
+  Candidates { scores: [limit; lanes], rows }
 }
 
 pub inline fn Candidates.measure_row(edit self, trail: [Point], row: Size, segment: Segment) {
@@ -53,13 +55,13 @@ inline fn Candidates.offer(edit self, lane: Size, row: Size, score: F64) {
 }
 
 // A later lane can hold an earlier point, so a tie between lanes is settled by index.
-pub inline fn Candidates.farthest_beyond(self, limit: F64) -> Size? {
+pub inline fn Candidates.farthest(self) -> Int {
   highest = highest_in_every_lane(@scores)
   var earliest = Int.max_value()
   for lane in 0..lanes {
     index = @rows[lane] + lane
-    earliest = min(earliest, if @scores[lane] == highest[lane] { index } else { Int.max_value() })
+    earliest = min(earliest, if @scores[lane] < highest[lane] { Int.max_value() } else { index })
   }
 
-  if highest[0] > limit { earliest } else { none }
+  earliest
 }

@@ -31,7 +31,7 @@ test "the points outside a stretch aren't measured" {
   size = 4 * lanes
   for start in 1..size {
     for end in start + 1..size {
-      expect split_point(with_peaks(size, [start - 1, end + 1]), start, end, 0.0) is none
+      expect split_point(with_peaks(size, [start - 1, end + 1]), start, end, 0.0) == start
     }
   }
 }

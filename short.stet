@@ -10,18 +10,11 @@ import ./batch
 import ./geometry { Point }
 import ./marks { Mark }
 import ./rows { lanes }
-import ./search
-
-// The longest span that's queued.
-pub const max_span = 128
-
-type Span = Int where 0 <= it <= max_span
-
-// The most steps in a section. Its indices have to fit in a mark.
-pub const max_section = 16_384
 
 // Longer stretches fill a row well enough by themselves.
-const max_batched_span = 33
+pub const max_span = 32
+
+type Span = Int where 2 <= it <= max_span
 
 // For each span, a linked list of the stretches that wait to be searched. A stretch is known by its
 // start, whose mark is the link, so queuing a stretch also keeps that point. `marks.kept` ends a
@@ -35,60 +28,71 @@ pub inline fn Queues.add(edit self, edit links: [Mark], start: Int, span: Int) {
   @firsts[span] = Mark(start)
 }
 
+// Returns the span of what comes after a split. An offset of 0 means that there's no split, and
+// then both parts have a span of 0. Queuing those is quicker than a branch that can't be predicted.
+pub inline fn rest(span: Int, offset: Int) -> Int { (span - offset) * Int(offset != 0) }
+
 // Marks the points that are kept in the queued stretches. `links` leaves out the section's last
 // point, which starts the next section.
 pub simd fn Queues.finish(edit self, section: [Point], edit links: [Mark], tolerance: F64) {
-  require section.size == links.size + 1, links.size <= max_section
+  require section.size == links.size + 1, links.size < marks.kept
 
-  for span in reverse 2..=min(max_span, links.size) {
-    if @firsts[span] == marks.kept { continue }
-    if span <= max_batched_span { @split_batches(section, edit links, span, tolerance) }
-
-    var next = Int(replace(edit @firsts[span], marks.kept))
-    while next + span < section.size {
-      start = next
-      next = links[start]
-      split = search.split_point(section, start, start + span, tolerance) else start
-      @add_halves(edit links, start, span, split - start)
+  var found = Found {}
+  for span in reverse 2..=max_span {
+    while @firsts[span] != marks.kept {
+      count = found.search(section, links, edit @firsts[span], span, tolerance)
+      for at in 0..count {
+        (start, offset) = (Int(found.starts[at]), Int(found.offsets[at]))
+        if span == 2 {
+          links[start + offset] = marks.kept
+        } else {
+          @add(edit links, start, offset)
+          @add(edit links, start + offset, rest(span, offset))
+        }
+      }
     }
   }
 }
 
-// Searches full batches from the front of a queue, and leaves the few stretches that are over.
-simd fn Queues.split_batches(
+// Many batches are searched before any is split, so that the processor can overlap the searches.
+const max_found = 16 * lanes
+
+type Found { starts: [u16; max_found] = [0; max_found], offsets: [u8; max_found] = [0; max_found] }
+
+// Takes stretches from the list that begins at `first`, and searches them. Returns how many.
+simd fn Found.search(
   edit self,
   section: [Point],
-  edit links: [Mark],
+  links: [Mark],
+  edit first: Mark,
   span: Span,
   tolerance: F64,
-) {
-  require section.size == links.size + 1, links.size <= max_section, span >= 2
+) -> Size {
+  require section.size == links.size + 1
 
   hint.no_inline()
 
+  // The end of a list is past every start.
   last_start = links.size - span
-  var next = Int(@firsts[span])
-  loop {
-    var starts = [0; lanes]
-    @firsts[span] = Mark(next)
+  var next = Int(first), count: Size = 0
+  while count + lanes <= max_found and next <= last_start {
+    // If the list runs out, the spare lanes search its last stretch again.
+    var starts = [0; lanes], start = next
+    at = count
     for lane in 0..lanes {
-      if next > last_start { return }
-      starts[lane] = next
-      next = links[next]
+      if next <= last_start {
+        (start, next) = (next, links[next])
+        count += 1
+      }
+
+      starts[lane] = start
+      @starts[at + lane] = u16(start)
     }
 
     offsets = batch.split_offsets(section, starts, span, tolerance)
-    if span == 2 {
-      for lane in 0..lanes { links[starts[lane] + offsets[lane]] = marks.kept }
-    } else {
-      for lane in 0..lanes { @add_halves(edit links, starts[lane], span, offsets[lane]) }
-    }
+    for lane in 0..lanes { @offsets[at + lane] = u8(offsets[lane]) }
   }
-}
 
-// An offset of 0 means that the stretch isn't split. Its halves then go in the list for span 0,
-// which is quicker than a branch that can't be predicted.
-inline fn Queues.add_halves(edit self, edit links: [Mark], start: Int, span: Int, offset: Int) {
-  @add(edit links, start, offset)
-  @add(edit links, start + offset, (span - offset) * Int(offset != 0))
+  first = Mark(next)
+  count
 }

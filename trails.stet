@@ -9,11 +9,13 @@ pub module
 must not panic
 
 import ./geometry
-import ./marks { Mark }
 import ./outline { Outline }
 import ./scale
-import ./search
-import ./short
+import ./sections
+import ./stepwise
+
+// A smaller trail is done sooner than its outline and queues could be set up.
+const min_outlined = 128
 
 // A recorded position in flat map coordinates, as in `Point { x: 12.5, y: -3.0 }`.
 pub type Point = geometry.Point
@@ -41,7 +43,7 @@ pub fn simplify(trail: [Point], tolerance: F64) -> List<Point> fails Problem {
       and identical(result[result.size - 1], trail[trail.size - 1])
   }
 
-  marks.collect(marked(trail, tolerance), index => trail[index])
+  slim(trail, tolerance, index => trail[index])
 }
 
 // Returns the indices of the points that `simplify` keeps, in rising order. Use it to carry times,
@@ -58,66 +60,22 @@ pub fn kept_indices(trail: [Point], tolerance: F64) -> List<Size> fails Problem 
 
   claim terminates
 
-  marks.collect(marked(trail, tolerance), index => index)
+  slim(trail, tolerance, index => index)
 }
 
-fn marked(trail: [Point], tolerance: F64) -> List<Mark> fails Problem {
+// Returns `item(index)` for each point that's kept, in order.
+fn slim<T: Owned>(trail: [Point], tolerance: F64, item: fn(Size) -> T) -> List<T> fails Problem {
   if tolerance.is_nan() or tolerance < 0.0 { fail :bad_tolerance }
-  var outline = if trail.size > short.max_span + 1 { Outline.of(trail) } else { none }
-  is_ordinary = outline is not none or scale.is_ordinary(trail)
+  if trail.size >= min_outlined and Outline.of(trail) is some(outline) {
+    return sections.slim(trail, outline, tolerance, item)
+  }
+
+  is_ordinary = scale.is_ordinary(trail)
   if not is_ordinary and trail.find_where(point => not point.is_finite()) is some(index) {
     fail :not_finite(index)
   }
 
-  var marked = marks.all_dropped(trail.size)
-  if trail.size > 0 { marked[trail.size - 1] = marks.kept }
-  if trail.size <= 1 { return marked }
-
-  // The trail is settled up to `start`, and `ends` has the end of each unfinished stretch after it,
-  // with the nearest on top. Recursion could go as deep as the trail is long, and run out of stack.
-  var ends: List<Size> = [trail.size - 1], start: Size = 0
-  var queues = short.Queues.new(), section: Size = 0
-  while ends.last() is some(end) {
-    if is_ordinary and end - start <= short.max_span {
-      if end - section > short.max_section {
-        last = min(start, section + short.max_section)
-        queues.finish(trail[section..last + 1], edit marked[section..last], tolerance)
-        section = start
-      }
-
-      queues.add(edit marked[section..], start - section, end - start)
-    } else {
-      farthest = if edit outline is some(known) {
-        known.split_point(trail, start, end, tolerance)
-      } else {
-        rescaled_split_point(trail, start, end, tolerance)
-      }
-
-      if farthest is some(split) {
-        ends.push(split)
-        continue
-      }
-
-      marked[start] = marks.kept
-    }
-
-    start = end
-    _ = ends.pop()
-  }
-
-  last = min(start, section + short.max_section)
-  queues.finish(trail[section..last + 1], edit marked[section..last], tolerance)
-  marked
-}
-
-// Does the job of `search.split_point` for a trail with extreme coordinates. Each stretch gets its
-// own scale, so that one absurd position doesn't cost the rest of the walk its precision.
-fn rescaled_split_point(trail: [Point], start: Size, end: Size, tolerance: F64) -> Size? {
-  require start < end < trail.size
-  tested claim if result is some(split) { start < split < end }
-
-  (stretch, scaled_tolerance) = scale.rescaled(trail[start..end + 1], tolerance)
-  start + try search.split_point(stretch, 0, end - start, scaled_tolerance)
+  stepwise.kept_indices(trail, is_ordinary, tolerance).map(item)
 }
 
 spec fn is_acceptable(trail: [Point], tolerance: F64) -> Bool {

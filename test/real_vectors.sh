@@ -1,12 +1,12 @@
 #!/bin/sh
-# The other tests run vector code a lane at a time. This compares optimized builds with the plain
-# version at full size, on the widest vectors that the processor has, and again without AVX-512.
+# The other tests run vector code a lane at a time, on one core. This compares optimized builds with
+# the plain version at full size, on the widest vectors that there are, and again without AVX-512.
 set -e
 
 built=$(mktemp -d)
 trap 'rm -rf "$built"' EXIT
 
-for program in thousand_walks hard_trails; do
+for program in thousand_walks hard_trails same_as_plain; do
   for flag in "" --no-avx512; do
     stet build "bench/$program.stet" $flag --quiet -o "$built/$program"
     echo "$program $flag"

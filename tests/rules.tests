@@ -2,11 +2,13 @@
 
 import trails { Point }
 import ./exact
+import ./oddities
 import ./plain
 import ./recordings
 import ./walks
 
 type WalkSize = Int where 0 <= it <= 200
+type OddSize = Int where 0 <= it <= 2_500
 type Cell = Int where -3 <= it <= 3
 
 fn expect_safe(trail: [Point], tolerance: F64) {
@@ -55,8 +57,32 @@ test "recorded walks keep the same points as the plain version" {
   for tolerance in [1.0, 5.0, 25.0] { expect_plain(trail, tolerance) }
 }
 
-test "a walk of several sections keeps the same points as the plain version" {
-  expect_plain(recordings.recorded(:ramble, 40_000, 2), each(1.0, 25.0))
+test "odd trails keep the same points as the plain version" (seed: Int, size: OddSize) {
+  (trail, tolerance) = oddities.made_up(size, seed)
+  expect_plain(trail, tolerance)
+}
+
+test "a trail keeps the same points on either side of the sizes at which the method changes" {
+  trail = recordings.recorded(:ramble, each(127, 128, 129, 130, 241, 242, 2_047, 2_048, 2_049), 2)
+  expect_plain(trail, each(1.0, 5.0, F64.infinity()))
+}
+
+test "a walk of more than four sections keeps the same points as the plain version" {
+  expect_plain(recordings.recorded(:ramble, 66_000, 2), 5.0)
+}
+
+test "a straight stretch can be longer than any section" {
+  var trail = List.filled_by(70_000, index => Point { x: F64(index), y: 7.0 })
+  trail[each(1, 69_998)].y = 1_000.0
+  expect_plain(trail, 1.0)
+}
+
+test "a position that isn't finite is refused, whichever section it's in" {
+  var trail = recordings.recorded(:ramble, 3_000, 2)
+  index = each(0, 767, 768, 1_501, 2_998, 2_999)
+  trail[2_999].y = F64.infinity()
+  trail[index].x = F64.nan()
+  expect trails.kept_indices(trail, 1.0) fails :not_finite(found) and found == index
 }
 
 test "the unit of measure doesn't change what's kept" {

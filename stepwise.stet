@@ -1,0 +1,44 @@
+// Slims a trail one stretch at a time. That's quickest for a small trail, and it's the only way for
+// one whose stretches have to be rescaled.
+
+import ./geometry { Point }
+import ./scale
+import ./search
+
+// Returns the indices of the points that are kept. The coordinates have to be finite.
+pub fn kept_indices(trail: [Point], is_ordinary: Bool, tolerance: F64) -> List<Size> {
+  if trail.size <= 2 { return List.filled_by(trail.size, index => index) }
+
+  // The trail is settled up to `start`, and `ends` has the end of each unfinished stretch after it,
+  // with the nearest on top. Recursion could go as deep as the trail is long, and run out of stack.
+  var kept: List<Size> = [0], ends: List<Size> = [trail.size - 1], start: Size = 0
+  while ends.last() is some(end) {
+    split = if end - start == 1 {
+      start
+    } else if is_ordinary {
+      search.split_point(trail, start, end, tolerance)
+    } else {
+      rescaled_split_point(trail, start, end, tolerance)
+    }
+
+    if split > start {
+      ends.push(split)
+    } else {
+      kept.push(end)
+      start = end
+      _ = ends.pop()
+    }
+  }
+
+  kept
+}
+
+// Does the job of `search.split_point` for a trail with extreme coordinates. Each stretch gets its
+// own scale, so that one absurd position doesn't cost the rest of the walk its precision.
+fn rescaled_split_point(trail: [Point], start: Size, end: Size, tolerance: F64) -> Int {
+  require start < end < trail.size
+  tested claim start <= result < end
+
+  (stretch, scaled_tolerance) = scale.rescaled(trail[start..end + 1], tolerance)
+  start + search.split_point(stretch, 0, end - start, scaled_tolerance)
+}
