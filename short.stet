@@ -12,7 +12,7 @@ import ./marks { Mark }
 import ./rows { lanes }
 
 // Longer stretches fill a row well enough by themselves.
-pub const max_span = 32
+pub const max_span = 24
 
 type Span = Int where 2 <= it <= max_span
 
