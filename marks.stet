@@ -25,7 +25,13 @@ const set_bits: List<[u8; 8]> = List.filled_by(256, byte => {
 })
 
 // Returns marks that drop every point of a section.
-pub fn all_dropped(size: Size) -> List<Mark> { List.filled(size.round_up(word), dropped) }
+pub fn all_dropped(size: Size) -> List<Mark> {
+  // Each thread caches freed blocks of each size, so a few sizes waste less memory than many.
+  var marks = List<Mark>()
+  marks.reserve_exact(1 << u64(size + word - 1).bit_width())
+  marks.grow_to(size.round_up(word), dropped)
+  marks
+}
 
 // Returns the offsets of the points that are kept, in order. They're written over the marks.
 pub simd fn kept_offsets(take marks: List<Mark>) -> List<u16> {
