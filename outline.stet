@@ -8,8 +8,8 @@
 
 import masks
 import ./geometry { Point, Segment }
-import ./scale
 import ./rows { Row, higher, highest_in_every_lane, highest_of_each, lanes }
+import ./scale
 import ./search { Candidates }
 import ./sharing
 
@@ -18,16 +18,19 @@ const block = 16
 // A row's worth of blocks is outlined at a time.
 const group = lanes * block
 
-// How many points ahead the trail is fetched from memory while it's outlined.
+// How many points ahead the trail is fetched while it's outlined, four to a cache line.
 const lookahead = 256
 
 // Bounds are loosened by this share of the lengths that they come from. Rounding moves them by less
 // than 1e-14 of those, so a block is never skipped because of it.
 const margin = 1e-12
 
+// The knot that starts each of a group's blocks, and each block's slack.
 type Group { xs: Row, ys: Row, slacks: Row }
+
 type NotOrdinary {}
 
+// The groups go on until there's a knot at or past the trail's last point.
 pub type Outline { groups: List<Group> }
 
 // Returns none unless the trail is ordinary, as scale.stet defines it.
@@ -38,17 +41,16 @@ pub fn Outline.of(trail: [Point]) -> Outline? {
   zeros = [0.0; lanes]
   var groups = List.filled(count, Group { xs: zeros, ys: zeros, slacks: zeros })
   share = count.ceil_div(sharing.count(trail.size))
-  groups.parallel_chunks(
-    share,
-    (first, edit part) => outline_part(trail, first, edit part),
-  ) catch _ {
+  groups.parallel_chunks(share, (first, edit part) => fill(edit part, first, trail)) catch _ {
     return none
   }
 
   Outline { groups }
 }
 
-simd fn outline_part(trail: [Point], first: Size, edit groups: [Group]) {
+// Works out the trail's groups from number `first` on, or fails if any has a coordinate that isn't
+// ordinary.
+simd fn fill(edit groups: [Group], first: Size, trail: [Point]) {
   require trail.size > 0
 
   for number in 0..groups.size {
@@ -65,13 +67,14 @@ simd fn outline_part(trail: [Point], first: Size, edit groups: [Group]) {
   }
 }
 
+// The points end with the next group's first knot.
 inline fn Group.of(points: [Point]) -> Group {
   require points.size == group + 1
 
   // `higher` can lose a NaN, but `total` doesn't.
   var strays = [[0.0; lanes]; lanes], total = [0.0; lanes]
   for number in 0..lanes {
-    for line in 0..block / 4 { points.prefetch(lookahead + number * block + line * 4) }
+    for at in 0..block by 4 { points.prefetch(lookahead + number * block + at) }
     [near, far] = squared_strays(points, number * block)
     for lane in 0..lanes {
       strays[number][lane] = higher(near[lane], far[lane])
@@ -134,59 +137,52 @@ inline fn coordinate(point: Point, lane: Size) -> F64 {
   if lane % 2 == 0 { point.x } else { point.y }
 }
 
-// Does the job of `search.split_point` for a stretch of the trail that was outlined.
+// Does the job of `search.split_point` for a stretch of the trail that was outlined. `scratch` only
+// saves allocating a list for each search.
 pub simd fn Outline.split_point(
   self,
   trail: [Point],
   start: Size,
   end: Size,
   tolerance: F64,
-  edit scores: List<F64>,
+  edit scratch: List<F64>,
 ) -> Int {
   require start + block < end < trail.size
 
   segment = Segment.new(trail[start], trail[end])
   limit = segment.score_at(tolerance)
 
-  // Knots are counted from the first of these groups. Knots `first` and `last` can lie outside the
-  // stretch.
-  groups = @groups[start / group..(end + block - 1) / group + 1]
+  // Knots and blocks are counted from `origin`. The stretch lies between knots `first` and `last`.
   origin = start / group * group
   first = (start - origin) / block
   last = (end - origin + block - 1) / block
-  scores.grow_to(groups.size * lanes + 1, 0.0)
-  edit knot_scores = scores[..groups.size * lanes + 1]
+  groups = @groups[start / group..][..last / lanes + 1]
+  scratch.grow_to(groups.size * lanes + 1, 0.0)
+  edit scores = scratch[..groups.size * lanes + 1]
+
   var highest = [limit; lanes]
   for number, knots in groups {
     for lane in 0..lanes {
+      knot = number * lanes + lane
       score = segment.score(Point { x: knots.xs[lane], y: knots.ys[lane] })
-      knot_scores[number * lanes + lane] = score
-      is_inside = u64.wrap(number * lanes - first - 1 + lane) < u64.wrap(last - first - 1)
+      scores[knot] = score
+      is_inside = (first < knot) & (knot < last)
       highest[lane] = if is_inside { higher(score, highest[lane]) } else { highest[lane] }
     }
   }
 
-  // The root of a score is a distance times `length`.
-  length = segment.weight.sqrt()
-  target = highest_in_every_lane(highest)[0].sqrt() * (1.0 - margin) - margin * segment.reach
-
-  var candidates = Candidates.new(start, limit), inside = u64.max_value() <<% first
+  target = Target.new(segment, highest_in_every_lane(highest)[0])
+  var candidates = Candidates.new(start, limit)
   for word in 0..last by 64 {
     var hopeful: u64 = 0
-    for number in word / lanes..min(word / lanes + 8, groups.size) {
-      var bits: u8 = 0
-      for lane in 0..lanes {
-        needed = higher(target - groups[number].slacks[lane] * length, 0.0)
-        score = higher(knot_scores[number * lanes + lane], knot_scores[number * lanes + lane + 1])
-        bits |= if score >= needed * needed { u8(1) << lane } else { 0 }
-      }
-
-      hopeful |= u64(bits) <<% (number * lanes - word)
+    for number in word / lanes..min((word + 64) / lanes, groups.size) {
+      bits = target.hopeful_blocks(groups[number].slacks, scores[number * lanes..][..lanes + 1])
+      hopeful |= u64(bits) << (number * lanes - word)
     }
 
-    hopeful &= inside & (u64.max_value() >> max(64 - (last - word), 0))
-    inside = u64.max_value()
+    hopeful &= bits_from(first - word) & ~bits_from(last - word)
     while hopeful != 0 {
+      // A block at either end is moved to fit. Measuring a point twice does no harm.
       row = min(max(origin + (word + masks.first_set_bit(hopeful)) * block, start + 1), end - block)
       candidates.measure_row(trail, row, segment)
       candidates.measure_row(trail, row + lanes, segment)
@@ -195,4 +191,32 @@ pub simd fn Outline.split_point(
   }
 
   candidates.farthest()
+}
+
+// Returns a word whose bits are set from `position` up.
+inline fn bits_from(position: Int) -> u64 {
+  if position >= 64 { 0 } else { u64.max_value() <<% max(position, 0) }
+}
+
+// The square root of the score that a point has to reach to matter. Such a root is a distance times
+// `length`.
+type Target { root: F64, length: F64 }
+
+inline fn Target.new(segment: Segment, score: F64) -> Target {
+  root = score.sqrt() * (1.0 - margin) - margin * segment.reach
+  Target { root, length: segment.weight.sqrt() }
+}
+
+// Returns a bit for each of a group's blocks that could reach the target, given its knots' scores.
+inline fn Target.hopeful_blocks(self, slacks: Row, scores: [F64]) -> u8 {
+  require scores.size == lanes + 1
+
+  var bits: u8 = 0
+  for lane in 0..lanes {
+    needed = higher(@root - slacks[lane] * @length, 0.0)
+    is_hopeful = higher(scores[lane], scores[lane + 1]) >= needed * needed
+    bits |= if is_hopeful { u8(1) << lane } else { 0 }
+  }
+
+  bits
 }

@@ -12,12 +12,12 @@ test "a peak is found wherever it is in a block, and only inside the stretch" {
   var trail = straight(size)
   trail[peak].y += 5.0
   outline = outline_of(trail)
-  var scores = List<F64>()
+  var scratch = List<F64>()
   for (start, end) in [(0, size - 1), (block, group), (block + 3, group + 7)] {
     if peak == start or peak == end { continue }
     expected = if start < peak < end { peak } else { start }
-    expect outline.split_point(trail, start, end, 4.999, edit scores) == expected
-    expect outline.split_point(trail, start, end, 5.0, edit scores) == start
+    expect outline.split_point(trail, start, end, 4.999, edit scratch) == expected
+    expect outline.split_point(trail, start, end, 5.0, edit scratch) == start
   }
 }
 
@@ -30,8 +30,8 @@ test "rounding never hides the farthest point of a path beside the segment" (dx:
   trail[0] = Point { x: -reach * along.x, y: -reach * along.y + 0.3 }
   trail[199] = Point { x: reach * along.x, y: reach * along.y + 0.3 }
   outline = outline_of(trail)
-  var scores = List<F64>()
-  expect outline.split_point(trail, 0, 199, 0.0, edit scores)
+  var scratch = List<F64>()
+  expect outline.split_point(trail, 0, 199, 0.0, edit scratch)
     == search.split_point(trail, 0, 199, 0.0)
 }
 

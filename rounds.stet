@@ -29,14 +29,14 @@ pub simd fn kept_offsets(
     from = end
   }
 
-  var round = copy work.waiting, scores = List<F64>()
+  var round = copy work.waiting, scratch = List<F64>()
   while work.waiting_count > 0 {
     swap(edit round, edit work.waiting)
     edit stretches = round[..replace(edit work.waiting_count, 0)]
     for edit stretch in stretches {
       first = start + stretch.start
       split = if stretch.span > max_direct_span {
-        outline.split_point(trail, first, first + stretch.span, tolerance, edit scores)
+        outline.split_point(trail, first, first + stretch.span, tolerance, edit scratch)
       } else {
         search.split_point(trail, first, first + stretch.span, tolerance)
       }

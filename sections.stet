@@ -37,7 +37,7 @@ fn cut(trail: [Point], outline: Outline, tolerance: F64) -> List<Section> {
 
   // The trail is cut up to `start`, and `ends` has the end of each stretch after it, with the
   // nearest on top.
-  var sections = List<Section>(), section = Section { start: 0 }, scores = List<F64>()
+  var sections = List<Section>(), section = Section { start: 0 }, scratch = List<F64>()
   var ends: List<Size> = [trail.size - 1], start: Size = 0
   while ends.last() is some(end) {
     goal = (section.start + leeway + 1).round_up(share)
@@ -47,7 +47,7 @@ fn cut(trail: [Point], outline: Outline, tolerance: F64) -> List<Section> {
       sections.push(replace(edit section, Section { start }))
       continue
     } else {
-      split = outline.split_point(trail, start, end, tolerance, edit scores)
+      split = outline.split_point(trail, start, end, tolerance, edit scratch)
       if split > start {
         ends.push(split)
         continue
