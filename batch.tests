@@ -1,5 +1,3 @@
-import arrays
-
 // Returns a straight trail along the x axis, except that each of `peaks` is 5 away from it.
 fn with_peaks(size: Size, peaks: [Size]) -> List<Point> {
   List.filled_by(size, index => Point {
@@ -10,7 +8,7 @@ fn with_peaks(size: Size, peaks: [Size]) -> List<Point> {
 
 test "the earlier of two equal peaks wins, and only in its own stretch" {
   span = each(2..=9)
-  starts = arrays.map([0, 1, 2, 3, 4, 5, 6, 7], lane => lane * span)
+  starts = [0, span, 2 * span, 3 * span, 4 * span, 5 * span, 6 * span, 7 * span]
   for lane, start in starts {
     for first in 1..span {
       for second in first..span {

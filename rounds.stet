@@ -13,7 +13,7 @@ const max_direct_span = 160
 
 // Returns how far each point that's kept is from `start`, in order, leaving out the section's last
 // point. The section's stretches run from `start` to each of `ends` in turn.
-pub simd fn kept_offsets(
+pub fn kept_offsets(
   trail: [Point],
   outline: Outline,
   start: Size,

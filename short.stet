@@ -5,7 +5,6 @@
 // So they're queued by span, which is how many steps they cover, and searched several at a time.
 // A split only makes shorter stretches, so one pass from the longest span down finishes them all.
 
-import hint
 import ./batch
 import ./geometry { Point }
 import ./marks { Mark }
@@ -34,7 +33,7 @@ pub inline fn rest(span: Int, offset: Int) -> Int { (span - offset) * Int(offset
 
 // Marks the points that are kept in the queued stretches. `links` leaves out the section's last
 // point, which starts the next section.
-pub simd fn Queues.finish(edit self, section: [Point], edit links: [Mark], tolerance: F64) {
+pub fn Queues.finish(edit self, section: [Point], edit links: [Mark], tolerance: F64) {
   require section.size == links.size + 1, links.size < marks.kept
 
   var found = Found {}
@@ -70,8 +69,6 @@ simd fn Found.search(
 ) -> Size {
   require section.size == links.size + 1
 
-  hint.no_inline()
-
   // The end of a list is past every start.
   last_start = links.size - span
   var next = Int(first), count: Size = 0
@@ -80,6 +77,10 @@ simd fn Found.search(
     var starts = [0; lanes], start = next
     at = count
     for lane in 0..lanes {
+      // These keep the batch's loads free of guards, which would double its time.
+      invariant 0 <= start <= last_start and 0 <= next
+      invariant every earlier in 0..lane { 0 <= starts[earlier] <= last_start }
+
       if next <= last_start {
         (start, next) = (next, links[next])
         count += 1

@@ -6,8 +6,6 @@
 
 pub module
 
-must not panic
-
 import ./geometry
 import ./outline { Outline }
 import ./scale
@@ -36,6 +34,8 @@ Problem is Shown {
 // Returns the points that keep the trail's shape, in order, always with its start and finish. Each
 // dropped point is within `tolerance` of the segment that replaces it, allowing for float rounding.
 pub fn simplify(trail: [Point], tolerance: F64) -> List<Point> fails Problem {
+  claim if is_acceptable(trail, tolerance) { succeeds }
+  claim if not (tolerance >= 0.0) { fails }
   tested claim fails == not is_acceptable(trail, tolerance)
   tested claim if succeeds and trail.size > 0 {
     result.size > 0
@@ -43,12 +43,16 @@ pub fn simplify(trail: [Point], tolerance: F64) -> List<Point> fails Problem {
       and identical(result[result.size - 1], trail[trail.size - 1])
   }
 
+  tested claim never panics
+
   slim(trail, tolerance, index => trail[index])
 }
 
 // Returns the indices of the points that `simplify` keeps, in rising order. Use it to carry times,
 // heights or other readings over to the slim trail.
 pub fn kept_indices(trail: [Point], tolerance: F64) -> List<Size> fails Problem {
+  claim if is_acceptable(trail, tolerance) { succeeds }
+  claim if not (tolerance >= 0.0) { fails }
   tested claim fails == not is_acceptable(trail, tolerance)
   tested claim if succeeds and trail.size > 0 {
     result.first() == 0 and result.last() == trail.size - 1
@@ -58,7 +62,7 @@ pub fn kept_indices(trail: [Point], tolerance: F64) -> List<Size> fails Problem 
     is_rising(result) and every index in result { index < trail.size }
   }
 
-  claim terminates
+  tested claim never panics
 
   slim(trail, tolerance, index => index)
 }

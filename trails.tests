@@ -40,6 +40,24 @@ test "a tie goes to the earlier point, even on a slope" {
   expect kept_indices(trail_of([(0, 0), (7, 13), (14, 16), (21, 9)]), 5.0) == [0, 1, 3]
 }
 
+// The calls' claims are only checked on this file's tests, so this takes them through every method.
+test "a long trail keeps its ends, and the points at its indices" {
+  wobble = each(0, 3)
+  trail = trail_of(List.filled_by(each(300, 2_100), index => {
+    (index, (index % 700 - 350).abs() * Int(index < 1_000) + index * index % 7 * wobble)
+  }))
+
+  kept = kept_indices(trail, 1.0)
+  expect kept.first() == 0 and kept.last() == trail.size - 1
+  expect simplify(trail, 1.0) == kept.map(index => trail[index])
+}
+
+test "ends that are too far apart to subtract are kept" {
+  trail = [-1.0, 0.0, 1.0].map(side => Point { x: side * F64.max_value(), y: 0.0 })
+  expect kept_indices(trail, 1.0) == [0, 2]
+  expect simplify(trail, 1.0) == [trail[0], trail[2]]
+}
+
 test "the first position that isn't finite is refused" {
   bad = each(F64.nan(), F64.infinity(), -F64.infinity())
   var trail = List.filled(20, Point { x: 1.0, y: 2.0 })

@@ -57,9 +57,10 @@ test "recorded walks keep the same points as the plain version" {
   for tolerance in [1.0, 5.0, 25.0] { expect_plain(trail, tolerance) }
 }
 
-test "odd trails keep the same points as the plain version" (seed: Int, size: OddSize) {
+test "odd trails keep the rules" (seed: Int, size: OddSize) {
   (trail, tolerance) = oddities.made_up(size, seed)
   expect_plain(trail, tolerance)
+  expect_safe(trail, tolerance)
 }
 
 test "a trail keeps the same points on either side of the sizes at which the method changes" {
@@ -75,6 +76,14 @@ test "a straight stretch can be longer than any section" {
   var trail = List.filled_by(70_000, index => Point { x: F64(index), y: 7.0 })
   trail[each(1, 69_998)].y = 1_000.0
   expect_plain(trail, 1.0)
+}
+
+test "a call ends even if every split peels off just one point" {
+  growth = each(0, 1)
+  zigzag =
+    List.filled_by(600, index => Point { x: F64(index), y: F64(index % 2 * (10 + growth * index)) })
+
+  expect trails.kept_indices(zigzag, 0.5).size == zigzag.size
 }
 
 test "a position that isn't finite is refused, whichever section it's in" {
