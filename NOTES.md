@@ -6,12 +6,19 @@
   squared length. That needs no division, so on a grid of modest whole numbers a tie is a true tie.
 - **Is a point exactly at the tolerance "within" it?** Taken as yes, so it's dropped, unless
   rounding tips it over. A tolerance of 0 still drops points that lie on the segment.
+- **How many lanes does the spec's search need?** A stretch of over 24 steps gets a whole row of
+  eight. In a long trail, a shorter one gets two, so that eight stretches share two rows. Either way
+  each lane remembers its own farthest, and they're compared at the end. A long search also skips
+  the points that it can show aren't the farthest.
+- **May a call use other cores?** Taken as yes, since the ticket puts time first. It doubles the
+  speed on four cores, for more processor time and a few MB.
 
 ## Rules that must always hold
 1. My trail still starts and finishes where I did, even on a loop that ends where it began.
 2. No dropped point is farther than my tolerance from the segment that replaces it, allowing for
    float rounding.
 3. I get exactly the points that measuring one by one would keep, and a tie goes to the earlier point.
+   That holds on any processor, and any number of cores.
 4. The slim trail has only points that I recorded, in the order that I walked them, and none twice.
 5. A broken position or tolerance is refused, and never gives a wrong trail or a crash.
 6. A thousand walks of about ten thousand points each take seconds at most.

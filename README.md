@@ -31,18 +31,42 @@ fn main() {
 demo/main.stet slims a walk around a lake: `stet build demo/main.stet -o tmp/demo && tmp/demo`.
 
 ## Speed
-On one core of a Xeon, a thousand made-up walks of about ten thousand points take about a tenth of a second in all, at a tolerance of 5 m. That's over three times as fast as the plain version with AVX-512, and over twice as fast with AVX2. To time them: `stet build bench/thousand_walks.stet -o tmp/bench && tmp/bench`.
+bench/library.stet slims a thousand recorded walks of about ten thousand points, each at 1, 5 and 25 m. On a Xeon, those 3,000 calls take:
 
-Like any classic Douglas-Peucker, it takes quadratic time at worst. A perfect zigzag of ten thousand points takes 30 to 60 ms, and ten times as many would take a hundred times as long.
+| Cores | With AVX-512 | With AVX2 |
+|-|-|-|
+| 4 | 90 ms | 115 ms |
+| 1 | 180 ms | 245 ms |
+
+To time them: `stet build bench/library.stet -o tmp/bench && tmp/bench`.
+
+- A trail of 2,048 points or more is shared between idle cores, with the same result on any number. That uses more processor time in all, since the threads spin for a moment between calls. `STET_CORES=1` keeps a program to one core.
+- Besides its result, a call on a long trail needs about 4 bytes for each point. A program that imports the package gets Stet's threaded runtime, which adds about 1 MB to its file. It also adds about 5% to the memory of that benchmark, which is 185 MB with its walks.
+- A trail of 50 points takes 0.1 to 1.6 microseconds.
+- Like any classic Douglas-Peucker, it takes quadratic time at worst. A perfect zigzag of ten thousand points takes 25 to 50 ms, and ten times as many would take a hundred times as long.
+
+## How it works
+Every choice of a point is made by the one formula in geometry.stet. The rest only decides what to measure, and when.
+
+| File | Its job |
+|-|-|
+| search.stet | Finds a stretch's farthest point. Each lane remembers its own, and they're compared at the end |
+| outline.stet | Bounds each block of 16 points, so that a long search skips the blocks that can't win |
+| sections.stet | Cuts the trail at kept points into sections, for several cores |
+| rounds.stet | Slims one section, searching its longer stretches in rounds |
+| short.stet, batch.stet | Queue the stretches of up to 24 steps, and search eight at once, with two lanes each |
+| stepwise.stet, scale.stet | Slim a trail of under 128 points, or one with extreme coordinates, a stretch at a time |
 
 ## What's proved
-- The start and the finish always survive, even on a loop.
-- The indices that are kept belong to the trail and strictly rise, so no point is invented, repeated or reordered.
-- A call fails exactly when the tolerance or a coordinate is bad.
-- No input makes a call panic or run forever, as long as there's memory for it.
+- A call isn't refused if its tolerance and coordinates are good.
+- A call with a negative or NaN tolerance is refused.
 
 ## What's only tested
-- The same points are kept as by the plain version in tests/plain.stet, with ties going to the earlier point. The two are compared on generated trails, and on the thousand walks with real vector instructions. Ties are tried in every pair of lanes.
+- The start and the finish always survive, even on a loop.
+- The indices that are kept belong to the trail and strictly rise, so no point is invented, repeated or reordered.
+- The same points are kept as by the plain version in tests/plain.stet, with ties going to the earlier point. The two are compared on generated trails, and on full-size walks and odd trails with real vector instructions and threads. Ties are tried in every pair of lanes.
 - Every dropped point is within the tolerance of the segment that replaces it. tests/exact.stet judges that in exact arithmetic, on coordinates of every size, and allows less than 1e-14 of the stretch's size for rounding.
-- `simplify` returns the points at `kept_indices`, and a failure names the right problem and point.
-- The thousand walks take under five seconds.
+- A coordinate that isn't finite is refused, and a failure names the right problem and point.
+- No input makes a call panic or run forever. Since that isn't proved, a program that says `must not panic` can't yet be released with this package.
+- `simplify` returns the points at `kept_indices`.
+- A thousand walks take under five seconds.
