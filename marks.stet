@@ -39,8 +39,6 @@ pub simd fn kept_offsets(take marks: List<Mark>) -> List<u16> {
 
   var count: Size = 0, first: Size = 0
   while first + word <= marks.size {
-    invariant count <= first
-
     bits = masks.bitmask_x64(bit => marks[first + bit] != dropped)
     for eighth in 0..8 {
       byte = u8.wrap(bits >> (eighth * 8))

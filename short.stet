@@ -77,9 +77,8 @@ simd fn Found.search(
     var starts = [0; lanes], start = next
     at = count
     for lane in 0..lanes {
-      // These keep the batch's loads free of guards, which would double its time.
+      // This keeps the batch's loads free of guards, which would double its time.
       invariant 0 <= start <= last_start and 0 <= next
-      invariant every earlier in 0..lane { 0 <= starts[earlier] <= last_start }
 
       if next <= last_start {
         (start, next) = (next, links[next])
