@@ -1,0 +1,80 @@
+// Douglas-Peucker in its plainest form, for claims to compare the package with. None of it is
+// built.
+
+import ./geometry { Point, Segment }
+
+// The score of point `index`, measured from the segment between points `start` and `end`.
+pub spec fn score(trail: [Point], start: Int, end: Int, index: Int) -> F64 {
+  require 0 <= start < trail.size, 0 <= end < trail.size, 0 <= index < trail.size
+
+  Segment.new(trail[start], trail[end]).score(trail[index])
+}
+
+// The score of a point that's exactly at the tolerance from that segment.
+pub spec fn limit(trail: [Point], start: Int, end: Int, tolerance: F64) -> F64 {
+  require 0 <= start < trail.size, 0 <= end < trail.size
+
+  Segment.new(trail[start], trail[end]).score_at(tolerance)
+}
+
+// Where a stretch is split, or `start` if it isn't. Every search has to give this answer.
+pub spec fn split_point(trail: [Point], start: Int, end: Int, tolerance: F64) -> Int {
+  opaque
+
+  require 0 <= start < end < trail.size
+  claim start <= result < end
+
+  // A stretch is split exactly if it has a point that's beyond the tolerance.
+  claim if result == start {
+    every index in start + 1..end {
+      not (score(trail, start, end, index) > limit(trail, start, end, tolerance))
+    }
+  } else {
+    score(trail, start, end, result) > limit(trail, start, end, tolerance)
+  }
+
+  // No point is farther than the split, and no earlier one is as far.
+  claim if result > start {
+    every index in start + 1..end {
+      not (score(trail, start, end, index) > score(trail, start, end, result))
+        and (index >= result or score(trail, start, end, index) != score(trail, start, end, result))
+    }
+  }
+
+  farthest_before(trail, start, end, tolerance, end)
+}
+
+// Measures the points before `stop` one by one.
+spec fn farthest_before(trail: [Point], start: Int, end: Int, tolerance: F64, stop: Int) -> Int {
+  require 0 <= start < stop <= end < trail.size
+  decreases stop
+  claim start <= result < stop
+  claim result == start or score(trail, start, end, result) > limit(trail, start, end, tolerance)
+  claim every index in start + 1..stop {
+    not (score(trail, start, end, index) > score_to_beat(trail, start, end, tolerance, result))
+      and (index >= result or score(trail, start, end, index) != score(trail, start, end, result))
+  }
+
+  last = stop - 1
+  if last == start { return start }
+  farthest = farthest_before(trail, start, end, tolerance, last)
+  best = score_to_beat(trail, start, end, tolerance, farthest)
+  if score(trail, start, end, last) > best { last } else { farthest }
+}
+
+// The score that a point has to beat, if `farthest` is the farthest so far.
+pub spec fn score_to_beat(
+  trail: [Point],
+  start: Int,
+  end: Int,
+  tolerance: F64,
+  farthest: Int,
+) -> F64 {
+  require 0 <= start <= farthest < end < trail.size
+
+  if farthest == start {
+    limit(trail, start, end, tolerance)
+  } else {
+    score(trail, start, end, farthest)
+  }
+}
