@@ -6,7 +6,10 @@
 // farther knot plus its slack. A search measures the knots, and then only the blocks that could
 // hold the farthest point. Those are measured as usual, so the answer is the same.
 
+part proofs/outline
+
 import masks
+import parallel
 import ./geometry { Point, Segment }
 import ./rows { Row, higher, highest_in_every_lane, highest_of_each, lanes }
 import ./scale
@@ -36,55 +39,107 @@ pub type Outline { groups: List<Group> }
 // Returns none unless the trail is ordinary, as scale.stet defines it.
 pub fn Outline.of(trail: [Point]) -> Outline? {
   require trail.size > 0
+  claim if result is some(outline) {
+    outline.describes(trail) and every point in trail { point.is_finite() }
+  }
 
   count = (trail.size - 1).ceil_div(block) / lanes + 1
   zeros = [0.0; lanes]
   var groups = List.filled(count, Group { xs: zeros, ys: zeros, slacks: zeros })
   share = count.ceil_div(sharing.count(trail.size))
-  groups.parallel_chunks(share, (first, edit part) => fill(edit part, first, trail)) catch _ {
-    return none
+
+  // A pass notes its verdict and doesn't fail, since a proof can't follow a pass that may fail.
+  var is_ordinary = List.filled(count.ceil_div(share), false)
+  parallel.each_index(is_ordinary.size, part => {
+    invariant if every done in 0..part { is_ordinary[done] } {
+      every number in 0..min(part * share, count) { groups[number].describes(trail, number) }
+    }
+
+    is_ordinary[part] = fill(edit groups.chunk_up_to(part, share), part * share, trail)
+  })
+
+  if is_ordinary.has(false) { return none }
+
+  prove every number in 0..count { groups[number].describes(trail, number) }
+  prove every index in 0..trail.size { trail[index].is_finite() } by {
+    prove groups[index / group].describes(trail, index / group)
+    prove point_at(trail, index / group * group + index % group).is_finite()
   }
 
   Outline { groups }
 }
 
-// Works out the trail's groups from number `first` on, or fails if any has a coordinate that isn't
-// ordinary.
-simd fn fill(edit groups: [Group], first: Size, trail: [Point]) {
+// Works out the trail's groups from number `first` on, or returns false if any has a coordinate
+// that isn't ordinary.
+simd fn fill(edit groups: [Group], first: Size, trail: [Point]) -> Bool {
   require trail.size > 0
+  proved require first + groups.size <= trail.size
+  claim if result {
+    every number in 0..groups.size { groups[number].describes(trail, first + number) }
+  }
 
   for number in 0..groups.size {
+    invariant every done in 0..number { groups[done].describes(trail, first + done) }
+
     start = (first + number) * group
     if start + group < trail.size {
-      groups[number] = Group.of(trail[start..][..group + 1])
+      groups[number] = Group.of(trail[start..][..group + 1]) catch _ { return false }
+      proof window_describes(groups[number], trail[start..][..group + 1], trail, first + number)
     } else {
       // The last group is filled out by standing still at the finish.
       rest = trail[min(start, trail.size)..]
       var points = [trail[trail.size - 1]; group + 1]
       points[..rest.size].copy_from(rest)
-      groups[number] = Group.of(points)
+      groups[number] = Group.of(points) catch _ { return false }
+      proof window_describes(groups[number], points, trail, first + number)
     }
   }
+
+  true
 }
 
 // The points end with the next group's first knot.
 inline fn Group.of(points: [Point]) -> Group {
   require points.size == group + 1
+  claim if succeeds { result.describes(points, 0) }
 
   // `higher` can lose a NaN, but `total` doesn't.
   var strays = [[0.0; lanes]; lanes], total = [0.0; lanes]
   for number in 0..lanes {
+    invariant if total.all(sum => sum.is_finite()) {
+      every index in 0..number * block { points[index].is_finite() }
+    }
+
+    spec earlier = total
     for at in 0..block by 4 { points.prefetch(lookahead + number * block + at) }
     [near, far] = squared_strays(points, number * block)
     for lane in 0..lanes {
       strays[number][lane] = higher(near[lane], far[lane])
       total[lane] += near[lane] + far[lane]
     }
+
+    prove every lane in 0..lanes {
+      identical(total[lane], earlier[lane] + (near[lane] + far[lane]))
+    }
+
+    prove every lane in 0..lanes {
+      if total[lane].is_finite() {
+        earlier[lane].is_finite() and near[lane].is_finite() and far[lane].is_finite()
+      }
+    }
   }
 
   widest = highest_of_each(strays)
   var xs = [0.0; lanes], ys = [0.0; lanes], slacks = [0.0; lanes], doubts: u8 = 0
   for lane in 0..lanes {
+    invariant every done in 0..lane {
+      identical(xs[done], points[done * block].x) and identical(ys[done], points[done * block].y)
+    }
+
+    invariant if doubts == 0 {
+      every done in 0..lane { total[done].is_finite() }
+    }
+
     (from, to) = (points[lane * block], points[lane * block + block])
     (x, y) = (from.x.abs(), from.y.abs())
     chord = (to.x - from.x).abs() + (to.y - from.y).abs()
@@ -94,7 +149,7 @@ inline fn Group.of(points: [Point]) -> Group {
     // A block that's clear of both axes, and isn't huge, has only ordinary coordinates.
     radius = chord + slacks[lane]
     is_clear = (x - radius > scale.smallest) & (y - radius > scale.smallest)
-    is_bounded = (x + y + radius < scale.largest) & (total[lane] < F64.infinity())
+    is_bounded = (x + y + radius < scale.largest) & total[lane].is_finite()
     doubts |= if is_clear & is_bounded { 0 } else { u8(1) << lane }
   }
 
@@ -106,6 +161,15 @@ inline fn Group.of(points: [Point]) -> Group {
 // it had been walked along its chord at a steady pace. The other rows here hold four points as they
 // lie in memory, with x and y in turn, which saves shuffling them.
 inline fn squared_strays(points: [Point], knot: Size) -> [Row; 2] {
+  proved require knot + block < points.size
+  claim every step in 0..block {
+    identical(result[step / 8][step % 4 * 2 + step / 4 % 2], squared_stray(points, knot, step))
+  }
+
+  claim if result[0].all(sum => sum.is_finite()) and result[1].all(sum => sum.is_finite()) {
+    every index in knot..knot + block { points[index].is_finite() }
+  }
+
   var steady = [0.0; lanes], advance = [0.0; lanes]
   for lane in 0..lanes {
     from = coordinate(points[knot], lane)
@@ -116,7 +180,31 @@ inline fn squared_strays(points: [Point], knot: Size) -> [Row; 2] {
 
   var squares = [[0.0; lanes]; 4], sums = [[0.0; lanes]; 2]
   for row in 0..4 {
+    invariant every lane in 0..lanes {
+      identical(steady[lane], steady_coordinate(points, knot, lane, row))
+    }
+
+    invariant every done in 0..row {
+      every lane in 0..lanes {
+        identical(squares[done][lane], square_at(points, knot, lane, done))
+      }
+    }
+
     for lane in 0..lanes {
+      invariant every other in 0..lanes {
+        identical(steady[other], steady_coordinate(points, knot, other, row + Int(other < lane)))
+      }
+
+      invariant every done in 0..lane {
+        identical(squares[row][done], square_at(points, knot, done, row))
+      }
+
+      invariant every done in 0..row {
+        every other in 0..lanes {
+          identical(squares[done][other], square_at(points, knot, other, done))
+        }
+      }
+
       stray = coordinate(points[knot + row * 4 + lane / 2], lane) - steady[lane]
       squares[row][lane] = stray * stray
       steady[lane] += advance[lane]
@@ -128,6 +216,25 @@ inline fn squared_strays(points: [Point], knot: Size) -> [Row; 2] {
       sums[row][lane] =
         squares[row * 2 + lane % 2][lane & ~1] + squares[row * 2 + lane % 2][lane | 1]
     }
+  }
+
+  prove every row in 0..2 {
+    every lane in 0..lanes {
+      identical(
+        sums[row][lane],
+        squares[row * 2 + lane % 2][lane / 2 * 2] + squares[row * 2 + lane % 2][lane / 2 * 2 + 1],
+      )
+    }
+  }
+
+  prove every step in 0..block {
+    identical(sums[step / 8][step % 4 * 2 + step / 4 % 2], squared_stray(points, knot, step))
+  } by {
+    cases step
+  }
+
+  prove every index in knot..knot + block {
+    if squared_stray(points, knot, index - knot).is_finite() { points[index].is_finite() }
   }
 
   sums
