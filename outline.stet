@@ -11,9 +11,10 @@ part proofs/outline
 import masks
 import parallel
 import ./geometry { Point, Segment }
+import ./model
 import ./rows { Row, higher, highest_in_every_lane, highest_of_each, lanes }
 import ./scale
-import ./search { Candidates }
+import ./search { Candidates, Goal }
 import ./sharing
 
 const block = 16
@@ -255,6 +256,9 @@ pub simd fn Outline.split_point(
   edit scratch: List<F64>,
 ) -> Int {
   require start + block < end < trail.size
+  proved require @describes(trail)
+  claim start <= result < end
+  claim if @is_sound(trail, tolerance) { result == model.split_point(trail, start, end, tolerance) }
 
   segment = Segment.new(trail[start], trail[end])
   limit = segment.score_at(tolerance)
@@ -266,42 +270,122 @@ pub simd fn Outline.split_point(
   groups = @groups[start / group..][..last / lanes + 1]
   scratch.grow_to(groups.size * lanes + 1, 0.0)
   edit scores = scratch[..groups.size * lanes + 1]
+  highest = score_knots(groups, segment, first, last, limit, edit scores)
+  target = Target.new(segment, highest)
 
-  var highest = [limit; lanes]
-  for number, knots in groups {
-    for lane in 0..lanes {
-      knot = number * lanes + lane
-      score = segment.score(Point { x: knots.xs[lane], y: knots.ys[lane] })
-      scores[knot] = score
-      is_inside = (first < knot) & (knot < last)
-      highest[lane] = if is_inside { higher(score, highest[lane]) } else { highest[lane] }
-    }
+  // The point to find is in block `winner`. `stop` is where the measuring has got to.
+  spec goal = Goal.of(trail, start, end, tolerance)
+  spec winner = (goal.split - origin) / block
+  spec is_hopeful = goal.split == start or target.is_hopeful(groups, scores, winner)
+  spec var stop = start + 1
+  prove if @is_sound(trail, tolerance) { is_hopeful } by {
+    winner_is_hopeful(self, trail, start, end, tolerance, groups, scores, highest)
   }
 
-  target = Target.new(segment, highest_in_every_lane(highest)[0])
   var candidates = Candidates.new(start, limit)
   for word in 0..last by 64 {
-    var hopeful: u64 = 0
-    for number in word / lanes..min((word + 64) / lanes, groups.size) {
-      bits = target.hopeful_blocks(groups[number].slacks, scores[number * lanes..][..lanes + 1])
-      hopeful |= u64(bits) << (number * lanes - word)
+    invariant candidates.lie_in(start, end) and stop > start
+    invariant if is_hopeful {
+      candidates.is_on_course(goal, stop) and (goal.split < stop or winner >= word)
     }
 
+    var hopeful = target.hopeful_word(groups, scores, word)
+    spec unmasked = hopeful
     hopeful &= bits_from(first - word) & ~bits_from(last - word)
+    prove every bit in 0..64 {
+      has_bit(hopeful, bit) == (has_bit(unmasked, bit) and first <= word + bit < last)
+    }
+
     while hopeful != 0 {
+      invariant candidates.lie_in(start, end) and stop > start
+      invariant if is_hopeful {
+        candidates.is_on_course(goal, stop)
+          and (goal.split < stop or winner >= word + 64 or has_bit(hopeful, winner - word))
+      }
+
+      decreases hopeful
+
       // A block at either end is moved to fit. Measuring a point twice does no harm.
       row = min(max(origin + (word + masks.first_set_bit(hopeful)) * block, start + 1), end - block)
+      spec before = candidates
       candidates.measure_row(trail, row, segment)
+      spec between = candidates
       candidates.measure_row(trail, row + lanes, segment)
+      proof if is_hopeful {
+        search.row_keeps_course(before, between, trail, start, end, tolerance, row, stop)
+        search.row_keeps_course(
+          between,
+          candidates,
+          trail,
+          start,
+          end,
+          tolerance,
+          row + lanes,
+          max(stop, row + lanes),
+        )
+      }
+
+      spec stop = max(stop, row + block)
       hopeful = masks.clear_first_set_bit(hopeful)
     }
   }
 
+  proof if is_hopeful { search.course_ends_at_goal(candidates, goal, stop) }
   candidates.farthest()
+}
+
+// Scores the groups' knots. Returns the highest score between knots `first` and `last`, or `limit`
+// if none is higher.
+inline fn score_knots(
+  groups: [Group],
+  segment: Segment,
+  first: Int,
+  last: Int,
+  limit: F64,
+  edit scores: [F64],
+) -> F64 {
+  proved require scores.size > groups.size * lanes
+  claim every knot in 0..groups.size * lanes {
+    identical(scores[knot], segment.score(knot_at(groups, knot)))
+  }
+
+  claim is_limit_or_inner(result, groups, segment, first, last, limit)
+
+  var highest = [limit; lanes]
+  for number, knots in groups {
+    invariant every knot in 0..number * lanes {
+      identical(scores[knot], segment.score(knot_at(groups, knot)))
+    }
+
+    invariant every score in highest {
+      is_limit_or_inner(score, groups, segment, first, last, limit)
+    }
+
+    for lane in 0..lanes {
+      invariant every knot in 0..number * lanes + lane {
+        identical(scores[knot], segment.score(knot_at(groups, knot)))
+      }
+
+      invariant every score in highest {
+        is_limit_or_inner(score, groups, segment, first, last, limit)
+      }
+
+      knot = number * lanes + lane
+      score = segment.score(Point { x: knots.xs[lane], y: knots.ys[lane] })
+      scores[knot] = score
+      is_inside = (first < knot) & (knot < last)
+      prove identical(score, segment.score(knot_at(groups, knot)))
+      highest[lane] = if is_inside { higher(score, highest[lane]) } else { highest[lane] }
+    }
+  }
+
+  highest_in_every_lane(highest)[0]
 }
 
 // Returns a word whose bits are set from `position` up.
 inline fn bits_from(position: Int) -> u64 {
+  claim every bit in 0..64 { has_bit(result, bit) == (bit >= position) }
+
   if position >= 64 { 0 } else { u64.max_value() <<% max(position, 0) }
 }
 
@@ -314,16 +398,46 @@ inline fn Target.new(segment: Segment, score: F64) -> Target {
   Target { root, length: segment.weight.sqrt() }
 }
 
+// Returns a bit for each of the 64 blocks from number `word` on that could reach the target.
+inline fn Target.hopeful_word(self, groups: [Group], scores: [F64], word: Size) -> u64 {
+  proved require word % 64 == 0, word < groups.size * lanes < scores.size
+  claim every bit in 0..min(64, groups.size * lanes - word) {
+    if @is_hopeful(groups, scores, word + bit) { has_bit(result, bit) }
+  }
+
+  var hopeful: u64 = 0
+  for number in word / lanes..min((word + 64) / lanes, groups.size) {
+    invariant every bit in 0..number * lanes - word {
+      if @is_hopeful(groups, scores, word + bit) { has_bit(hopeful, bit) }
+    }
+
+    bits = @hopeful_blocks(groups[number].slacks, scores[number * lanes..][..lanes + 1])
+    spec before = hopeful
+    hopeful |= u64(bits) << (number * lanes - word)
+    proof bits_are_added(before, bits, number * lanes - word)
+  }
+
+  hopeful
+}
+
 // Returns a bit for each of a group's blocks that could reach the target, given its knots' scores.
 inline fn Target.hopeful_blocks(self, slacks: Row, scores: [F64]) -> u8 {
   require scores.size == lanes + 1
+  claim every lane in 0..lanes {
+    has_bit(result, lane) == @may_be_reached(slacks[lane], scores[lane], scores[lane + 1])
+  }
 
   var bits: u8 = 0
   for lane in 0..lanes {
-    needed = higher(@root - slacks[lane] * @length, 0.0)
-    is_hopeful = higher(scores[lane], scores[lane + 1]) >= needed * needed
+    is_hopeful = @may_be_reached(slacks[lane], scores[lane], scores[lane + 1])
     bits |= if is_hopeful { u8(1) << lane } else { 0 }
   }
 
   bits
+}
+
+// Says whether a block could reach the target, given its slack and its two knots' scores.
+inline fn Target.may_be_reached(self, slack: F64, from_score: F64, to_score: F64) -> Bool {
+  needed = higher(@root - slack * @length, 0.0)
+  higher(from_score, to_score) >= needed * needed
 }

@@ -61,3 +61,7 @@ pub proof fn course_ends_at_goal(candidates: Candidates, goal: Goal, stop: Int) 
   require candidates.is_on_course(goal, stop), goal.split < stop
   claim candidates.farthest() == goal.split
 }
+
+pub spec fn Candidates.lie_in(self, start: Int, end: Int) -> Bool {
+  every lane in 0..lanes { start <= @index(lane) < end }
+}
