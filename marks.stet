@@ -1,5 +1,7 @@
 // Records which points of a section are kept, so that its stretches can be finished in any order.
 
+part proofs/marks
+
 import masks
 
 // A point is kept unless its mark is `dropped`. short.stet stores its queues in the other values.
@@ -7,6 +9,9 @@ pub type Mark = u16
 
 pub const dropped: Mark = 0xffff
 pub const kept: Mark = 0xfffe
+
+// The most marks that a section can have. Its offsets then fit in 16 bits, clear of those two.
+pub const max_size = 1 << 15
 
 // Marks are read this many at a time.
 const word = 64
@@ -26,6 +31,10 @@ const set_bits: List<[u8; 8]> = List.filled_by(256, byte => {
 
 // Returns marks that drop every point of a section.
 pub fn all_dropped(size: Size) -> List<Mark> {
+  proved require size <= max_size
+  claim size <= result.size <= max_size and result.size % word == 0
+  claim every mark in result { mark == dropped }
+
   // Each thread caches freed blocks of each size, so a few sizes waste less memory than many.
   var marks = List<Mark>()
   marks.reserve_exact(1 << u64(size + word - 1).bit_width())
@@ -35,15 +44,38 @@ pub fn all_dropped(size: Size) -> List<Mark> {
 
 // Returns the offsets of the points that are kept, in order. They're written over the marks.
 pub simd fn kept_offsets(take marks: List<Mark>) -> List<u16> {
-  require marks.size <= 1 << 15
+  require marks.size <= max_size
+  claim if marks.size % word == 0 { result == kept_before(marks, marks.size) }
 
+  spec given = marks
   var count: Size = 0, first: Size = 0
   while first + word <= marks.size {
+    invariant marks.size == given.size and count <= first <= given.size and first % word == 0
+    invariant marks[..count] == kept_before(given, first)
+    invariant every at in first..given.size { marks[at] == given[at] }
+
     bits = masks.bitmask_x64(bit => marks[first + bit] != dropped)
     for eighth in 0..8 {
+      invariant marks.size == given.size and count <= first + eighth * 8
+      invariant marks[..count] == kept_before(given, first + eighth * 8)
+      invariant every at in first + word..given.size { marks[at] == given[at] }
+
       byte = u8.wrap(bits >> (eighth * 8))
       positions = set_bits[byte]
+      prove every bit in 0..8 { has_bit(byte, bit) == has_bit(bits, eighth * 8 + bit) }
+      proof byte_lists_kept(given, first + eighth * 8, byte, 8)
+      spec before = marks
       for slot in 0..8 {
+        invariant marks.size == before.size
+        invariant every at in 0..marks.size {
+          marks[at]
+            == if count <= at < count + slot {
+              first + eighth * 8 + positions[at - count]
+            } else {
+              before[at]
+            }
+        }
+
         marks[count + slot] = u16(first + eighth * 8) + positions[slot]
       }
 
@@ -55,4 +87,13 @@ pub simd fn kept_offsets(take marks: List<Mark>) -> List<u16> {
 
   marks.truncate(count)
   marks
+}
+
+// The offsets before `stop` whose points are kept, in order.
+pub spec fn kept_before(marks: [Mark], stop: Int) -> [Int] {
+  require 0 <= stop <= marks.size
+
+  if stop == 0 { return [] }
+  earlier = kept_before(marks, stop - 1)
+  if marks[stop - 1] == dropped { earlier } else { earlier + [stop - 1] }
 }
