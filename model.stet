@@ -78,3 +78,18 @@ pub spec fn score_to_beat(
     score(trail, start, end, farthest)
   }
 }
+
+// The indices of the points that Douglas-Peucker keeps.
+pub spec fn kept_indices(trail: [Point], tolerance: F64) -> [Int] {
+  if trail.size <= 1 { return range_list(0, trail.size) }
+  [0] + kept_after(trail, 0, trail.size - 1, tolerance)
+}
+
+pub spec fn kept_after(trail: [Point], start: Int, end: Int, tolerance: F64) -> [Int] {
+  require 0 <= start < end < trail.size
+  decreases end - start
+
+  split = split_point(trail, start, end, tolerance)
+  if split == start { return [end] }
+  kept_after(trail, start, split, tolerance) + kept_after(trail, split, end, tolerance)
+}

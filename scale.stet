@@ -31,6 +31,7 @@ fn is_moderate(x: F64) -> Bool { (x == 0.0) | ((smallest <= x.abs()) & (x.abs() 
 // matters.
 pub fn rescaled(stretch: [Point], tolerance: F64) -> (List<Point>, F64) {
   require stretch.size > 0
+  claim result.0.size == stretch.size
 
   // Two finite coordinates can be too far apart to subtract, but their halves can't.
   start = stretch[0]

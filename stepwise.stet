@@ -2,17 +2,28 @@
 // one whose stretches have to be rescaled.
 
 import ./geometry { Point }
+import ./progress { Job }
 import ./scale
 import ./search
 
 // Returns the indices of the points that are kept. The coordinates have to be finite.
 pub fn kept_indices(trail: [Point], is_ordinary: Bool, tolerance: F64) -> List<Size> {
+  spec job = Job { trail, tolerance, is_exact: is_ordinary }
+
+  claim job.is_answer(result)
+  claim terminates
+
+  proof if trail.size > 1 { progress.trail_is_a_stretch(job) }
+  proof if trail.size == 2 { progress.step_is_settled(job, 0) }
   if trail.size <= 2 { return List.filled_by(trail.size, index => index) }
 
   // The trail is settled up to `start`, and `ends` has the end of each unfinished stretch after it,
   // with the nearest on top. Recursion could go as deep as the trail is long, and run out of stack.
   var kept: List<Size> = [0], ends: List<Size> = [trail.size - 1], start: Size = 0
   while ends.last() is some(end) {
+    invariant job.is_route(kept, 0, start) and job.is_left(start, ends)
+    decreases (trail.size - start, ends.last() else 0)
+
     split = if end - start == 1 {
       start
     } else if is_ordinary {
@@ -21,6 +32,7 @@ pub fn kept_indices(trail: [Point], is_ordinary: Bool, tolerance: F64) -> List<S
       rescaled_split_point(trail, start, end, tolerance)
     }
 
+    proof progress.search_makes_progress(job, start, end, split)
     if split > start {
       ends.push(split)
     } else {
@@ -37,7 +49,7 @@ pub fn kept_indices(trail: [Point], is_ordinary: Bool, tolerance: F64) -> List<S
 // own scale, so that one absurd position doesn't cost the rest of the walk its precision.
 fn rescaled_split_point(trail: [Point], start: Size, end: Size, tolerance: F64) -> Int {
   require start < end < trail.size
-  tested claim start <= result < end
+  claim start <= result < end
 
   (stretch, scaled_tolerance) = scale.rescaled(trail[start..end + 1], tolerance)
   start + search.split_point(stretch, 0, end - start, scaled_tolerance)
