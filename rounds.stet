@@ -3,8 +3,10 @@
 // stretches are left to short.stet.
 
 import ./geometry { Point }
+import ./ledger { Ledger }
 import ./marks { Mark }
 import ./outline { Outline }
+import ./progress { Job }
 import ./search
 import ./short
 
@@ -29,6 +31,8 @@ pub fn kept_offsets(
     from = end
   }
 
+  var book: ProofOnly<Ledger> =
+    proof_only(Ledger.new(Job { trail, tolerance, is_exact: false }, start, last - start))
   var round = copy work.waiting, scratch = List<F64>()
   while work.waiting_count > 0 {
     swap(edit round, edit work.waiting)
@@ -50,7 +54,7 @@ pub fn kept_offsets(
     }
   }
 
-  work.queues.finish(section, edit work.marks[..last - start], tolerance)
+  work.queues.finish(section, edit work.marks[..last - start], tolerance, edit book)
   marks.kept_offsets(take work.marks)
 }
 
@@ -63,7 +67,12 @@ type Work { marks: List<Mark>, queues: short.Queues, waiting: List<Stretch>, wai
 // A round's stretches don't overlap, which limits their number.
 fn Work.new(steps: Size) -> Work {
   waiting = List.filled(steps / (short.max_span + 1) + 1, Stretch {})
-  Work { marks: marks.all_dropped(steps), queues: short.Queues.new(), waiting, waiting_count: 0 }
+  Work {
+    marks: marks.all_dropped(steps),
+    queues: short.Queues.new(steps),
+    waiting,
+    waiting_count: 0,
+  }
 }
 
 // Keeps the stretch's start, and has the stretch searched later. It's written to both places, and

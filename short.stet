@@ -5,9 +5,13 @@
 // So they're queued by span, which is how many steps they cover, and searched several at a time.
 // A split only makes shorter stretches, so one pass from the longest span down finishes them all.
 
+part proofs/short
+
 import ./batch
 import ./geometry { Point }
+import ./ledger { Ledger }
 import ./marks { Mark }
+import ./model
 import ./rows { lanes }
 
 // Longer stretches fill a row well enough by themselves.
@@ -18,13 +22,39 @@ type Span = Int where 2 <= it <= max_span
 // For each span, a linked list of the stretches that wait to be searched. A stretch is known by its
 // start, whose mark is the link, so queuing a stretch also keeps that point. `marks.kept` ends a
 // list. Spans 0 and 1 have nothing to search, and their lists are never read.
-pub type Queues { firsts: [Mark; max_span + 1] }
+pub type Queues {
+  firsts: [Mark; max_span + 1],
+  lists: ProofOnly<List<List<Int>>>,
+  pub readonly queued: ProofOnly<List<Int>>,
+}
 
-pub fn Queues.new() -> Queues { Queues { firsts: [marks.kept; max_span + 1] } }
+// Returns empty queues for a section of this many steps.
+pub fn Queues.new(steps: Size) -> Queues {
+  claim result.queued.size == steps and every span in result.queued { span == 0 }
+  claim every links: List<Mark> {
+    if steps <= links.size <= marks.max_size { result.is_linked(links) }
+  }
+
+  Queues {
+    firsts: [marks.kept; max_span + 1],
+    lists: proof_only(range_list(0, max_span + 1).map(_ => List<Int>())),
+    queued: proof_only(range_list(0, steps).map(_ => 0)),
+  }
+}
 
 pub inline fn Queues.add(edit self, edit links: [Mark], start: Int, span: Int) {
+  proved require @is_linked(links), 0 <= start < @queued.size, @queued[start] == 0
+  proved require 0 <= span <= max_span, start + span <= @queued.size
+  claim @is_linked(links) and @queued == (old @queued).with_item_at(start, ledger.open_span(span))
+  claim links == (old links).with_item_at(start, links[start]) and links[start] != marks.dropped
+  claim every longer in span + 1..=max_span { @waiting(longer) == (old self).waiting(longer) }
+
+  spec (before, old_links) = (self, links)
   links[start] = @firsts[span]
   @firsts[span] = Mark(start)
+  @lists = proof_only(@lists.with_item_at(span, [start] + @lists[span]))
+  @queued = proof_only(@queued.with_item_at(start, ledger.open_span(span)))
+  proof adding_keeps_links(before, old_links, self, links, start, span)
 }
 
 // Returns the span of what comes after a split. An offset of 0 means that there's no split, and
@@ -33,23 +63,123 @@ pub inline fn rest(span: Int, offset: Int) -> Int { (span - offset) * Int(offset
 
 // Marks the points that are kept in the queued stretches. `links` leaves out the section's last
 // point, which starts the next section.
-pub fn Queues.finish(edit self, section: [Point], edit links: [Mark], tolerance: F64) {
+pub fn Queues.finish(
+  edit self,
+  section: [Point],
+  edit links: [Mark],
+  tolerance: F64,
+  edit book: ProofOnly<Ledger>,
+) {
   require section.size == links.size + 1, links.size < marks.kept
+  proved require @is_in_step(links, book), book.open == @queued, book.is_of(section, tolerance)
+  claim book.is_finished() and book.matches(links) and book.is_like(old book)
+  claim terminates
 
   var found = Found {}
-  for span in reverse 2..=max_span {
+  for span in reverse 2..max_span + 1 {
+    invariant @is_in_step(links, book) and book.open == @queued and book.is_like(old book)
+    invariant every longer in span..max_span + 1 { @waiting(longer) == 0 }
+
     while @firsts[span] != marks.kept {
-      count = found.search(section, links, edit @firsts[span], span, tolerance)
+      invariant @is_in_step(links, book) and book.open == @queued and book.is_like(old book)
+      invariant every longer in span + 1..max_span + 1 { @waiting(longer) == 0 }
+      decreases @waiting(span)
+
+      count = @search_next(section, links, span, tolerance, edit found)
+      spec left = @waiting(span)
       for at in 0..count {
-        (start, offset) = (Int(found.starts[at]), Int(found.offsets[at]))
-        if span == 2 {
-          links[start + offset] = marks.kept
-        } else {
-          @add(edit links, start, offset)
-          @add(edit links, start + offset, rest(span, offset))
+        invariant @is_in_step(links, book) and book.is_like(old book) and @waiting(span) == left
+        invariant every longer in span + 1..max_span + 1 { @waiting(longer) == 0 }
+        invariant every later in at..count {
+          book.open[found.starts[later]] == span and @queued[found.starts[later]] == 0
         }
+
+        invariant every start in 0..links.size {
+          book.open[start] == @queued[start]
+            or any later in at..count { found.starts[later] == start }
+        }
+
+        (start, offset) = (Int(found.starts[at]), Int(found.offsets[at]))
+        proof split_is_the_models(book, section, tolerance, start, span)
+        proof ledger.open_stretch_is_clear(book, start)
+        @split(edit links, start, span, offset, edit book)
       }
     }
+
+    proof list_is_empty(self, links, span)
+  }
+
+  proof nothing_is_queued(self, links)
+}
+
+// Takes stretches of this span from their queue, and searches them. Returns how many.
+inline fn Queues.search_next(
+  edit self,
+  section: [Point],
+  links: [Mark],
+  span: Span,
+  tolerance: F64,
+  edit found: Found,
+) -> Size {
+  proved require @is_linked(links), @firsts[span] != marks.kept
+  proved require section.size == links.size + 1, links.size == @queued.size
+  claim 0 < result <= max_found and @is_linked(links) and @queued.size == links.size
+  claim @waiting(span) < (old self).waiting(span)
+  claim every longer in span + 1..=max_span { @waiting(longer) == (old self).waiting(longer) }
+  claim every at in 0..result {
+    found.has_split(at, section, span, tolerance)
+      and (old @queued)[found.starts[at]] == span
+      and @queued[found.starts[at]] == 0
+      and every earlier in 0..at { found.starts[earlier] != found.starts[at] }
+  }
+
+  claim every start in 0..links.size {
+    @queued[start] == old @queued[start] or any at in 0..result { found.starts[at] == start }
+  }
+
+  spec before = self
+  prove @has_list(links, span)
+  count =
+    found.search(section, links, edit @firsts[span], span, tolerance, proof_only(@lists[span]))
+  @queued = proof_only(without(@queued, @lists[span][..count]))
+  @lists = proof_only(@lists.with_item_at(span, @lists[span][count..]))
+  proof taking_keeps_links(before, self, links, span, count)
+  count
+}
+
+// Queues the parts of a stretch that has been searched.
+inline fn Queues.split(
+  edit self,
+  edit links: [Mark],
+  start: Int,
+  span: Span,
+  offset: Int,
+  edit book: ProofOnly<Ledger>,
+) {
+  spec first = old book.origin + start
+
+  proved require @is_in_step(links, book), links.size == @queued.size
+  proved require 0 <= start < links.size, book.open[start] == span, @queued[start] == 0
+  proved require book.job.splits_at(first, first + span, first + offset)
+  claim @is_in_step(links, book) and book.is_like(old book)
+  claim every longer in span..=max_span { @waiting(longer) == (old self).waiting(longer) }
+  claim every at in 0..links.size {
+    if at == start or at == start + offset {
+      book.open[at] == @queued[at]
+    } else {
+      book.open[at] == old book.open[at] and @queued[at] == old @queued[at]
+    }
+  }
+
+  proof ledger.open_stretch_is_clear(book, start)
+  proof ledger.splitting_keeps_valid(book, start, offset)
+  book = proof_only(book.split(start, offset))
+  if span == 2 {
+    proof keeping_keeps_links(self, links, start + offset)
+    links[start + offset] = marks.kept
+  } else {
+    @add(edit links, start, offset)
+    @add(edit links, start + offset, rest(span, offset))
   }
 }
 
@@ -66,19 +196,43 @@ simd fn Found.search(
   edit first: Mark,
   span: Span,
   tolerance: F64,
+  list: ProofOnly<List<Int>>,
 ) -> Size {
   require section.size == links.size + 1
+  proved require is_chain(links, first, list), links.size <= marks.max_size
+  proved require every start in list { start + span <= links.size }
+  claim result <= min(list.size, max_found) and (result > 0 or list.size == 0)
+  claim first == link_to(list, result)
+  claim every at in 0..result {
+    @starts[at] == list[at] and @has_split(at, section, span, tolerance)
+  }
+
+  claim terminates
 
   // The end of a list is past every start.
   last_start = links.size - span
   var next = Int(first), count: Size = 0
   while count + lanes <= max_found and next <= last_start {
+    invariant count <= min(list.size, max_found) and next == link_to(list, count)
+    invariant every at in 0..count {
+      @starts[at] == list[at] and @has_split(at, section, span, tolerance)
+    }
+
+    decreases max_found - count
+
     // If the list runs out, the spare lanes search its last stretch again.
     var starts = [0; lanes], start = next
     at = count
     for lane in 0..lanes {
       // This keeps the batch's loads free of guards, which would double its time.
       invariant 0 <= start <= last_start and 0 <= next
+      invariant count <= list.size and next == link_to(list, count)
+      invariant count == min(at + lane, list.size)
+      invariant every done in 0..lane {
+        0 <= starts[done] <= last_start and @starts[at + done] == starts[done]
+      }
+
+      invariant every taken in 0..count { @starts[taken] == list[taken] }
 
       if next <= last_start {
         (start, next) = (next, links[next])
@@ -91,6 +245,9 @@ simd fn Found.search(
 
     offsets = batch.split_offsets(section, starts, span, tolerance)
     for lane in 0..lanes { @offsets[at + lane] = u8(offsets[lane]) }
+    prove every taken in at..count { @has_split(taken, section, span, tolerance) } by {
+      prove @offsets[taken] == offsets[taken - at] and @starts[taken] == starts[taken - at]
+    }
   }
 
   first = Mark(next)

@@ -1,0 +1,178 @@
+// Why the queues' links stay right, though they're stored in the marks.
+
+part of short
+
+// Says that the links spell out `lists`, and that those have the stretches that `queued` has.
+pub spec fn Queues.is_linked(self, links: [Mark]) -> Bool {
+  opaque
+
+  claim if result {
+    @queued.size <= links.size <= marks.max_size and @lists.size == max_span + 1
+  }
+
+  claim if result {
+    every first in @firsts { first != marks.dropped }
+  }
+
+  @queued.size <= links.size <= marks.max_size
+    and @lists.size == max_span + 1
+    and (every first in @firsts { first != marks.dropped })
+    and (every span in 2..=max_span { @has_list(links, span) })
+    and every start in 0..@queued.size {
+      @queued[start] == 0 or (2 <= @queued[start] <= max_span and @lists[@queued[start]].has(start))
+    }
+}
+
+spec fn Queues.has_list(self, links: [Mark], span: Int) -> Bool {
+  require 2 <= span <= max_span, @lists.size == max_span + 1
+
+  list = @lists[span]
+  is_chain(links, @firsts[span], list) and every at in 0..list.size {
+    0 <= list[at] <= @queued.size - span
+      and @queued[list[at]] == span
+      and every earlier in 0..at { list[earlier] != list[at] }
+  }
+}
+
+// Says that following the links from `first` visits the list's starts, and then ends.
+spec fn is_chain(links: [Mark], first: Int, list: [Int]) -> Bool {
+  first == link_to(list, 0) and every at in 0..list.size {
+    0 <= list[at] < links.size and links[list[at]] == link_to(list, at + 1)
+  }
+}
+
+spec fn link_to(list: [Int], at: Int) -> Int {
+  if 0 <= at < list.size { list[at] } else { marks.kept }
+}
+
+// How many stretches of this span are queued.
+pub spec fn Queues.waiting(self, span: Int) -> Int {
+  if 0 <= span < @lists.size { @lists[span].size } else { 0 }
+}
+
+// Says that the ledger agrees with the marks, and has every queued stretch open.
+pub spec fn Queues.is_in_step(self, links: [Mark], book: Ledger) -> Bool {
+  @is_linked(links)
+    and book.is_valid()
+    and book.matches(links)
+    and @queued.size == book.open.size
+    and every start in 0..@queued.size { @queued[start] == 0 or @queued[start] == book.open[start] }
+}
+
+// Says that the stretch at this position has been searched.
+spec fn Found.has_split(self, at: Int, section: [Point], span: Int, tolerance: F64) -> Bool {
+  require 0 <= at < max_found, span > 0
+
+  start = Int(@starts[at])
+  start + span < section.size
+    and start + @offsets[at] == model.split_point(section, start, start + span, tolerance)
+}
+
+spec fn without(queued: [Int], taken: [Int]) -> [Int] {
+  claim result.size == queued.size
+  claim every start in 0..queued.size {
+    result[start] == if taken.has(start) { 0 } else { queued[start] }
+  }
+
+  range_list(0, queued.size).map(start => if taken.has(start) { 0 } else { queued[start] })
+}
+
+proof fn adding_keeps_links(
+  before: Queues,
+  old_links: [Mark],
+  after: Queues,
+  links: [Mark],
+  start: Int,
+  span: Int,
+) {
+  require before.is_linked(old_links), 0 <= start < before.queued.size, before.queued[start] == 0
+  require 0 <= span <= max_span, start + span <= before.queued.size
+  require links == old_links.with_item_at(start, before.firsts[span])
+  require every other in 0..=max_span {
+    after.firsts[other] == if other == span { start } else { before.firsts[other] }
+  }
+
+  require after.lists == before.lists.with_item_at(span, [start] + before.lists[span])
+  require after.queued == before.queued.with_item_at(start, ledger.open_span(span))
+  claim after.is_linked(links)
+
+  prove every other in 2..=max_span { after.has_list(links, other) } by {
+    prove before.has_list(old_links, other)
+    cases other == span
+  }
+}
+
+proof fn taking_keeps_links(before: Queues, after: Queues, links: [Mark], span: Int, count: Int) {
+  require before.is_linked(links), 2 <= span <= max_span, 0 <= count <= before.lists[span].size
+  require every other in 0..=max_span {
+    after.firsts[other]
+      == if other == span { link_to(before.lists[span], count) } else { before.firsts[other] }
+  }
+
+  require after.lists == before.lists.with_item_at(span, before.lists[span][count..])
+  require after.queued == without(before.queued, before.lists[span][..count])
+  claim after.is_linked(links)
+
+  prove before.has_list(links, span)
+  prove every other in 2..=max_span { after.has_list(links, other) } by {
+    prove before.has_list(links, other)
+    cases other == span
+  }
+}
+
+proof fn keeping_keeps_links(queues: Queues, links: [Mark], start: Int) {
+  require queues.is_linked(links), 0 <= start < queues.queued.size, queues.queued[start] == 0
+  claim queues.is_linked(links.with_item_at(start, marks.kept))
+
+  prove every span in 2..=max_span {
+    queues.has_list(links.with_item_at(start, marks.kept), span)
+  } by {
+    prove queues.has_list(links, span)
+  }
+}
+
+proof fn list_is_empty(queues: Queues, links: [Mark], span: Int) {
+  require queues.is_linked(links), 2 <= span <= max_span, queues.firsts[span] == marks.kept
+  claim queues.waiting(span) == 0
+
+  prove queues.has_list(links, span)
+}
+
+proof fn nothing_is_queued(queues: Queues, links: [Mark]) {
+  require queues.is_linked(links), every span in 2..=max_span { queues.waiting(span) == 0 }
+  claim every span in queues.queued { span == 0 }
+}
+
+// A stretch has the same split whether it's counted from the section's start or the trail's.
+proof fn split_is_the_models(
+  book: Ledger,
+  section: [Point],
+  tolerance: F64,
+  start: Int,
+  span: Int,
+) {
+  spec first = book.origin + start
+
+  require book.is_of(section, tolerance), 0 <= start < start + span < section.size
+
+  claim book.origin + model.split_point(section, start, start + span, tolerance)
+    == model.split_point(book.job.trail, first, first + span, tolerance)
+
+  prove every index in start..start + span + 1 {
+    identical(
+      model.score(section, start, start + span, index),
+      model.score(book.job.trail, first, first + span, book.origin + index),
+    )
+  }
+
+  here = model.split_point(section, start, start + span, tolerance)
+  there = model.split_point(book.job.trail, first, first + span, tolerance)
+  prove identical(
+    model.score(section, start, start + span, here),
+    model.score(book.job.trail, first, first + span, book.origin + here),
+  )
+  prove identical(
+    model.score(section, start, start + span, there - book.origin),
+    model.score(book.job.trail, first, first + span, there),
+  )
+}
