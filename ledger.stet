@@ -100,6 +100,14 @@ pub spec fn Ledger.split(self, start: Int, offset: Int) -> Ledger {
   @with_stretch(start, offset).with_stretch(start + offset, @open[start] - offset)
 }
 
+pub proof fn stretch_is_clear(ledger: Ledger, start: Int) {
+  require ledger.is_valid(), 0 <= start < ledger.open.size
+  claim start + ledger.spans[start] <= ledger.spans.size
+  claim every inner in start + 1..start + ledger.spans[start] {
+    ledger.spans[inner] == 0 and ledger.open[inner] == 0
+  }
+}
+
 pub proof fn open_stretch_is_clear(ledger: Ledger, start: Int) {
   spec end = start + ledger.open[start]
 

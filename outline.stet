@@ -12,6 +12,7 @@ import masks
 import parallel
 import ./geometry { Point, Segment }
 import ./model
+import ./progress { Job }
 import ./rows { Row, higher, highest_in_every_lane, highest_of_each, lanes }
 import ./scale
 import ./search { Candidates, Goal }

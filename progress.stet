@@ -43,6 +43,14 @@ pub spec fn Job.is_route(self, indices: [Int], start: Int, end: Int) -> Bool {
     and every at in 1..indices.size { @is_settled(indices[at - 1], indices[at]) }
 }
 
+// The same, for offsets from `start` that leave out the one for `end`.
+pub spec fn Job.leads_by(self, offsets: [u16], start: Int, end: Int) -> Bool {
+  offsets.size > 0
+    and offsets[0] == 0
+    and (every at in 1..offsets.size { @is_settled(start + offsets[at - 1], start + offsets[at]) })
+    and @is_settled(start + offsets[offsets.size - 1], end)
+}
+
 // Says that what's left after `start` is a stretch to each of `ends` in turn, from the last one
 // back.
 pub spec fn Job.is_left(self, start: Int, ends: [Int]) -> Bool {

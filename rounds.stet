@@ -2,6 +2,8 @@
 // searches before any of its splits, so that no search waits for the last one's answer. Its short
 // stretches are left to short.stet.
 
+part proofs/rounds
+
 import ./geometry { Point }
 import ./ledger { Ledger }
 import ./marks { Mark }
@@ -22,22 +24,46 @@ pub fn kept_offsets(
   ends: [Size],
   tolerance: F64,
 ) -> List<u16> {
+  spec job = outline.job(trail, tolerance)
+
+  proved require outline.describes(trail), is_section(job, start, ends)
+  claim if ends.last() is some(last) { job.leads_by(result, start, last) } else { result == [0] }
+  claim terminates
+
   last = ends.last() else return [0]
   section = trail[start..last + 1]
 
-  var work = Work.new(last - start), from = start
-  for end in ends {
-    work.add(from - start, end - from)
+  proof ends_rise(job, start, ends)
+  var work = Work.new(last - start, proof_only(job), start), from = start
+  for at, end in ends {
+    invariant from == if at == 0 { start } else { ends[at - 1] }
+    invariant work.is_of(job, start, last - start) and work.book.covered == from - start
+    invariant work.is_in_step() and work.has_lined_up(from - start, last - start)
+
+    work.extend(from - start, end - from)
     from = end
   }
 
-  var book: ProofOnly<Ledger> =
-    proof_only(Ledger.new(Job { trail, tolerance, is_exact: false }, start, last - start))
+  // A round only leaves shorter stretches than it was given.
+  spec var longest = last - start
   var round = copy work.waiting, scratch = List<F64>()
   while work.waiting_count > 0 {
+    invariant work.is_of(job, start, last - start) and work.book.covered == last - start
+    invariant work.is_in_step() and work.has_lined_up(last - start, longest)
+    invariant round.size == work.waiting.size
+    decreases longest
+
+    spec given = work.waiting[..work.waiting_count]
+    prove given[0].span <= longest
     swap(edit round, edit work.waiting)
     edit stretches = round[..replace(edit work.waiting_count, 0)]
-    for edit stretch in stretches {
+    for at, edit stretch in stretches {
+      invariant every other in 0..given.size {
+        stretches[other].start == given[other].start and stretches[other].span == given[other].span
+      }
+
+      invariant every done in 0..at { stretches[done].is_searched(job, start) }
+
       first = start + stretch.start
       split = if stretch.span > max_direct_span {
         outline.split_point(trail, first, first + stretch.span, tolerance, edit scratch)
@@ -48,38 +74,139 @@ pub fn kept_offsets(
       stretch.offset = u16(split - first)
     }
 
-    for stretch in stretches {
-      work.add(stretch.start, stretch.offset)
-      work.add(Int(stretch.start) + stretch.offset, short.rest(stretch.span, stretch.offset))
+    for at, stretch in stretches {
+      spec reached = if at < stretches.size { Int(stretches[at].start) } else { last - start }
+
+      invariant work.is_of(job, start, last - start) and work.book.covered == last - start
+      invariant round.size == work.waiting.size
+      invariant work.is_in_step() and work.has_lined_up(reached, longest - 1)
+      invariant every later in at..stretches.size {
+        work.book.open[stretches[later].start] == stretches[later].span
+      }
+
+      invariant every point in reached..last - start {
+        work.book.open[point] == work.queues.queued[point]
+          or any later in at..stretches.size { stretches[later].start == point }
+      }
+
+      proof ledger.open_stretch_is_clear(work.book, stretch.start)
+      work.split(stretch, proof_only(longest - 1))
     }
+
+    spec longest -= 1
   }
 
-  work.queues.finish(section, edit work.marks[..last - start], tolerance, edit book)
+  prove work.book.open == work.queues.queued
+  spec unfinished = work.marks
+  proof short.links_can_be_cut(work.queues, work.marks)
+  work.queues.finish(section, edit work.marks[..last - start], tolerance, edit work.book)
+  prove work.book.matches(work.marks)
+  proof ledger.finished_marks_are_a_route(work.book, work.marks, work.marks.size)
   marks.kept_offsets(take work.marks)
+}
+
+// Says that the section is a run of the job's stretches, and that its offsets fit in 16 bits.
+pub spec fn is_section(job: Job, start: Int, ends: [Int]) -> Bool {
+  ends.size == 0
+    or (job.has_stretch(start, ends[0])
+      and (every at in 1..ends.size { job.has_stretch(ends[at - 1], ends[at]) })
+      and ends[ends.size - 1] - start <= marks.max_size)
 }
 
 // `offset` is how far along the stretch it's split, or 0 if it isn't.
 data Stretch { start: u16 = 0, span: u16 = 0, offset: u16 = 0 }
 
 // The first `waiting_count` of `waiting` are the next round's stretches.
-type Work { marks: List<Mark>, queues: short.Queues, waiting: List<Stretch>, waiting_count: Size }
+type Work {
+  marks: List<Mark>,
+  queues: short.Queues,
+  waiting: List<Stretch>,
+  waiting_count: Size,
+  book: ProofOnly<Ledger>,
+}
 
 // A round's stretches don't overlap, which limits their number.
-fn Work.new(steps: Size) -> Work {
-  waiting = List.filled(steps / (short.max_span + 1) + 1, Stretch {})
+fn Work.new(steps: Size, job: ProofOnly<Job>, start: Size) -> Work {
+  proved require steps <= marks.max_size
+  claim result.is_of(job, start, steps) and result.book.covered == 0
+  claim result.is_in_step() and result.has_lined_up(0, steps)
+
   Work {
     marks: marks.all_dropped(steps),
     queues: short.Queues.new(steps),
-    waiting,
+    waiting: List.filled(steps / (short.max_span + 1) + 1, Stretch {}),
     waiting_count: 0,
+    book: proof_only(Ledger.new(job, start, steps)),
   }
+}
+
+// Adds the section's next stretch.
+inline fn Work.extend(edit self, start: Int, span: Int) {
+  spec steps = old @book.spans.size
+
+  proved require @is_of(@book.job, @book.origin, steps), @is_in_step(), @has_lined_up(start, steps)
+  proved require start == @book.covered, start + span <= steps
+  proved require @book.job.has_stretch(@book.origin + start, @book.origin + start + span)
+  claim @is_of(old @book.job, old @book.origin, steps) and @book.covered == start + span
+  claim @is_in_step() and @has_lined_up(start + span, steps)
+
+  proof ledger.extending_keeps_valid(@book, span)
+  @book = proof_only(@book.extended(span))
+  proof ledger.stretch_is_clear(@book, start)
+  @add(start, span, proof_only(steps))
+}
+
+// Adds the parts of a stretch that has been searched.
+inline fn Work.split(edit self, stretch: Stretch, longest: ProofOnly<Int>) {
+  spec end = stretch.start + stretch.span
+
+  proved require @is_of(@book.job, @book.origin, @book.spans.size), @is_in_step()
+  proved require @has_lined_up(stretch.start, longest), stretch.is_searched(@book.job, @book.origin)
+  proved require short.max_span < stretch.span <= longest + 1,
+    end <= @book.spans.size,
+    @book.open[stretch.start] == stretch.span
+  claim @is_of(old @book.job, old @book.origin, old @book.spans.size)
+    and @book.covered == old @book.covered
+  claim @is_in_step() and @has_lined_up(end, longest)
+  claim every point in end..@book.spans.size {
+    @book.open[point] == (old @book.open)[point]
+      and @queues.queued[point] == (old @queues.queued)[point]
+  }
+
+  proof ledger.open_stretch_is_clear(@book, stretch.start)
+  proof ledger.splitting_keeps_valid(@book, stretch.start, stretch.offset)
+  @book = proof_only(@book.split(stretch.start, stretch.offset))
+  @add(stretch.start, stretch.offset, longest)
+  @add(Int(stretch.start) + stretch.offset, short.rest(stretch.span, stretch.offset), longest)
 }
 
 // Keeps the stretch's start, and has the stretch searched later. It's written to both places, and
 // only counts in one, which is quicker than a branch that can't be predicted.
-inline fn Work.add(edit self, start: Int, span: Int) {
+inline fn Work.add(edit self, start: Int, span: Int, longest: ProofOnly<Int>) {
+  spec steps = old @book.spans.size
+
+  proved require @is_of(@book.job, @book.origin, steps),
+    @queues.is_linked(@marks),
+    @has_lined_up(start, longest)
+  proved require 0 <= start < steps,
+    0 <= span <= longest,
+    start + span <= steps,
+    @queues.queued[start] == 0
+  proved require @book.open[start] == ledger.open_span(span),
+    every inner in start + 1..start + span { @book.open[inner] == 0 and @queues.queued[inner] == 0 }
+  claim identical(@book, old @book) and @is_of(@book.job, @book.origin, steps)
+  claim @queues.is_linked(@marks) and @has_lined_up(start + span, longest)
+  claim @queues.queued == (old @queues.queued).with_item_at(
+    start,
+    if span <= short.max_span { @book.open[start] } else { 0 },
+  )
+  claim @marks == (old @marks).with_item_at(start, @marks[start]) and @marks[start] != marks.dropped
+
+  spec before = self
   is_short = span <= short.max_span
   @queues.add(edit @marks, start, span * Int(is_short))
   @waiting[@waiting_count] = Stretch { start: u16(start), span: u16(span) }
   @waiting_count += Int(not is_short)
+  prove every at in 0..before.waiting_count { identical(@waiting[at], before.waiting[at]) }
+  prove is_short or @waiting[@waiting_count - 1].start == start
 }

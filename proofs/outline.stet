@@ -199,3 +199,8 @@ proof fn winner_is_hopeful(
   prove identical(scores[winner], segment.score(point_at(trail, split / block * block)))
   prove identical(scores[winner + 1], segment.score(point_at(trail, split / block * block + block)))
 }
+
+// The job of slimming the trail with the help of this outline.
+pub spec fn Outline.job(self, trail: [Point], tolerance: F64) -> Job {
+  Job { trail, tolerance, is_exact: @is_sound(trail, tolerance) }
+}

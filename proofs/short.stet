@@ -11,7 +11,8 @@ pub spec fn Queues.is_linked(self, links: [Mark]) -> Bool {
   }
 
   claim if result {
-    every first in @firsts { first != marks.dropped }
+    (every first in @firsts { first != marks.dropped })
+      and every span in @queued { span <= max_span }
   }
 
   @queued.size <= links.size <= marks.max_size
@@ -175,4 +176,14 @@ proof fn split_is_the_models(
     model.score(section, start, start + span, there - book.origin),
     model.score(book.job.trail, first, first + span, there),
   )
+}
+
+// The marks that pad a section hold no links.
+pub proof fn links_can_be_cut(queues: Queues, links: [Mark]) {
+  require queues.is_linked(links)
+  claim queues.is_linked(links[..queues.queued.size])
+
+  prove every span in 2..=max_span { queues.has_list(links[..queues.queued.size], span) } by {
+    prove queues.has_list(links, span)
+  }
 }
