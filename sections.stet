@@ -1,25 +1,63 @@
 // Cuts a trail into sections at points that are kept, and slims the sections on several cores.
 
+part proofs/sections
+
 import parallel
 import ./geometry { Point }
 import ./outline { Outline }
+import ./progress { Job }
 import ./rounds
 import ./sharing
+
+// A smaller trail is done sooner than its outline and queues could be set up.
+pub const min_size = 128
 
 // A section's stretches run from `start` to each of `ends` in turn. With no ends, it's a single
 // stretch, of any length, that's known to be within the tolerance.
 type Section { start: Size, ends: List<Size> = [] }
 
 // The points that a section keeps, apart from its last, which starts the next section.
-data Kept { start: Size, offsets: List<u16> }
+pub data Part { start: Size, offsets: List<u16> }
+
+// Returns the points that are kept, apart from the finish.
+pub fn kept_parts(trail: [Point], outline: Outline, tolerance: F64) -> List<Part> {
+  spec job = outline.job(trail, tolerance)
+
+  proved require outline.describes(trail), trail.size >= min_size
+  claim job.is_route(indices_of(result) + [trail.size - 1], 0, trail.size - 1)
+  claim terminates
+
+  sections = cut(trail, outline, tolerance)
+  parts = parallel.map(sections, section => {
+    offsets = rounds.kept_offsets(trail, outline, section.start, section.ends, tolerance)
+    Part { start: section.start, offsets }
+  })
+
+  prove every at in 0..parts.size {
+    parts[at].start == sections[at].start
+      and job.leads_by(
+        parts[at].offsets,
+        parts[at].start,
+        start_at(sections, at + 1, trail.size - 1),
+      )
+  }
+
+  proof parts_make_a_route(job, parts, trail.size - 1)
+  parts
+}
+
+pub spec fn indices_of(parts: [Part]) -> [Int] {
+  claim result.size == parts.sum(part => part.offsets.size)
+
+  last = parts.last() else return []
+  indices_of(parts[..parts.size - 1]) + last.offsets.map(offset => last.start + offset)
+}
 
 // Returns `item(index)` for each point that's kept, in order.
 pub fn slim<T>(trail: [Point], outline: Outline, tolerance: F64, item: fn(Size) -> T) -> List<T> {
-  parts = parallel.map(cut(trail, outline, tolerance), section => {
-    offsets = rounds.kept_offsets(trail, outline, section.start, section.ends, tolerance)
-    Kept { start: section.start, offsets }
-  })
+  proved require outline.describes(trail), trail.size >= min_size
 
+  parts = kept_parts(trail, outline, tolerance)
   var items = List<T>()
   items.reserve_exact(parts.sum(part => part.offsets.size) + 1)
   for part in parts {
@@ -32,14 +70,31 @@ pub fn slim<T>(trail: [Point], outline: Outline, tolerance: F64, item: fn(Size) 
 
 // Splits just the stretches that it has to, to get a kept point near each multiple of a share.
 fn cut(trail: [Point], outline: Outline, tolerance: F64) -> List<Section> {
+  spec job = outline.job(trail, tolerance)
+
+  proved require outline.describes(trail), trail.size >= min_size
+  claim are_cut_up_to(job, result, trail.size - 1)
+
+  // A section's offsets fit in 16 bits.
+  claim every section in result { rounds.is_section(job, section.start, section.ends) }
+
   share = trail.size.ceil_div(sharing.count(trail.size))
   leeway = share / 8
+  prove min_size <= share <= sharing.max_share
+  proof progress.trail_is_a_stretch(job)
 
   // The trail is cut up to `start`, and `ends` has the end of each stretch after it, with the
   // nearest on top.
   var sections = List<Section>(), section = Section { start: 0 }, scratch = List<F64>()
   var ends: List<Size> = [trail.size - 1], start: Size = 0
   while ends.last() is some(end) {
+    invariant job.is_left(start, ends) and are_cut_up_to(job, sections, section.start)
+    invariant every done in sections { rounds.is_section(job, done.start, done.ends) }
+    invariant rounds.is_section(job, section.start, section.ends)
+    invariant (section.ends.last() else section.start) == start
+    invariant section.start <= start and (section.ends.size == 0 or section.start < start)
+    decreases (trail.size - start, start - section.start, ends.last() else 0)
+
     goal = (section.start + leeway + 1).round_up(share)
     if end <= goal + leeway {
       section.ends.push(end)
@@ -48,6 +103,7 @@ fn cut(trail: [Point], outline: Outline, tolerance: F64) -> List<Section> {
       continue
     } else {
       split = outline.split_point(trail, start, end, tolerance, edit scratch)
+      proof progress.search_makes_progress(job, start, end, split)
       if split > start {
         ends.push(split)
         continue

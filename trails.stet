@@ -12,9 +12,6 @@ import ./scale
 import ./sections
 import ./stepwise
 
-// A smaller trail is done sooner than its outline and queues could be set up.
-const min_outlined = 128
-
 // A recorded position in flat map coordinates, as in `Point { x: 12.5, y: -3.0 }`.
 pub type Point = geometry.Point
 
@@ -70,7 +67,7 @@ pub fn kept_indices(trail: [Point], tolerance: F64) -> List<Size> fails Problem 
 // Returns `item(index)` for each point that's kept, in order.
 fn slim<T: Owned>(trail: [Point], tolerance: F64, item: fn(Size) -> T) -> List<T> fails Problem {
   if tolerance.is_nan() or tolerance < 0.0 { fail :bad_tolerance }
-  if trail.size >= min_outlined and Outline.of(trail) is some(outline) {
+  if trail.size >= sections.min_size and Outline.of(trail) is some(outline) {
     return sections.slim(trail, outline, tolerance, item)
   }
 

@@ -1,0 +1,38 @@
+// Why a trail's sections, and then their parts, join up from its start to its finish.
+
+part of sections
+
+// Where section number `at` starts, or `stop` if there's no such section.
+spec fn start_at(sections: [Section], at: Int, stop: Int) -> Int {
+  if 0 <= at < sections.size { sections[at].start } else { stop }
+}
+
+// Says that the sections meet end to end, from the trail's start to `stop`.
+spec fn are_cut_up_to(job: Job, sections: [Section], stop: Int) -> Bool {
+  start_at(sections, 0, stop) == 0 and every at in 0..sections.size {
+    next = start_at(sections, at + 1, stop)
+    if sections[at].ends.last() is some(last) {
+      last == next
+    } else {
+      job.is_settled(sections[at].start, next)
+    }
+  }
+}
+
+proof fn parts_make_a_route(job: Job, parts: [Part], stop: Int) {
+  require (if parts.size == 0 { stop } else { parts[0].start }) == 0
+  require every at in 0..parts.size {
+    job.leads_by(
+      parts[at].offsets,
+      parts[at].start,
+      if at + 1 < parts.size { parts[at + 1].start } else { stop },
+    )
+  }
+
+  claim job.is_route(indices_of(parts) + [stop], 0, stop)
+
+  if parts.last() is some(last) {
+    parts_make_a_route(job, parts[..parts.size - 1], last.start)
+    prove job.leads_by(last.offsets, last.start, stop)
+  }
+}
