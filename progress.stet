@@ -93,6 +93,13 @@ pub proof fn search_makes_progress(job: Job, start: Int, end: Int, split: Int) {
   }
 }
 
+pub proof fn answer_rises(job: Job, indices: [Int]) {
+  require job.is_answer(indices)
+  claim every at in 1..indices.size { indices[at - 1] < indices[at] }
+  claim every at in 0..indices.size { at <= indices[at] < job.trail.size }
+  claim indices.size <= job.trail.size
+}
+
 // In whatever order the work was done, there's only one answer.
 pub proof fn answer_is_the_models(job: Job, indices: [Int]) {
   require job.is_exact, job.is_answer(indices)

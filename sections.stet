@@ -46,26 +46,12 @@ pub fn kept_parts(trail: [Point], outline: Outline, tolerance: F64) -> List<Part
   parts
 }
 
+// The indices of the points that these parts keep.
 pub spec fn indices_of(parts: [Part]) -> [Int] {
   claim result.size == parts.sum(part => part.offsets.size)
 
   last = parts.last() else return []
   indices_of(parts[..parts.size - 1]) + last.offsets.map(offset => last.start + offset)
-}
-
-// Returns `item(index)` for each point that's kept, in order.
-pub fn slim<T>(trail: [Point], outline: Outline, tolerance: F64, item: fn(Size) -> T) -> List<T> {
-  proved require outline.describes(trail), trail.size >= min_size
-
-  parts = kept_parts(trail, outline, tolerance)
-  var items = List<T>()
-  items.reserve_exact(parts.sum(part => part.offsets.size) + 1)
-  for part in parts {
-    for offset in part.offsets { items.push(item(part.start + offset)) }
-  }
-
-  items.push(item(trail.size - 1))
-  items
 }
 
 // Splits just the stretches that it has to, to get a kept point near each multiple of a share.

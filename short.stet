@@ -59,7 +59,11 @@ pub inline fn Queues.add(edit self, edit links: [Mark], start: Int, span: Int) {
 
 // Returns the span of what comes after a split. An offset of 0 means that there's no split, and
 // then both parts have a span of 0. Queuing those is quicker than a branch that can't be predicted.
-pub inline fn rest(span: Int, offset: Int) -> Int { (span - offset) * Int(offset != 0) }
+pub inline fn rest(span: Int, offset: Int) -> Int {
+  proved require 0 <= offset < span
+
+  (span - offset) * Int(offset != 0)
+}
 
 // Marks the points that are kept in the queued stretches. `links` leaves out the section's last
 // point, which starts the next section.

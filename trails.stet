@@ -6,10 +6,13 @@
 
 pub module
 
+must not panic
+
 import ./geometry
 import ./outline { Outline }
+import ./progress { Job }
 import ./scale
-import ./sections
+import ./sections { Part }
 import ./stepwise
 
 // A recorded position in flat map coordinates, as in `Point { x: 12.5, y: -3.0 }`.
@@ -31,44 +34,65 @@ Problem is Shown {
 // Returns the points that keep the trail's shape, in order, always with its start and finish. Each
 // dropped point is within `tolerance` of the segment that replaces it, allowing for float rounding.
 pub fn simplify(trail: [Point], tolerance: F64) -> List<Point> fails Problem {
-  claim if is_acceptable(trail, tolerance) { succeeds }
-  claim if not (tolerance >= 0.0) { fails }
-  tested claim fails == not is_acceptable(trail, tolerance)
-  tested claim if succeeds and trail.size > 0 {
+  claim fails == not is_acceptable(trail, tolerance)
+  claim if fails problem { is_the_problem(problem, trail, tolerance) }
+  claim if succeeds and trail.size > 0 {
     result.size > 0
       and identical(result[0], trail[0])
       and identical(result[result.size - 1], trail[trail.size - 1])
   }
 
-  tested claim never panics
+  // These are the points at `kept_indices`, so its claims are about them too.
+  claim if succeeds {
+    indices = kept_indices(trail, tolerance)
+    result.size == indices.size
+      and every at, index in indices { identical(result[at], trail[index]) }
+  }
 
-  slim(trail, tolerance, index => trail[index])
+  claim never panics
+  claim terminates
+
+  slim(trail, tolerance).map(index => trail[index])
 }
 
 // Returns the indices of the points that `simplify` keeps, in rising order. Use it to carry times,
 // heights or other readings over to the slim trail.
 pub fn kept_indices(trail: [Point], tolerance: F64) -> List<Size> fails Problem {
-  claim if is_acceptable(trail, tolerance) { succeeds }
-  claim if not (tolerance >= 0.0) { fails }
-  tested claim fails == not is_acceptable(trail, tolerance)
-  tested claim if succeeds and trail.size > 0 {
-    result.first() == 0 and result.last() == trail.size - 1
-  }
+  claim fails == not is_acceptable(trail, tolerance)
+  claim if fails problem { is_the_problem(problem, trail, tolerance) }
+  claim if succeeds and trail.size > 0 { result.first() == 0 and result.last() == trail.size - 1 }
 
-  tested claim if succeeds {
+  claim if succeeds {
     is_rising(result) and every index in result { index < trail.size }
   }
 
-  tested claim never panics
+  claim never panics
+  claim terminates
 
-  slim(trail, tolerance, index => index)
+  slim(trail, tolerance).map(index => index)
 }
 
-// Returns `item(index)` for each point that's kept, in order.
-fn slim<T: Owned>(trail: [Point], tolerance: F64, item: fn(Size) -> T) -> List<T> fails Problem {
+// The points that are kept, in the form that the method which found them leaves them in.
+type Kept = listed(List<Size>) | in_parts(List<Part>, Size)
+
+fn slim(trail: [Point], tolerance: F64) -> Kept fails Problem {
+  claim fails == not is_acceptable(trail, tolerance)
+  claim if fails problem { is_the_problem(problem, trail, tolerance) }
+  claim if succeeds { job_of(trail, tolerance).is_answer(result.indices()) }
+  claim if succeeds {
+    is_rising(result.indices())
+      and result.indices().size <= trail.size
+      and every index in result.indices() { 0 <= index < trail.size }
+  }
+
   if tolerance.is_nan() or tolerance < 0.0 { fail :bad_tolerance }
   if trail.size >= sections.min_size and Outline.of(trail) is some(outline) {
-    return sections.slim(trail, outline, tolerance, item)
+    parts = sections.kept_parts(trail, outline, tolerance)
+    proof progress.answer_rises(
+      outline.job(trail, tolerance),
+      sections.indices_of(parts) + [trail.size - 1],
+    )
+    return :in_parts(parts, trail.size - 1)
   }
 
   is_ordinary = scale.is_ordinary(trail)
@@ -76,13 +100,77 @@ fn slim<T: Owned>(trail: [Point], tolerance: F64, item: fn(Size) -> T) -> List<T
     fail :not_finite(index)
   }
 
-  stepwise.kept_indices(trail, is_ordinary, tolerance).map(item)
+  indices = stepwise.kept_indices(trail, is_ordinary, tolerance)
+  proof progress.answer_rises(job_of(trail, tolerance), indices)
+  :listed(indices)
+}
+
+// Returns `item(index)` for each point that's kept, in order.
+inline fn Kept.map<T: Owned>(self, item: fn(Size) -> T) -> List<T> {
+  spec indices = @indices()
+
+  proved require indices.size <= 1 << 56, every index in indices { 0 <= index <= 1 << 56 }
+  claim result.size == indices.size
+  claim every at in 0..indices.size { identical(result[at], item(indices[at])) }
+
+  match self {
+    :listed(listed) => listed.map(item)
+    :in_parts(parts, finish) => {
+      var items = List<T>()
+      items.reserve_exact(parts.sum(part => part.offsets.size) + 1)
+      for number, part in parts {
+        invariant items.size == sections.indices_of(parts[..number]).size
+        invariant items.size < indices.size
+          and every at in 0..items.size { identical(items[at], item(indices[at])) }
+
+        spec base = items.size
+        proof sections.part_is_in_place(parts, number)
+        for slot, offset in part.offsets {
+          invariant items.size == base + slot
+          invariant every at in 0..items.size { identical(items[at], item(indices[at])) }
+
+          prove indices[base + slot] == part.start + offset
+          items.push(item(part.start + offset))
+        }
+      }
+
+      items.push(item(finish))
+      items
+    }
+  }
+}
+
+spec fn Kept.indices(self) -> [Int] {
+  match self {
+    :listed(indices) => indices
+    :in_parts(parts, finish) => sections.indices_of(parts) + [finish]
+  }
+}
+
+spec fn job_of(trail: [Point], tolerance: F64) -> Job {
+  if trail.size >= sections.min_size and Outline.of(trail) is some(outline) {
+    outline.job(trail, tolerance)
+  } else {
+    Job { trail, tolerance, is_exact: scale.is_ordinary(trail) }
+  }
 }
 
 spec fn is_acceptable(trail: [Point], tolerance: F64) -> Bool {
-  tolerance >= 0.0 and every point in trail { point.x.is_finite() and point.y.is_finite() }
+  tolerance >= 0.0 and every point in trail { is_finite(point) }
 }
 
-spec fn is_rising(indices: [Size]) -> Bool {
+// A bad tolerance is named before any point is, and otherwise the first bad point is.
+spec fn is_the_problem(problem: Problem, trail: [Point], tolerance: F64) -> Bool {
+  match problem {
+    :bad_tolerance => not (tolerance >= 0.0)
+    :not_finite(index) => index < trail.size
+      and not is_finite(trail[index])
+      and is_acceptable(trail[..index], tolerance)
+  }
+}
+
+spec fn is_finite(point: Point) -> Bool { point.x.is_finite() and point.y.is_finite() }
+
+spec fn is_rising(indices: [Int]) -> Bool {
   every at in 1..indices.size { indices[at - 1] < indices[at] }
 }

@@ -36,3 +36,17 @@ proof fn parts_make_a_route(job: Job, parts: [Part], stop: Int) {
     prove job.leads_by(last.offsets, last.start, stop)
   }
 }
+
+pub proof fn part_is_in_place(parts: [Part], number: Int) {
+  spec base = indices_of(parts[..number]).size
+
+  require 0 <= number < parts.size
+
+  claim indices_of(parts[..number + 1]).size == base + parts[number].offsets.size
+  claim base + parts[number].offsets.size <= indices_of(parts).size
+  claim every slot, offset in parts[number].offsets {
+    indices_of(parts)[base + slot] == parts[number].start + offset
+  }
+
+  if number + 1 < parts.size { part_is_in_place(parts[..parts.size - 1], number) }
+}
