@@ -4,6 +4,11 @@
 // Scores sort as distances do, and need no division or square root, so they're quick to work out,
 // and exact on a grid of modest whole numbers.
 
+part proofs/geometry
+
+import ./proofs/blends { Blend }
+import ./proofs/lengths { Vector }
+
 pub data Point { x: F64, y: F64 }
 
 pub fn Point.is_finite(self) -> Bool { @x.is_finite() and @y.is_finite() }
