@@ -56,3 +56,17 @@ pub inline fn Segment.score(self, point: Point) -> F64 {
 
 // Returns the score of a point at this distance.
 pub inline fn Segment.score_at(self, distance: F64) -> F64 { distance * @weight * distance }
+
+// The trails whose rounding the proofs can follow, which any recorded walk is one of.
+pub spec fn fits_a_map(trail: [Point]) -> Bool {
+  every point in trail {
+    point.is_on_map() and every other in trail { point.is_clear_of(other) }
+  }
+}
+
+pub spec fn Point.is_on_map(self) -> Bool { @x.abs() <= 1e10 and @y.abs() <= 1e10 }
+
+// Says that two positions are the same, or are at least 1e-9 apart.
+pub spec fn Point.is_clear_of(self, other: Point) -> Bool {
+  self == other or (@x - other.x).abs() >= 1e-9 or (@y - other.y).abs() >= 1e-9
+}

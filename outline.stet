@@ -6,13 +6,15 @@
 // farther knot plus its slack. A search measures the knots, and then only the blocks that could
 // hold the farthest point. Those are measured as usual, so the answer is the same.
 
-part proofs/outline
+part proofs/outline, proofs/margin
 
 import masks
 import parallel
 import ./geometry { Point, Segment }
 import ./model
 import ./progress { Job }
+import ./proofs/blends { Blend }
+import ./proofs/lengths
 import ./rows { Row, higher, highest_in_every_lane, highest_of_each, lanes }
 import ./scale
 import ./search { Candidates, Goal }
@@ -112,12 +114,33 @@ inline fn Group.of(points: [Point]) -> Group {
       every index in 0..number * block { points[index].is_finite() }
     }
 
-    spec earlier = total
+    invariant if is_on_map(points) {
+      every done in 0..number {
+        (every square in strays[done] { 0.0 <= square <= 2e21 }) and every step in 0..block {
+          squared_stray(points, done * block, step) <= strays[done][step % 4 * 2 + step / 4 % 2]
+        }
+      }
+    }
+
+    spec (earlier, old_strays) = (total, strays)
+    proof if is_on_map(points) { strays_are_numbers(points, number * block) }
     for at in 0..block by 4 { points.prefetch(lookahead + number * block + at) }
     [near, far] = squared_strays(points, number * block)
     for lane in 0..lanes {
       strays[number][lane] = higher(near[lane], far[lane])
       total[lane] += near[lane] + far[lane]
+    }
+
+    prove every lane in 0..lanes {
+      identical(strays[number][lane], higher(near[lane], far[lane]))
+    }
+
+    prove every done in 0..number { identical(strays[done], old_strays[done]) }
+    prove every lane in 0..lanes {
+      identical(near[lane], squared_stray(points, number * block, lane % 2 * 4 + lane / 2))
+        and identical(far[lane], squared_stray(points, number * block, 8 + lane % 2 * 4 + lane / 2))
+    } by {
+      cases lane
     }
 
     prove every lane in 0..lanes {
@@ -132,10 +155,21 @@ inline fn Group.of(points: [Point]) -> Group {
   }
 
   widest = highest_of_each(strays)
+  prove if is_on_map(points) {
+    every lane in 0..lanes { is_widest(widest[lane], points, lane * block) }
+  }
+
   var xs = [0.0; lanes], ys = [0.0; lanes], slacks = [0.0; lanes], doubts: u8 = 0
   for lane in 0..lanes {
     invariant every done in 0..lane {
       identical(xs[done], points[done * block].x) and identical(ys[done], points[done * block].y)
+    }
+
+    invariant every done in 0..lane {
+      identical(
+        slacks[done],
+        slack_of(points[done * block], points[done * block + block], widest[done]),
+      )
     }
 
     invariant if doubts == 0 {
@@ -156,6 +190,18 @@ inline fn Group.of(points: [Point]) -> Group {
   }
 
   if doubts != 0 and not scale.is_ordinary(points) { fail NotOrdinary {} }
+  prove if is_on_map(points) {
+    every index in 0..group { place_of(points, index).is_covered_by(slacks[index / block]) }
+  } by {
+    prove every index in 0..group {
+      place_of(points, index).is_covered_by(slacks[index / block])
+    } by {
+      prove is_widest(widest[index / block], points, index / block * block)
+      prove squared_stray(points, index / block * block, index % block) <= widest[index / block]
+      slack_covers(place_of(points, index), widest[index / block])
+    }
+  }
+
   Group { xs, ys, slacks }
 }
 
@@ -182,9 +228,7 @@ inline fn squared_strays(points: [Point], knot: Size) -> [Row; 2] {
 
   var squares = [[0.0; lanes]; 4], sums = [[0.0; lanes]; 2]
   for row in 0..4 {
-    invariant every lane in 0..lanes {
-      identical(steady[lane], steady_coordinate(points, knot, lane, row))
-    }
+    invariant every lane in 0..lanes { identical(steady[lane], steady_at(points, knot, lane, row)) }
 
     invariant every done in 0..row {
       every lane in 0..lanes {
@@ -194,7 +238,7 @@ inline fn squared_strays(points: [Point], knot: Size) -> [Row; 2] {
 
     for lane in 0..lanes {
       invariant every other in 0..lanes {
-        identical(steady[other], steady_coordinate(points, knot, other, row + Int(other < lane)))
+        identical(steady[other], steady_at(points, knot, other, row + Int(other < lane)))
       }
 
       invariant every done in 0..lane {
@@ -259,7 +303,9 @@ pub simd fn Outline.split_point(
   require start + block < end < trail.size
   proved require @describes(trail)
   claim start <= result < end
-  claim if @is_sound(trail, tolerance) { result == model.split_point(trail, start, end, tolerance) }
+  claim if geometry.fits_a_map(trail) and tolerance >= 0.0 {
+    result == model.split_point(trail, start, end, tolerance)
+  }
 
   segment = Segment.new(trail[start], trail[end])
   limit = segment.score_at(tolerance)
@@ -279,7 +325,7 @@ pub simd fn Outline.split_point(
   spec winner = (goal.split - origin) / block
   spec is_hopeful = goal.split == start or target.is_hopeful(groups, scores, winner)
   spec var stop = start + 1
-  prove if @is_sound(trail, tolerance) { is_hopeful } by {
+  prove if geometry.fits_a_map(trail) and tolerance >= 0.0 { is_hopeful } by {
     winner_is_hopeful(self, trail, start, end, tolerance, groups, scores, highest)
   }
 

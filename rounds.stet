@@ -24,7 +24,7 @@ pub fn kept_offsets(
   ends: [Size],
   tolerance: F64,
 ) -> List<u16> {
-  spec job = outline.job(trail, tolerance)
+  spec job = Outline.job(trail, tolerance)
 
   proved require outline.describes(trail), is_section(job, start, ends)
   claim if ends.last() is some(last) { job.leads_by(result, start, last) } else { result == [0] }

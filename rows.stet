@@ -20,6 +20,14 @@ pub inline fn highest_in_every_lane(row: Row) -> Row {
 
 // Returns the highest number of the first row in the first lane, and so on.
 pub inline fn highest_of_each(rows: [Row; lanes]) -> Row {
+  claim if every row in rows {
+    every x in row { not x.is_nan() }
+  } {
+    every at, row in rows {
+      (every x in row { x <= result[at] }) and any x in row { identical(x, result[at]) }
+    }
+  }
+
   low = folded([folded([rows[0], rows[1]], 1), folded([rows[2], rows[3]], 1)], 2)
   high = folded([folded([rows[4], rows[5]], 1), folded([rows[6], rows[7]], 1)], 2)
   folded([low, high], 4)

@@ -21,7 +21,7 @@ pub data Part { start: Size, offsets: List<u16> }
 
 // Returns the points that are kept, apart from the finish.
 pub fn kept_parts(trail: [Point], outline: Outline, tolerance: F64) -> List<Part> {
-  spec job = outline.job(trail, tolerance)
+  spec job = Outline.job(trail, tolerance)
 
   proved require outline.describes(trail), trail.size >= min_size
   claim job.is_route(indices_of(result) + [trail.size - 1], 0, trail.size - 1)
@@ -56,7 +56,7 @@ pub spec fn indices_of(parts: [Part]) -> [Int] {
 
 // Splits just the stretches that it has to, to get a kept point near each multiple of a share.
 fn cut(trail: [Point], outline: Outline, tolerance: F64) -> List<Section> {
-  spec job = outline.job(trail, tolerance)
+  spec job = Outline.job(trail, tolerance)
 
   proved require outline.describes(trail), trail.size >= min_size
   claim are_cut_up_to(job, result, trail.size - 1)

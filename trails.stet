@@ -89,7 +89,7 @@ fn slim(trail: [Point], tolerance: F64) -> Kept fails Problem {
   if trail.size >= sections.min_size and Outline.of(trail) is some(outline) {
     parts = sections.kept_parts(trail, outline, tolerance)
     proof progress.answer_rises(
-      outline.job(trail, tolerance),
+      Outline.job(trail, tolerance),
       sections.indices_of(parts) + [trail.size - 1],
     )
     return :in_parts(parts, trail.size - 1)
@@ -148,8 +148,8 @@ spec fn Kept.indices(self) -> [Int] {
 }
 
 spec fn job_of(trail: [Point], tolerance: F64) -> Job {
-  if trail.size >= sections.min_size and Outline.of(trail) is some(outline) {
-    outline.job(trail, tolerance)
+  if trail.size >= sections.min_size and Outline.of(trail) is not none {
+    Outline.job(trail, tolerance)
   } else {
     Job { trail, tolerance, is_exact: scale.is_ordinary(trail) }
   }

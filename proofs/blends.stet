@@ -50,7 +50,7 @@ proof fn near_term(
 
 // Measures a point and a chord's ends from `start`.
 pub proof fn offsets_blend(start: F64, blend: Blend, offset: F64, size: F64) {
-  require blend.is_within(4e-15 * blend.size), blend.size <= 3e11, start.abs() <= 1e10
+  require blend.is_within(1.05e-14 * blend.size), blend.size <= 3e11, start.abs() <= 1e10
   require (blend.whole - start).abs() <= offset, 2.1 * blend.size + 1.01 * offset <= size <= 1e12
   claim blend.from_start(start, size).is_within(1.3e-14 * size)
 
@@ -82,7 +82,7 @@ proof fn offsets_are_near(start: F64, blend: Blend, middle: F64, offset: F64, si
     blend.from.abs() <= blend.size,
     blend.to.abs() <= blend.size,
     blend.rest.abs() <= blend.size
-  require is_near(blend.whole, middle + blend.rest, 4e-15 * blend.size)
+  require is_near(blend.whole, middle + blend.rest, 1.05e-14 * blend.size)
   require (blend.whole - start).abs() <= offset, 2.1 * blend.size + 1.01 * offset <= size <= 1e12
   claim blend.size <= size, (blend.whole - start).abs() <= size, start.abs() <= size
   claim (blend.from - start).abs() <= size,

@@ -3,15 +3,12 @@
 
 part of geometry
 
-pub spec fn Point.is_on_map(self) -> Bool { @x.abs() <= 1e10 and @y.abs() <= 1e10 }
-
-// Says that two positions are the same, or are at least 1e-9 apart.
-pub spec fn Point.is_clear_of(self, other: Point) -> Bool {
-  self == other or (@x - other.x).abs() >= 1e-9 or (@y - other.y).abs() >= 1e-9
-}
-
 // Says that the segment is one between two points of a map.
 pub spec fn Segment.is_on_map(self) -> Bool {
+  claim if result {
+    9e-19 <= @weight <= 9e20 and (@reach == @weight or (@reach == 0.0 and @weight == 1.0))
+  }
+
   @start.is_on_map()
     and @dx.abs() <= 2.1e10
     and @dy.abs() <= 2.1e10
@@ -60,6 +57,25 @@ proof fn square_is_clear(x: F64, y: F64) {
   }
 
   claim if x == 0.0 and y == 0.0 { x * x + y * y == 0.0 }
+}
+
+pub proof fn limit_is_a_number(segment: Segment, tolerance: F64) {
+  require segment.is_on_map(), tolerance >= 0.0
+  claim segment.score_at(tolerance) >= 0.0
+}
+
+// On a loop, a point that isn't at the start is far enough from it to have a score of its own.
+pub proof fn loop_has_scale(segment: Segment, start: Point, point: Point) {
+  require segment.is_on_map(),
+    segment.reach == 0.0,
+    identical(segment.start, start),
+    point.is_on_map(),
+    point.is_clear_of(start)
+  claim segment.score(point) == 0.0 or segment.score(point) >= 5e-19
+
+  (x, y) = (point.x - start.x, point.y - start.y)
+  prove x.abs() <= 2.1e10 and y.abs() <= 2.1e10
+  square_is_clear(segment.across(x, y), blends.beyond(segment.along(x, y), segment.reach))
 }
 
 spec fn Segment.across(self, x: F64, y: F64) -> F64 { x * @dy - y * @dx }
@@ -118,7 +134,7 @@ pub proof fn point_is_little_farther(segment: Segment, xs: Blend, ys: Blend, str
   spec length = segment.weight.sqrt()
 
   require segment.is_on_map(), point.is_on_map(), from.is_on_map(), to.is_on_map()
-  require xs.is_within(4e-15 * xs.size), ys.is_within(4e-15 * xs.size), xs.size <= 2e11
+  require xs.is_within(1.05e-14 * xs.size), ys.is_within(1.05e-14 * xs.size), xs.size <= 2e11
   require identical(xs.share, ys.share), identical(xs.size, ys.size)
   require lengths.is_length(stray, xs.rest, ys.rest), stray <= 5e10
 
@@ -243,8 +259,8 @@ proof fn gaps_blend(
   spec rest = turned(segment, xs.rest, ys.rest)
 
   require segment.is_on_map(),
-    xs.is_within(4e-15 * xs.size),
-    ys.is_within(4e-15 * xs.size),
+    xs.is_within(1.05e-14 * xs.size),
+    ys.is_within(1.05e-14 * xs.size),
     xs.size <= 2e11
   require identical(xs.share, ys.share), identical(xs.size, ys.size)
   require (xs.whole - segment.start.x).abs() <= offset, (ys.whole - segment.start.y).abs() <= offset

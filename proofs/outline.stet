@@ -16,6 +16,7 @@ pub spec fn Outline.describes(self, trail: [Point]) -> Bool {
 }
 
 // Says that this group has the knots of the trail's group `number`, whose points are finite.
+// On a map, its slacks cover them too.
 spec fn Group.describes(self, trail: [Point], number: Int) -> Bool {
   opaque
 
@@ -24,7 +25,14 @@ spec fn Group.describes(self, trail: [Point], number: Int) -> Bool {
     and (every lane in 0..lanes {
       identical(@knot(lane), point_at(trail, number * group + lane * block))
     })
-    and every index in 0..group { point_at(trail, number * group + index).is_finite() }
+    and (every index in 0..group { point_at(trail, number * group + index).is_finite() })
+    and (not is_on_map(trail) or every index in 0..group {
+      place_of(trail, number * group + index).is_covered_by(@slacks[index / block])
+    })
+}
+
+spec fn is_on_map(points: [Point]) -> Bool {
+  every point in points { point.is_on_map() }
 }
 
 spec fn Group.knot(self, lane: Int) -> Point {
@@ -40,69 +48,73 @@ proof fn window_describes(knots: Group, window: [Point], trail: [Point], number:
   }
 
   claim knots.describes(trail, number)
+
+  prove every index in 0..group {
+    identical(place_of(window, index), place_of(trail, number * group + index))
+  }
+
+  prove not is_on_map(trail) or is_on_map(window)
 }
 
-// What `squared_strays` works out for the point that's `step` steps into a block.
+// What `squared_strays` works out for the point that's `step` steps into the block at `knot`.
 spec fn squared_stray(points: [Point], knot: Int, step: Int) -> F64 {
   require 0 <= knot < points.size - block, 0 <= step < block
 
-  square_at(points, knot, step % 4 * 2, step / 4)
-    + square_at(points, knot, step % 4 * 2 + 1, step / 4)
+  Place {
+    from: points[knot],
+    to: points[knot + block],
+    point: points[knot + step],
+    step,
+  }.squared_stray()
 }
 
 spec fn square_at(points: [Point], knot: Int, lane: Int, row: Int) -> F64 {
   require 0 <= knot < points.size - block, 0 <= lane < lanes, 0 <= row < 4
 
-  stray =
-    coordinate(points[knot + row * 4 + lane / 2], lane) - steady_coordinate(points, knot, lane, row)
+  stray = coordinate(points[knot + row * 4 + lane / 2], lane) - steady_at(points, knot, lane, row)
   stray * stray
 }
 
-spec fn steady_coordinate(points: [Point], knot: Int, lane: Int, row: Int) -> F64 {
+spec fn steady_at(points: [Point], knot: Int, lane: Int, row: Int) -> F64 {
   require 0 <= knot < points.size - block, 0 <= lane < lanes, row >= 0
 
-  from = coordinate(points[knot], lane)
-  chord = coordinate(points[knot + block], lane) - from
-  if row == 0 { return from + chord * (F64(lane / 2) / F64(block)) }
-  steady_coordinate(points, knot, lane, row - 1) + chord * (4.0 / F64(block))
+  steady_coordinate(
+    coordinate(points[knot], lane),
+    coordinate(points[knot + block], lane),
+    lane / 2,
+    row,
+  )
 }
 
-// Says that no search would skip a block that has a point beyond the tolerance, if that point's
-// score is at least the target's.
-pub spec fn Outline.is_sound(self, trail: [Point], tolerance: F64) -> Bool {
-  opaque
+// Says that this is the highest of the block's squared strays.
+spec fn is_widest(widest: F64, points: [Point], knot: Int) -> Bool {
+  require 0 <= knot < points.size - block
 
-  @describes(trail) and every end in 0..trail.size {
-    every start in 0..end {
-      every index in start + 1..end {
-        every score: F64 {
-          if model.limit(trail, start, end, tolerance)
-              <= score
-              <= model.score(trail, start, end, index) {
-            @keeps_in_reach(trail, start, end, index, score)
-          }
-        }
-      }
-    }
+  widest <= 2e21 and every step in 0..block { squared_stray(points, knot, step) <= widest }
+}
+
+proof fn strays_are_numbers(points: [Point], knot: Int) {
+  require 0 <= knot < points.size - block, every point in points { point.is_on_map() }
+  claim every step in 0..block { 0.0 <= squared_stray(points, knot, step) <= 2e21 } by {
+    stray_is_a_number(Place {
+      from: points[knot],
+      to: points[knot + block],
+      point: points[knot + step],
+      step,
+    })
   }
 }
 
-// Says whether a search whose target has this score would measure the block with point `index`.
-spec fn Outline.keeps_in_reach(
-  self,
-  trail: [Point],
-  start: Int,
-  end: Int,
-  index: Int,
-  score: F64,
-) -> Bool {
-  require 0 <= start < index < end < trail.size, index < @groups.size * group
+spec fn place_of(trail: [Point], index: Int) -> Place {
+  require trail.size > 0, index >= 0
 
-  segment = Segment.new(trail[start], trail[end])
-  number = index / block
-  from_score = segment.score(point_at(trail, number * block))
-  to_score = segment.score(point_at(trail, number * block + block))
-  Target.new(segment, score).may_be_reached(slack_at(@groups, number), from_score, to_score)
+  knot = index / block * block
+  Place {
+    from: point_at(trail, knot),
+    to: point_at(trail, knot + block),
+    point: point_at(trail, index),
+    step: index % block,
+  }
 }
 
 spec fn knot_at(groups: [Group], number: Int) -> Point {
@@ -171,7 +183,8 @@ proof fn winner_is_hopeful(
 
   require 0 <= start < end < trail.size,
     outline.describes(trail),
-    outline.is_sound(trail, tolerance)
+    geometry.fits_a_map(trail),
+    tolerance >= 0.0
   require identical(groups, outline.groups[start / group..][..last / lanes + 1])
   require scores.size > groups.size * lanes
   require every knot in 0..groups.size * lanes {
@@ -193,14 +206,25 @@ proof fn winner_is_hopeful(
   prove model.limit(trail, start, end, tolerance)
     <= highest
     <= model.score(trail, start, end, split)
-  prove outline.keeps_in_reach(trail, start, end, split, highest)
+  prove outline.groups[split / group].describes(trail, split / group)
+  prove place_of(trail, split / group * group + split % group)
+    .is_covered_by(slack_at(outline.groups, split / block))
+  geometry.segment_is_on_map(trail[start], trail[end])
+  geometry.limit_is_a_number(segment, tolerance)
+  covered_point_is_in_reach(
+    trail[start],
+    trail[end],
+    place_of(trail, split),
+    slack_at(outline.groups, split / block),
+    highest,
+  )
   winner = (split - origin) / block
   prove identical(slack_at(groups, winner), slack_at(outline.groups, split / block))
   prove identical(scores[winner], segment.score(point_at(trail, split / block * block)))
   prove identical(scores[winner + 1], segment.score(point_at(trail, split / block * block + block)))
 }
 
-// The job of slimming the trail with the help of this outline.
-pub spec fn Outline.job(self, trail: [Point], tolerance: F64) -> Job {
-  Job { trail, tolerance, is_exact: @is_sound(trail, tolerance) }
+// The job of slimming the trail with the help of its outline.
+pub spec fn Outline.job(trail: [Point], tolerance: F64) -> Job {
+  Job { trail, tolerance, is_exact: geometry.fits_a_map(trail) and tolerance >= 0.0 }
 }
