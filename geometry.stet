@@ -57,14 +57,20 @@ pub inline fn Segment.score(self, point: Point) -> F64 {
 // Returns the score of a point at this distance.
 pub inline fn Segment.score_at(self, distance: F64) -> F64 { distance * @weight * distance }
 
-// The trails whose rounding the proofs can follow, which any recorded walk is one of.
+// Says that the proofs can follow this trail's rounding. They follow no float over 1e60, and know
+// none to better than about 1e-70, and a score is a product of four lengths.
 pub spec fn fits_a_map(trail: [Point]) -> Bool {
   every point in trail {
-    point.is_on_map() and every other in trail { point.is_clear_of(other) }
+    point.is_on_map()
+      and is_zero_or_sizable(point.x)
+      and is_zero_or_sizable(point.y)
+      and every other in trail { point.is_clear_of(other) }
   }
 }
 
 pub spec fn Point.is_on_map(self) -> Bool { @x.abs() <= 1e10 and @y.abs() <= 1e10 }
+
+spec fn is_zero_or_sizable(x: F64) -> Bool { x == 0.0 or x.abs() >= 1e-30 }
 
 // Says that two positions are the same, or are at least 1e-9 apart.
 pub spec fn Point.is_clear_of(self, other: Point) -> Bool {

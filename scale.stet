@@ -18,6 +18,8 @@ pub simd fn is_ordinary(trail: [Point]) -> Bool {
     every point in trail { point.x.is_finite() and point.y.is_finite() }
   }
 
+  claim result == every point in trail { is_moderate(point.x) and is_moderate(point.y) }
+
   // Counting has no early exit, which lets the loop run on vectors.
   var count = 0
   for point in trail { count += Int(is_moderate(point.x) & is_moderate(point.y)) }

@@ -9,6 +9,7 @@ pub module
 must not panic
 
 import ./geometry
+import ./model
 import ./outline { Outline }
 import ./progress { Job }
 import ./scale
@@ -66,10 +67,21 @@ pub fn kept_indices(trail: [Point], tolerance: F64) -> List<Size> fails Problem 
     is_rising(result) and every index in result { index < trail.size }
   }
 
+  // These are the points that measuring one by one keeps, with a tie going to the earlier point.
+  claim if succeeds and geometry.fits_a_map(trail) {
+    result == model.kept_indices(trail, tolerance)
+  }
+
   claim never panics
   claim terminates
 
-  slim(trail, tolerance).map(index => index)
+  kept = slim(trail, tolerance)
+  proof if geometry.fits_a_map(trail) {
+    prove job_of(trail, tolerance).is_exact
+    progress.answer_is_the_models(job_of(trail, tolerance), kept.indices())
+  }
+
+  kept.map(index => index)
 }
 
 // The points that are kept, in the form that the method which found them leaves them in.
