@@ -4,7 +4,7 @@
 // Scores sort as distances do, and need no division or square root, so they're quick to work out,
 // and exact on a grid of modest whole numbers.
 
-part proofs/geometry
+part proofs/geometry, proofs/tolerance
 
 import ./proofs/blends { Blend }
 import ./proofs/lengths { Vector }
@@ -56,6 +56,19 @@ pub inline fn Segment.score(self, point: Point) -> F64 {
 
 // Returns the score of a point at this distance.
 pub inline fn Segment.score_at(self, distance: F64) -> F64 { distance * @weight * distance }
+
+// Says that some point of the segment is within the tolerance of this one. It doesn't use scores,
+// so it would notice a mistake in them. It allows 1e-12 of the lengths involved for rounding.
+pub spec fn Point.is_within(self, tolerance: F64, start: Point, end: Point) -> Bool {
+  (x, y) = (@x - start.x, @y - start.y)
+  (dx, dy) = (end.x - start.x, end.y - start.y)
+  rounding = 1e-12 * (x.abs() + y.abs() + dx.abs() + dy.abs()) + 1e-20
+  any share: F64 {
+    0.0 <= share <= 1.0 and length_of(x - share * dx, y - share * dy) <= tolerance + rounding
+  }
+}
+
+spec fn length_of(x: F64, y: F64) -> F64 { (x * x + y * y).sqrt() }
 
 // Says that the proofs can follow this trail's rounding. They follow no float over 1e60, and know
 // none to better than about 1e-70, and a score is a product of four lengths.

@@ -100,6 +100,31 @@ pub proof fn answer_rises(job: Job, indices: [Int]) {
   claim indices.size <= job.trail.size
 }
 
+pub proof fn answer_is_within(job: Job, indices: [Int]) {
+  require job.is_exact, job.is_answer(indices), geometry.fits_a_map(job.trail), job.tolerance >= 0.0
+  claim every at in 1..indices.size {
+    (start, end) = (indices[at - 1], indices[at])
+    every index in start + 1..end {
+      job.trail[index].is_within(job.tolerance, job.trail[start], job.trail[end])
+    }
+  } by {
+    settled_is_within(job, indices[at - 1], indices[at])
+  }
+}
+
+proof fn settled_is_within(job: Job, start: Int, end: Int) {
+  spec trail = job.trail
+
+  require job.is_exact, job.is_settled(start, end), geometry.fits_a_map(trail), job.tolerance >= 0.0
+
+  claim every index in start + 1..end {
+    trail[index].is_within(job.tolerance, trail[start], trail[end])
+  } by {
+    prove model.split_point(trail, start, end, job.tolerance) == start
+    geometry.low_score_is_within(trail[start], trail[end], trail[index], job.tolerance)
+  }
+}
+
 // In whatever order the work was done, there's only one answer.
 pub proof fn answer_is_the_models(job: Job, indices: [Int]) {
   require job.is_exact, job.is_answer(indices)

@@ -67,6 +67,14 @@ pub fn kept_indices(trail: [Point], tolerance: F64) -> List<Size> fails Problem 
     is_rising(result) and every index in result { index < trail.size }
   }
 
+  // Each dropped point is within the tolerance of the segment that replaces it.
+  claim if succeeds and geometry.fits_a_map(trail) {
+    every at in 1..result.size {
+      (start, end) = (result[at - 1], result[at])
+      every index in start + 1..end { trail[index].is_within(tolerance, trail[start], trail[end]) }
+    }
+  }
+
   // These are the points that measuring one by one keeps, with a tie going to the earlier point.
   claim if succeeds and geometry.fits_a_map(trail) {
     result == model.kept_indices(trail, tolerance)
@@ -79,6 +87,7 @@ pub fn kept_indices(trail: [Point], tolerance: F64) -> List<Size> fails Problem 
   proof if geometry.fits_a_map(trail) {
     prove job_of(trail, tolerance).is_exact
     progress.answer_is_the_models(job_of(trail, tolerance), kept.indices())
+    progress.answer_is_within(job_of(trail, tolerance), kept.indices())
   }
 
   kept.map(index => index)

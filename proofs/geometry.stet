@@ -352,8 +352,8 @@ proof fn errors_add_up(
     0.0 <= reach <= 1e21,
     0.0 <= weight <= 1e21
   require root <= (farther + rest + 2.2 * (1.1e-13 * larger)) * (1.0 + 3e-14) + 4e-33
-  require rest <= stray * (1.0 + 1.2e-14) + 1e-23 * weight + 1e-33
-  require offset <= turned * 1.1 + 1e-23 * weight + 1e-33,
+  require rest <= stray * (1.0 + 2e-14) + 1e-23 * weight + 1e-33
+  require offset <= turned * (1.0 + 2e-14) + 1e-23 * weight + 1e-33,
     turned <= 2.01 * root + 1.01 * reach + 2e-33
   require larger <= 2.13 * extent + 1.03 * offset + 1e-21
   claim is_little_farther(root, farther, stray, extent, reach, weight)

@@ -201,10 +201,10 @@ proof fn blend_is_under(a: F64, b: F64, c: F64, d: F64, share: F64, longer: F64)
     <= longer * (1.0 + 1.3e-14) + 5e-34
 }
 
-// Says that `c` is little over `a * b`, and not far under it. `weight` is the square of `b`.
+// Says that `c` is about `a * b`. `weight` is the square of `b`.
 pub spec fn is_about_product(c: F64, a: F64, b: F64, weight: F64) -> Bool {
-  c <= a * b * (1.0 + 1.2e-14) + 1e-23 * weight + 1e-33
-    and a * b <= c * 1.1 + 1e-23 * weight + 1e-33
+  c <= a * b * (1.0 + 2e-14) + 1e-23 * weight + 1e-33
+    and a * b <= c * (1.0 + 2e-14) + 1e-23 * weight + 1e-33
 }
 
 // Turning a vector by (dx, dy) multiplies its length by theirs.
@@ -279,7 +279,7 @@ proof fn product_keeps_order(p: F64, big_p: F64, q: F64) {
 // and `r`.
 proof fn small_roots_scale(p: F64, q: F64, r: F64, a: F64, b: F64, c: F64) {
   require is_root(a, p), is_root(b, q), is_root(c, r), p <= 2.1, q <= 2.1
-  require r <= p * q * (1.0 + 8e-15) + 1e-69, p * q * 0.99 - 1e-69 <= r
+  require r <= p * q * (1.0 + 8e-15) + 1e-69, p * q * (1.0 - 1e-14) - 1e-69 <= r
   claim is_about_product(c, a, b, q)
 
   prove a <= 2.0 and b <= 2.0
@@ -288,7 +288,10 @@ proof fn small_roots_scale(p: F64, q: F64, r: F64, a: F64, b: F64, c: F64) {
   products_keep_order(a * a, p, b * b, q)
   prove p * q <= (a * b) * (a * b) * (1.0 + 6e-15) + 1e-68
   lower_square_has_lower_root(c, a * b)
-  prove (a * b) * (a * b) <= c * c * 1.02 + 2e-68
+  prove a * a <= 5.0 and b * b <= 5.0
+  prove (a * b) * (a * b) <= (a * a) * (b * b) * (1.0 + 2e-15) + 1e-69
+  prove (a * a) * (b * b) <= p * q * (1.0 + 4.8e-15) + 2e-69
+  prove (a * b) * (a * b) <= c * c * (1.0 + 2.4e-14) + 5e-68
   nearly_lower_square(a * b, c)
 }
 
@@ -299,7 +302,7 @@ proof fn large_roots_scale(p: F64, q: F64, r: F64, a: F64, b: F64, c: F64) {
     p <= 3e22,
     9e-19 <= q <= 3e22,
     p >= 0.9 or q >= 0.9
-  require r <= p * q * (1.0 + 8e-15) + 1e-48, p * q * 0.99 - 1e-48 <= r
+  require r <= p * q * (1.0 + 8e-15) + 1e-48, p * q * (1.0 - 1e-14) - 1e-48 <= r
   claim is_about_product(c, a, b, q)
 
   prove a <= 2e11 and b <= 2e11
@@ -309,7 +312,7 @@ proof fn large_roots_scale(p: F64, q: F64, r: F64, a: F64, b: F64, c: F64) {
   prove p * q <= (a * b) * (a * b) * (1.0 + 6e-15) + 3e-47
   if q >= 0.9 {
     roughly_lower_square(c, a * b)
-    roughly_lower_square(a * b, c * 1.05)
+    roughly_lower_square(a * b, c)
   } else {
     prove p * q >= 8e-19
     lower_square_has_lower_root(c, a * b)
@@ -318,13 +321,13 @@ proof fn large_roots_scale(p: F64, q: F64, r: F64, a: F64, b: F64, c: F64) {
 }
 
 proof fn nearly_lower_square(a: F64, b: F64) {
-  require 0.0 <= a <= 1e25, 0.0 <= b <= 1e25, a * a <= b * b * 1.02 + 2e-68
-  claim a <= b * 1.05 + 3e-34
+  require 0.0 <= a <= 1e25, 0.0 <= b <= 1e25, a * a <= b * b * (1.0 + 2.4e-14) + 5e-68
+  claim a <= b * (1.0 + 1.5e-14) + 3e-34
 }
 
 proof fn roughly_lower_square(a: F64, b: F64) {
-  require 0.0 <= a <= 1e25, 0.0 <= b <= 1e25, a * a <= b * b * (1.0 + 1.8e-14) + 5e-47
-  claim a <= b * (1.0 + 1e-14) + 8e-24
+  require 0.0 <= a <= 1e25, 0.0 <= b <= 1e25, a * a <= b * b * (1.0 + 2.4e-14) + 5e-47
+  claim a <= b * (1.0 + 1.5e-14) + 8e-24
 }
 
 // This is Lagrange's identity.
@@ -338,7 +341,9 @@ proof fn turning_scales_square(x: F64, y: F64, dx: F64, dy: F64) {
     cases x >= 0.0, y >= 0.0, dx >= 0.0, dy >= 0.0
   }
 
-  claim product * 0.99 - 1e-48 <= turned by { cases x >= 0.0, y >= 0.0, dx >= 0.0, dy >= 0.0 }
+  claim product * (1.0 - 1e-14) - 1e-48 <= turned by {
+    cases x >= 0.0, y >= 0.0, dx >= 0.0, dy >= 0.0
+  }
 
   product_is_under_squares((x * dy).abs(), (y * dx).abs())
 }
@@ -353,7 +358,9 @@ proof fn turning_scales_small_square(x: F64, y: F64, dx: F64, dy: F64) {
     cases x >= 0.0, y >= 0.0, dx >= 0.0, dy >= 0.0
   }
 
-  claim product * 0.99 - 1e-69 <= turned by { cases x >= 0.0, y >= 0.0, dx >= 0.0, dy >= 0.0 }
+  claim product * (1.0 - 1e-14) - 1e-69 <= turned by {
+    cases x >= 0.0, y >= 0.0, dx >= 0.0, dy >= 0.0
+  }
 
   product_is_under_squares((x * dy).abs(), (y * dx).abs())
 }
