@@ -12,7 +12,7 @@ import masks
 import parallel
 import ./geometry { Point, Segment }
 import ./model
-import ./progress { Job }
+import ./proofs/progress { Job }
 import ./proofs/blends { Blend }
 import ./proofs/lengths
 import ./rows { Row, higher, highest_in_every_lane, highest_of_each, lanes }

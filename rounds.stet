@@ -5,10 +5,10 @@
 part proofs/rounds
 
 import ./geometry { Point }
-import ./ledger { Ledger }
+import ./proofs/ledger { Ledger }
 import ./marks { Mark }
 import ./outline { Outline }
-import ./progress { Job }
+import ./proofs/progress { Job }
 import ./search
 import ./short
 

@@ -5,7 +5,7 @@ part proofs/sections
 import parallel
 import ./geometry { Point }
 import ./outline { Outline }
-import ./progress { Job }
+import ./proofs/progress { Job }
 import ./rounds
 import ./sharing
 

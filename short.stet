@@ -9,7 +9,7 @@ part proofs/short
 
 import ./batch
 import ./geometry { Point }
-import ./ledger { Ledger }
+import ./proofs/ledger { Ledger }
 import ./marks { Mark }
 import ./model
 import ./rows { lanes }

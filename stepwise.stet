@@ -2,7 +2,7 @@
 // one whose stretches have to be rescaled.
 
 import ./geometry { Point }
-import ./progress { Job }
+import ./proofs/progress { Job }
 import ./scale
 import ./search
 

@@ -11,7 +11,7 @@ must not panic
 import ./geometry
 import ./model
 import ./outline { Outline }
-import ./progress { Job }
+import ./proofs/progress { Job }
 import ./scale
 import ./sections { Part }
 import ./stepwise

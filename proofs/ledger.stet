@@ -1,7 +1,7 @@
 // What the proofs know about a section while it's being slimmed. None of this is built.
 
-import ./geometry { Point }
-import ./marks { Mark }
+import ../geometry { Point }
+import ../marks { Mark }
 import ./progress { Job }
 
 // A section's points are counted from `origin`, and its last one is left out. Its stretches so far

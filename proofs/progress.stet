@@ -1,8 +1,8 @@
 // Words for how far the slimming of a trail has got, which let its stretches be finished in any
 // order. None of this is built.
 
-import ./geometry { Point }
-import ./model
+import ../geometry { Point }
+import ../model
 
 // One call's input. If `is_exact`, each of its searches is known to agree with the model. Otherwise
 // these words only say that indices rise and belong to the trail.
