@@ -1,3 +1,4 @@
+import random
 import ./search
 
 fn straight(size: Size) -> List<Point> {
@@ -49,4 +50,48 @@ test "zero and the edges of the ordinary range are ordinary" {
   var trail = straight(2 * group)
   trail[each(0, 7, group, 2 * group - 1)].x = each(0.0, -1e30, 1e-30)
   expect Outline.of(trail) is not none
+}
+
+// The margin is only proved for trails that fit a map, so these go to the edges of the ordinary
+// range.
+type Power = Int where -90 <= it <= 55
+
+test "a long search agrees with the row search at every scale" (seed: Int, power: Power) {
+  var rng = random.new(seed)
+  origin = [0.0, 3.0, 5e6, 1e12][rng.below(4)]
+  noise = [0.0, 1e-15, 1e-9, 0.5][rng.below(4)]
+  (dx, dy) = (1.0 + rng.float(), 1.0 + rng.float())
+  var trail = List.filled_by(2 * group, step => Point {
+    x: (origin + F64(step + 1) * dx + noise * rng.float()).ldexp(power),
+    y: (origin + F64(step + 1) * dy + noise * rng.float()).ldexp(power),
+  })
+
+  // The segment runs beside the path, or is a loop, or is as short as a segment can be.
+  last = trail.size - 1
+  match rng.below(3) {
+    0 => (trail[0].y, trail[last].y) =
+      (trail[0].y + F64(0.3).ldexp(power), trail[last].y + F64(0.3).ldexp(power))
+    1 => trail[last] = trail[0]
+    else => trail[last] = Point { x: trail[0].x.nextafter(1e30), y: trail[0].y }
+  }
+
+  var scratch = List<F64>()
+  outline = outline_of(trail)
+  for (start, end) in [(0, last), (1, last - 1), (block + 3, last - 1)] {
+    expect outline.split_point(trail, start, end, 0.0, edit scratch)
+      == search.split_point(trail, start, end, 0.0)
+  }
+}
+
+test "a trail that drifts over an edge of the ordinary range has no outline" (seed: Int) {
+  var rng = random.new(seed)
+  edge = each(1e-30, -1e-30, 1e30, -1e30)
+  pace = [1e-3, 1e-9, 1e-15][rng.below(3)]
+  var drift = F64(rng.between(-40, 40)) * pace
+  trail = List.filled_by(group + rng.below(2 * group), _ => {
+    drift += pace * (2.0 * rng.float() - 1.0)
+    Point { x: edge * (1.0 + drift), y: if edge.abs() > 1.0 { 1e20 } else { 1e-20 } }
+  })
+
+  expect (Outline.of(trail) is not none) == trail.all(point => 1e-30 <= point.x.abs() <= 1e30)
 }

@@ -108,6 +108,25 @@ test "one absurd position doesn't spoil the rest of the walk" {
   expect_safe(trail, 2.0)
 }
 
+test "an absurd position is noticed whichever section it's in" {
+  var trail = recordings.recorded(:ramble, 2_100, 2)
+  trail[each(1, 639, 640, 1_300, 2_098)].y = each(1e200, -F64.max_value())
+  expect_safe(trail, 2.0)
+}
+
+// README.md says which trails the proofs of the tolerance and of the plain version's points cover.
+test "recorded walks fit a map" {
+  walk = recordings.recorded(each(recordings.Route.all), 3_000, 1)
+  trail = (if each(false, true) { recordings.rounded(walk) } else { walk }).sorted_by(
+    point => (point.x, point.y)
+  )
+  expect trail.all(point => 1e-30 <= point.x.abs() <= 1e10 and 1e-30 <= point.y.abs() <= 1e10)
+  for at in 1..trail.size {
+    (a, b) = (trail[at - 1], trail[at])
+    expect a == b or b.x - a.x >= 1e-9 or (a.x == b.x and b.y - a.y >= 1e-9)
+  }
+}
+
 test "a trail can span the whole range of floats" {
   edge = F64.max_value()
   trail = [Point { x: -edge, y: 0.0 }, Point { x: 0.0, y: 1e308 }, Point { x: edge, y: 0.0 }]
