@@ -1,21 +1,39 @@
 // Douglas-Peucker in its plainest form, for claims to compare the package with. None of it is
 // built.
+//
+// It calls none of the package's code, so a slip in that can't change both. An app also couldn't
+// prove that it never panics if a `proved require` led from here to ordinary code.
 
-import ./geometry { Point, Segment }
+import ./geometry { Point }
 
 // The score of point `index`, measured from the segment between points `start` and `end`.
 pub spec fn score(trail: [Point], start: Int, end: Int, index: Int) -> F64 {
   require 0 <= start < trail.size, 0 <= end < trail.size, 0 <= index < trail.size
 
-  Segment.new(trail[start], trail[end]).score(trail[index])
+  (x, y) = (trail[index].x - trail[start].x, trail[index].y - trail[start].y)
+  (dx, dy, reach) = direction(trail[start], trail[end])
+  (across, along) = (x * dy - y * dx, x * dx + y * dy)
+  past_start = if along > 0.0 { along } else { 0.0 }
+  beyond = along - if past_start < reach { past_start } else { reach }
+  across * across + beyond * beyond
 }
 
 // The score of a point that's exactly at the tolerance from that segment.
 pub spec fn limit(trail: [Point], start: Int, end: Int, tolerance: F64) -> F64 {
   require 0 <= start < trail.size, 0 <= end < trail.size
 
-  Segment.new(trail[start], trail[end]).score_at(tolerance)
+  (dx, dy) = (trail[end].x - trail[start].x, trail[end].y - trail[start].y)
+  weight = if is_a_point(dx, dy) { 1.0 } else { dx * dx + dy * dy }
+  tolerance * weight * tolerance
 }
+
+// A segment's direction, and the dot product with it at which the segment ends.
+spec fn direction(start: Point, end: Point) -> (F64, F64, F64) {
+  (dx, dy) = (end.x - start.x, end.y - start.y)
+  if is_a_point(dx, dy) { (1.0, 0.0, 0.0) } else { (dx, dy, dx * dx + dy * dy) }
+}
+
+spec fn is_a_point(dx: F64, dy: F64) -> Bool { dx * dx + dy * dy < 1e-120 }
 
 // Where a stretch is split, or `start` if it isn't. Every search has to give this answer.
 pub spec fn split_point(trail: [Point], start: Int, end: Int, tolerance: F64) -> Int {

@@ -56,7 +56,7 @@ pub fn Outline.of(trail: [Point]) -> Outline? {
   var is_ordinary = List.filled(count.ceil_div(share), false)
   parallel.each_index(is_ordinary.size, part => {
     invariant if every done in 0..part { is_ordinary[done] } {
-      every number in 0..min(part * share, count) { groups[number].describes(trail, number) }
+      every number in 0..min(part * share, count) { groups[number].is_made_from(trail, number) }
     }
 
     is_ordinary[part] = fill(edit groups.chunk_up_to(part, share), part * share, trail)
@@ -64,9 +64,9 @@ pub fn Outline.of(trail: [Point]) -> Outline? {
 
   if is_ordinary.has(false) { return none }
 
-  prove every number in 0..count { groups[number].describes(trail, number) }
+  prove every number in 0..count { groups[number].is_made_from(trail, number) }
   prove every index in 0..trail.size { trail[index].is_finite() } by {
-    prove groups[index / group].describes(trail, index / group)
+    prove groups[index / group].is_made_from(trail, index / group)
     prove point_at(trail, index / group * group + index % group).is_finite()
   }
 
@@ -79,11 +79,11 @@ simd fn fill(edit groups: [Group], first: Size, trail: [Point]) -> Bool {
   require trail.size > 0
   proved require first + groups.size <= trail.size
   claim if result {
-    every number in 0..groups.size { groups[number].describes(trail, first + number) }
+    every number in 0..groups.size { groups[number].is_made_from(trail, first + number) }
   }
 
   for number in 0..groups.size {
-    invariant every done in 0..number { groups[done].describes(trail, first + done) }
+    invariant every done in 0..number { groups[done].is_made_from(trail, first + done) }
 
     start = (first + number) * group
     if start + group < trail.size {
@@ -105,7 +105,7 @@ simd fn fill(edit groups: [Group], first: Size, trail: [Point]) -> Bool {
 // The points end with the next group's first knot.
 inline fn Group.of(points: [Point]) -> Group {
   require points.size == group + 1
-  claim if succeeds { result.describes(points, 0) }
+  claim if succeeds { result.is_made_from(points, 0) }
 
   // `higher` can lose a NaN, but `total` doesn't.
   var strays = [[0.0; lanes]; lanes], total = [0.0; lanes]

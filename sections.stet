@@ -28,9 +28,23 @@ pub fn kept_parts(trail: [Point], outline: Outline, tolerance: F64) -> List<Part
   claim terminates
 
   sections = cut(trail, outline, tolerance)
-  parts = parallel.map(sections, section => {
-    offsets = rounds.kept_offsets(trail, outline, section.start, section.ends, tolerance)
-    Part { start: section.start, offsets }
+
+  // With `parallel.map`, an app that imports this would have to prove the pass for any section at
+  // all, and so couldn't show that it never panics.
+  var parts = sections.map(section => Part { start: section.start, offsets: [] })
+  parallel.each_index(sections.size, at => {
+    invariant parts.size == sections.size
+    invariant every other in 0..parts.size { parts[other].start == sections[other].start }
+    invariant every done in 0..at {
+      job.leads_by(
+        parts[done].offsets,
+        parts[done].start,
+        start_at(sections, done + 1, trail.size - 1),
+      )
+    }
+
+    section = sections[at]
+    parts[at].offsets = rounds.kept_offsets(trail, outline, section.start, section.ends, tolerance)
   })
 
   prove every at in 0..parts.size {
@@ -46,10 +60,23 @@ pub fn kept_parts(trail: [Point], outline: Outline, tolerance: F64) -> List<Part
   parts
 }
 
+// Returns how many points these parts keep.
+pub fn kept_count(parts: [Part]) -> Size {
+  proved require indices_of(parts).size <= 1 << 56
+
+  var count: Size = 0
+  for number, part in parts {
+    invariant count == indices_of(parts[..number]).size
+
+    proof part_is_in_place(parts, number)
+    count += part.offsets.size
+  }
+
+  count
+}
+
 // The indices of the points that these parts keep.
 pub spec fn indices_of(parts: [Part]) -> [Int] {
-  claim result.size == parts.sum(part => part.offsets.size)
-
   last = parts.last() else return []
   indices_of(parts[..parts.size - 1]) + last.offsets.map(offset => last.start + offset)
 }

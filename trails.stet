@@ -138,7 +138,7 @@ inline fn Kept.map<T: Owned>(self, item: fn(Size) -> T) -> List<T> {
     :listed(listed) => listed.map(item)
     :in_parts(parts, finish) => {
       var items = List<T>()
-      items.reserve_exact(parts.sum(part => part.offsets.size) + 1)
+      items.reserve_exact(sections.kept_count(parts) + 1)
       for number, part in parts {
         invariant items.size == sections.indices_of(parts[..number]).size
         invariant items.size < indices.size

@@ -15,8 +15,8 @@ pub spec fn Outline.describes(self, trail: [Point]) -> Bool {
     and every number in 0..@groups.size { @groups[number].describes(trail, number) }
 }
 
-// Says that this group has the knots of the trail's group `number`, whose points are finite.
-// On a map, its slacks cover them too.
+// Says that this group has the knots of the trail's group `number`. On a map, its slacks
+// cover that group's points too.
 spec fn Group.describes(self, trail: [Point], number: Int) -> Bool {
   opaque
 
@@ -25,10 +25,23 @@ spec fn Group.describes(self, trail: [Point], number: Int) -> Bool {
     and (every lane in 0..lanes {
       identical(@knot(lane), point_at(trail, number * group + lane * block))
     })
-    and (every index in 0..group { point_at(trail, number * group + index).is_finite() })
     and (not is_on_map(trail) or every index in 0..group {
       place_of(trail, number * group + index).is_covered_by(@slacks[index / block])
     })
+}
+
+// This is kept out of `describes`, since a `proved require` mustn't lead to ordinary code such as
+// `is_finite`, or an app couldn't prove that it never panics.
+spec fn is_finite_group(trail: [Point], number: Int) -> Bool {
+  opaque
+
+  trail.size > 0
+    and number >= 0
+    and every index in 0..group { point_at(trail, number * group + index).is_finite() }
+}
+
+spec fn Group.is_made_from(self, trail: [Point], number: Int) -> Bool {
+  @describes(trail, number) and is_finite_group(trail, number)
 }
 
 spec fn is_on_map(points: [Point]) -> Bool {
@@ -42,12 +55,12 @@ spec fn Group.knot(self, lane: Int) -> Point {
 }
 
 proof fn window_describes(knots: Group, window: [Point], trail: [Point], number: Int) {
-  require trail.size > 0, number >= 0, window.size == group + 1, knots.describes(window, 0)
+  require trail.size > 0, number >= 0, window.size == group + 1, knots.is_made_from(window, 0)
   require every index in 0..window.size {
     identical(window[index], point_at(trail, number * group + index))
   }
 
-  claim knots.describes(trail, number)
+  claim knots.is_made_from(trail, number)
 
   prove every index in 0..group {
     identical(place_of(window, index), place_of(trail, number * group + index))
