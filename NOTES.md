@@ -20,7 +20,8 @@
 3. I get exactly the points that measuring one by one would keep, and a tie goes to the earlier point.
    That holds on any processor, and any number of cores.
 4. The slim trail has only points that I recorded, in the order that I walked them, and none twice.
-5. A broken position or tolerance is refused, and never gives a wrong trail or a crash.
+5. A broken position or tolerance is refused, and never gives a wrong trail or a crash. No input
+   makes a call panic or hang, so an app that says `must not panic` can be released with this.
 6. A thousand walks of about ten thousand points each take seconds at most.
 
 ## Other rules

@@ -56,17 +56,29 @@ Every choice of a point is made by the one formula in geometry.stet. The rest on
 | rounds.stet | Slims one section, searching its longer stretches in rounds |
 | short.stet, batch.stet | Queue the stretches of up to 24 steps, and search eight at once, with two lanes each |
 | stepwise.stet, scale.stet | Slim a trail of under 128 points, or one with extreme coordinates, a stretch at a time |
+| model.stet | Douglas-Peucker a point at a time, which claims compare the rest with. It isn't built |
+| proofs/ | Lemmas. The margin's are in margin.stet, which rests on geometry.stet, blends.stet and lengths.stet |
 
 ## What's proved
-- A call isn't refused if its tolerance and coordinates are good.
-- A call with a negative or NaN tolerance is refused.
+These hold for both calls, on every trail and tolerance:
+- No call panics, unless memory runs out, and every call ends. An app that says `must not panic` can be released with this package, which adds a minute or two to its first proof.
+- A call fails exactly if the tolerance is negative or NaN, or a coordinate isn't finite. It names a bad tolerance first, and otherwise the first bad point.
+- The start and the finish survive, even on a loop.
+- The indices that are kept belong to the trail and strictly rise, so no point is invented, repeated or reordered.
+- `simplify` returns exactly the points at `kept_indices`.
+- A section's offsets fit in 16 bits, and a search's split lies inside its stretch.
+- The row search and the batch search find the point with the highest score, and the earliest of a tie.
+
+These are proved for a trail that *fits a map*. That means each coordinate is 0 or between 1e-30 and 1e10 in size, and any two positions are either the same or at least 1e-9 apart along an axis. The limits are the prover's, which can't follow rounding in larger or smaller numbers.
+- Every dropped point is within the tolerance of the segment that replaces it. The claim measures a plain distance, and not the package's score. For rounding, it allows 1e-20, plus 1e-12 of how far the point and the segment's end are from the segment's start, added up along both axes.
+- The points that are kept are exactly those that model.stet keeps by measuring one by one, with ties going to the earlier point.
+- The long search finds that same point, so the outline's margin never lets rounding hide it.
+
+The proofs are about the source. They assume that the compiler's vector code and Stet's parallel loops give a plain loop's results.
 
 ## What's only tested
-- The start and the finish always survive, even on a loop.
-- The indices that are kept belong to the trail and strictly rise, so no point is invented, repeated or reordered.
-- The same points are kept as by the plain version in tests/plain.stet, with ties going to the earlier point. The two are compared on generated trails, and on full-size walks and odd trails with real vector instructions and threads. Ties are tried in every pair of lanes.
-- Every dropped point is within the tolerance of the segment that replaces it. tests/exact.stet judges that in exact arithmetic, on coordinates of every size, and allows less than 1e-14 of the stretch's size for rounding.
-- A coordinate that isn't finite is refused, and a failure names the right problem and point.
-- No input makes a call panic or run forever. Since that isn't proved, a program that says `must not panic` can't yet be released with this package.
-- `simplify` returns the points at `kept_indices`.
+- The last three rules, on a trail that doesn't fit a map. That includes every trail that's rescaled, and telling which trails have to be. tests/exact.stet judges the tolerance in exact arithmetic, on coordinates of every size, and allows less than 1e-14 of the stretch's size for rounding. outline.tests compares the long search with the row search from about 1e-27 to 1e28.
+- That the point with the highest score is the one that a textbook would keep. tests/plain.stet is a plain version that's written apart from model.stet. The package is compared with it on generated trails, and on full-size walks and odd trails with real vector instructions and threads.
+- That made-up recordings, in meters on a map grid, fit a map.
 - A thousand walks take under five seconds.
+- That an app can use the proof that no call panics. slow/app_never_panics.sh releases one. The gate doesn't run it, so run it after you change a proof.

@@ -28,8 +28,8 @@ const group = lanes * block
 // How many points ahead the trail is fetched while it's outlined, four to a cache line.
 const lookahead = 256
 
-// Bounds are loosened by this share of the lengths that they come from. Rounding moves them by less
-// than 1e-14 of those, so a block is never skipped because of it.
+// Bounds are loosened by this share of the lengths that they come from. proofs/margin.stet shows
+// that rounding then never has a block skipped, on a trail that fits a map.
 const margin = 1e-12
 
 // The knot that starts each of a group's blocks, and each block's slack.

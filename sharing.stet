@@ -3,7 +3,8 @@
 // A shorter trail is done before other cores could help.
 const min_shared = 2_048
 
-// A section can be a quarter longer than its share, and its offsets still fit in 16 bits.
+// A section can be a quarter longer than its share, and its offsets still fit in 16 bits, as
+// `cut` in sections.stet proves.
 pub const max_share = 16_384
 
 // Returns how many shares a trail of this size is cut into. A multiple of four keeps two or four
