@@ -43,6 +43,7 @@ pub inline fn split_offsets(
     spec measured += 2
   }
 
+  // The loop has measured every point but the last of an odd span.
   prove measured == span - span % 2
   prove batch.is_on_course(odd, even, measured)
   if span % 2 == 1 {
@@ -51,6 +52,7 @@ pub inline fn split_offsets(
     proof offer_keeps_course(batch, old_even, even, odd, span - 1)
   }
 
+  // One of each stretch's two lanes now has its farthest point.
   prove batch.is_on_course(odd, even, span)
   var offsets = [0; lanes]
   for lane in 0..lanes {

@@ -58,24 +58,11 @@ pub simd fn kept_offsets(take marks: List<Mark>) -> List<u16> {
     for eighth in 0..8 {
       invariant marks.size == given.size and count <= first + eighth * 8
       invariant marks[..count] == kept_before(given, first + eighth * 8)
-      invariant every at in first + word..given.size { marks[at] == given[at] }
 
       byte = u8.wrap(bits >> (eighth * 8))
       positions = set_bits[byte]
-      prove every bit in 0..8 { has_bit(byte, bit) == has_bit(bits, eighth * 8 + bit) }
       proof byte_lists_kept(given, first + eighth * 8, byte, 8)
-      spec before = marks
       for slot in 0..8 {
-        invariant marks.size == before.size
-        invariant every at in 0..marks.size {
-          marks[at]
-            == if count <= at < count + slot {
-              first + eighth * 8 + positions[at - count]
-            } else {
-              before[at]
-            }
-        }
-
         marks[count + slot] = u16(first + eighth * 8) + positions[slot]
       }
 

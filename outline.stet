@@ -64,7 +64,6 @@ pub fn Outline.of(trail: [Point]) -> Outline? {
 
   if is_ordinary.has(false) { return none }
 
-  prove every number in 0..count { groups[number].is_made_from(trail, number) }
   prove every index in 0..trail.size { trail[index].is_finite() } by {
     prove groups[index / group].is_made_from(trail, index / group)
     prove point_at(trail, index / group * group + index % group).is_finite()
@@ -95,7 +94,6 @@ simd fn fill(edit groups: [Group], first: Size, trail: [Point]) -> Bool {
       var points = [trail[trail.size - 1]; group + 1]
       points[..rest.size].copy_from(rest)
       groups[number] = Group.of(points) catch _ { return false }
-      proof window_describes(groups[number], points, trail, first + number)
     }
   }
 
@@ -139,12 +137,6 @@ inline fn Group.of(points: [Point]) -> Group {
     prove every lane in 0..lanes {
       identical(near[lane], squared_stray(points, number * block, lane % 2 * 4 + lane / 2))
         and identical(far[lane], squared_stray(points, number * block, 8 + lane % 2 * 4 + lane / 2))
-    } by {
-      cases lane
-    }
-
-    prove every lane in 0..lanes {
-      identical(total[lane], earlier[lane] + (near[lane] + far[lane]))
     }
 
     prove every lane in 0..lanes {
@@ -161,10 +153,6 @@ inline fn Group.of(points: [Point]) -> Group {
 
   var xs = [0.0; lanes], ys = [0.0; lanes], slacks = [0.0; lanes], doubts: u8 = 0
   for lane in 0..lanes {
-    invariant every done in 0..lane {
-      identical(xs[done], points[done * block].x) and identical(ys[done], points[done * block].y)
-    }
-
     invariant every done in 0..lane {
       identical(
         slacks[done],
@@ -196,7 +184,6 @@ inline fn Group.of(points: [Point]) -> Group {
     prove every index in 0..group {
       place_of(points, index).is_covered_by(slacks[index / block])
     } by {
-      prove is_widest(widest[index / block], points, index / block * block)
       prove squared_stray(points, index / block * block, index % block) <= widest[index / block]
       slack_covers(place_of(points, index), widest[index / block])
     }
@@ -237,20 +224,6 @@ inline fn squared_strays(points: [Point], knot: Size) -> [Row; 2] {
     }
 
     for lane in 0..lanes {
-      invariant every other in 0..lanes {
-        identical(steady[other], steady_at(points, knot, other, row + Int(other < lane)))
-      }
-
-      invariant every done in 0..lane {
-        identical(squares[row][done], square_at(points, knot, done, row))
-      }
-
-      invariant every done in 0..row {
-        every other in 0..lanes {
-          identical(squares[done][other], square_at(points, knot, other, done))
-        }
-      }
-
       stray = coordinate(points[knot + row * 4 + lane / 2], lane) - steady[lane]
       squares[row][lane] = stray * stray
       steady[lane] += advance[lane]
@@ -275,8 +248,6 @@ inline fn squared_strays(points: [Point], knot: Size) -> [Row; 2] {
 
   prove every step in 0..block {
     identical(sums[step / 8][step % 4 * 2 + step / 4 % 2], squared_stray(points, knot, step))
-  } by {
-    cases step
   }
 
   prove every index in knot..knot + block {
@@ -331,17 +302,12 @@ pub simd fn Outline.split_point(
 
   var candidates = Candidates.new(start, limit)
   for word in 0..last by 64 {
-    invariant candidates.lie_in(start, end) and stop > start
     invariant if is_hopeful {
       candidates.is_on_course(goal, stop) and (goal.split < stop or winner >= word)
     }
 
     var hopeful = target.hopeful_word(groups, scores, word)
-    spec unmasked = hopeful
     hopeful &= bits_from(first - word) & ~bits_from(last - word)
-    prove every bit in 0..64 {
-      has_bit(hopeful, bit) == (has_bit(unmasked, bit) and first <= word + bit < last)
-    }
 
     while hopeful != 0 {
       invariant candidates.lie_in(start, end) and stop > start
@@ -377,6 +343,7 @@ pub simd fn Outline.split_point(
     }
   }
 
+  // The block with the point to find was measured, so some lane has that point.
   proof if is_hopeful { search.course_ends_at_goal(candidates, goal, stop) }
   candidates.farthest()
 }
@@ -400,23 +367,11 @@ inline fn score_knots(
 
   var highest = [limit; lanes]
   for number, knots in groups {
-    invariant every knot in 0..number * lanes {
-      identical(scores[knot], segment.score(knot_at(groups, knot)))
-    }
-
     invariant every score in highest {
       is_limit_or_inner(score, groups, segment, first, last, limit)
     }
 
     for lane in 0..lanes {
-      invariant every knot in 0..number * lanes + lane {
-        identical(scores[knot], segment.score(knot_at(groups, knot)))
-      }
-
-      invariant every score in highest {
-        is_limit_or_inner(score, groups, segment, first, last, limit)
-      }
-
       knot = number * lanes + lane
       score = segment.score(Point { x: knots.xs[lane], y: knots.ys[lane] })
       scores[knot] = score
@@ -459,9 +414,7 @@ inline fn Target.hopeful_word(self, groups: [Group], scores: [F64], word: Size) 
     }
 
     bits = @hopeful_blocks(groups[number].slacks, scores[number * lanes..][..lanes + 1])
-    spec before = hopeful
     hopeful |= u64(bits) << (number * lanes - word)
-    proof bits_are_added(before, bits, number * lanes - word)
   }
 
   hopeful

@@ -38,7 +38,6 @@ pub fn kept_offsets(
   for at, end in ends {
     invariant from == if at == 0 { start } else { ends[at - 1] }
     invariant work.is_of(job, start, last - start) and work.book.covered == from - start
-    invariant work.is_in_step() and work.has_lined_up(from - start, last - start)
 
     work.extend(from - start, end - from)
     from = end
@@ -50,7 +49,6 @@ pub fn kept_offsets(
   while work.waiting_count > 0 {
     invariant work.is_of(job, start, last - start) and work.book.covered == last - start
     invariant work.is_in_step() and work.has_lined_up(last - start, longest)
-    invariant round.size == work.waiting.size
     decreases longest
 
     spec given = work.waiting[..work.waiting_count]
@@ -58,10 +56,6 @@ pub fn kept_offsets(
     swap(edit round, edit work.waiting)
     edit stretches = round[..replace(edit work.waiting_count, 0)]
     for at, edit stretch in stretches {
-      invariant every other in 0..given.size {
-        stretches[other].start == given[other].start and stretches[other].span == given[other].span
-      }
-
       invariant every done in 0..at { stretches[done].is_searched(job, start) }
 
       first = start + stretch.start
@@ -78,7 +72,6 @@ pub fn kept_offsets(
       spec reached = if at < stretches.size { Int(stretches[at].start) } else { last - start }
 
       invariant work.is_of(job, start, last - start) and work.book.covered == last - start
-      invariant round.size == work.waiting.size
       invariant work.is_in_step() and work.has_lined_up(reached, longest - 1)
       invariant every later in at..stretches.size {
         work.book.open[stretches[later].start] == stretches[later].span
@@ -96,11 +89,8 @@ pub fn kept_offsets(
     spec longest -= 1
   }
 
-  prove work.book.open == work.queues.queued
-  spec unfinished = work.marks
   proof short.links_can_be_cut(work.queues, work.marks)
   work.queues.finish(section, edit work.marks[..last - start], tolerance, edit work.book)
-  prove work.book.matches(work.marks)
   proof ledger.finished_marks_are_a_route(work.book, work.marks, work.marks.size)
   marks.kept_offsets(take work.marks)
 }
@@ -150,9 +140,7 @@ inline fn Work.extend(edit self, start: Int, span: Int) {
   claim @is_of(old @book.job, old @book.origin, steps) and @book.covered == start + span
   claim @is_in_step() and @has_lined_up(start + span, steps)
 
-  proof ledger.extending_keeps_valid(@book, span)
   @book = proof_only(@book.extended(span))
-  proof ledger.stretch_is_clear(@book, start)
   @add(start, span, proof_only(steps))
 }
 
@@ -202,11 +190,8 @@ inline fn Work.add(edit self, start: Int, span: Int, longest: ProofOnly<Int>) {
   )
   claim @marks == (old @marks).with_item_at(start, @marks[start]) and @marks[start] != marks.dropped
 
-  spec before = self
   is_short = span <= short.max_span
   @queues.add(edit @marks, start, span * Int(is_short))
   @waiting[@waiting_count] = Stretch { start: u16(start), span: u16(span) }
   @waiting_count += Int(not is_short)
-  prove every at in 0..before.waiting_count { identical(@waiting[at], before.waiting[at]) }
-  prove is_short or @waiting[@waiting_count - 1].start == start
 }

@@ -33,28 +33,9 @@ pub fn kept_parts(trail: [Point], outline: Outline, tolerance: F64) -> List<Part
   // all, and so couldn't show that it never panics.
   var parts = sections.map(section => Part { start: section.start, offsets: [] })
   parallel.each_index(sections.size, at => {
-    invariant parts.size == sections.size
-    invariant every other in 0..parts.size { parts[other].start == sections[other].start }
-    invariant every done in 0..at {
-      job.leads_by(
-        parts[done].offsets,
-        parts[done].start,
-        start_at(sections, done + 1, trail.size - 1),
-      )
-    }
-
     section = sections[at]
     parts[at].offsets = rounds.kept_offsets(trail, outline, section.start, section.ends, tolerance)
   })
-
-  prove every at in 0..parts.size {
-    parts[at].start == sections[at].start
-      and job.leads_by(
-        parts[at].offsets,
-        parts[at].start,
-        start_at(sections, at + 1, trail.size - 1),
-      )
-  }
 
   proof parts_make_a_route(job, parts, trail.size - 1)
   parts
@@ -66,8 +47,6 @@ pub fn kept_count(parts: [Part]) -> Size {
 
   var count: Size = 0
   for number, part in parts {
-    invariant count == indices_of(parts[..number]).size
-
     proof part_is_in_place(parts, number)
     count += part.offsets.size
   }
@@ -94,7 +73,6 @@ fn cut(trail: [Point], outline: Outline, tolerance: F64) -> List<Section> {
   share = trail.size.ceil_div(sharing.count(trail.size))
   leeway = share / 8
   prove min_size <= share <= sharing.max_share
-  proof progress.trail_is_a_stretch(job)
 
   // The trail is cut up to `start`, and `ends` has the end of each stretch after it, with the
   // nearest on top.
@@ -102,7 +80,8 @@ fn cut(trail: [Point], outline: Outline, tolerance: F64) -> List<Section> {
   var ends: List<Size> = [trail.size - 1], start: Size = 0
   while ends.last() is some(end) {
     invariant job.is_left(start, ends) and are_cut_up_to(job, sections, section.start)
-    invariant every done in sections { rounds.is_section(job, done.start, done.ends) }
+
+    // A section only takes a stretch that ends near its goal, which keeps its offsets in 16 bits.
     invariant rounds.is_section(job, section.start, section.ends)
     invariant (section.ends.last() else section.start) == start
     invariant section.start <= start and (section.ends.size == 0 or section.start < start)

@@ -49,12 +49,10 @@ pub inline fn Queues.add(edit self, edit links: [Mark], start: Int, span: Int) {
   claim links == (old links).with_item_at(start, links[start]) and links[start] != marks.dropped
   claim every longer in span + 1..=max_span { @waiting(longer) == (old self).waiting(longer) }
 
-  spec (before, old_links) = (self, links)
   links[start] = @firsts[span]
   @firsts[span] = Mark(start)
   @lists = proof_only(@lists.with_item_at(span, [start] + @lists[span]))
   @queued = proof_only(@queued.with_item_at(start, ledger.open_span(span)))
-  proof adding_keeps_links(before, old_links, self, links, start, span)
 }
 
 // Returns the span of what comes after a split. An offset of 0 means that there's no split, and
@@ -81,9 +79,6 @@ pub fn Queues.finish(
 
   var found = Found {}
   for span in reverse 2..max_span + 1 {
-    invariant @is_in_step(links, book) and book.open == @queued and book.is_like(old book)
-    invariant every longer in span..max_span + 1 { @waiting(longer) == 0 }
-
     while @firsts[span] != marks.kept {
       invariant @is_in_step(links, book) and book.open == @queued and book.is_like(old book)
       invariant every longer in span + 1..max_span + 1 { @waiting(longer) == 0 }
@@ -93,7 +88,6 @@ pub fn Queues.finish(
       spec left = @waiting(span)
       for at in 0..count {
         invariant @is_in_step(links, book) and book.is_like(old book) and @waiting(span) == left
-        invariant every longer in span + 1..max_span + 1 { @waiting(longer) == 0 }
         invariant every later in at..count {
           book.open[found.starts[later]] == span and @queued[found.starts[later]] == 0
         }
@@ -109,11 +103,7 @@ pub fn Queues.finish(
         @split(edit links, start, span, offset, edit book)
       }
     }
-
-    proof list_is_empty(self, links, span)
   }
-
-  proof nothing_is_queued(self, links)
 }
 
 // Takes stretches of this span from their queue, and searches them. Returns how many.
@@ -141,13 +131,10 @@ inline fn Queues.search_next(
     @queued[start] == old @queued[start] or any at in 0..result { found.starts[at] == start }
   }
 
-  spec before = self
-  prove @has_list(links, span)
   count =
     found.search(section, links, edit @firsts[span], span, tolerance, proof_only(@lists[span]))
   @queued = proof_only(without(@queued, @lists[span][..count]))
   @lists = proof_only(@lists.with_item_at(span, @lists[span][count..]))
-  proof taking_keeps_links(before, self, links, span, count)
   count
 }
 
@@ -175,11 +162,9 @@ inline fn Queues.split(
     }
   }
 
-  proof ledger.open_stretch_is_clear(book, start)
   proof ledger.splitting_keeps_valid(book, start, offset)
   book = proof_only(book.split(start, offset))
   if span == 2 {
-    proof keeping_keeps_links(self, links, start + offset)
     links[start + offset] = marks.kept
   } else {
     @add(edit links, start, offset)
@@ -218,9 +203,6 @@ simd fn Found.search(
   var next = Int(first), count: Size = 0
   while count + lanes <= max_found and next <= last_start {
     invariant count <= min(list.size, max_found) and next == link_to(list, count)
-    invariant every at in 0..count {
-      @starts[at] == list[at] and @has_split(at, section, span, tolerance)
-    }
 
     decreases max_found - count
 
@@ -249,9 +231,6 @@ simd fn Found.search(
 
     offsets = batch.split_offsets(section, starts, span, tolerance)
     for lane in 0..lanes { @offsets[at + lane] = u8(offsets[lane]) }
-    prove every taken in at..count { @has_split(taken, section, span, tolerance) } by {
-      prove @offsets[taken] == offsets[taken - at] and @starts[taken] == starts[taken - at]
-    }
   }
 
   first = Mark(next)

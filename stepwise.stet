@@ -13,8 +13,6 @@ pub fn kept_indices(trail: [Point], is_ordinary: Bool, tolerance: F64) -> List<S
   claim job.is_answer(result)
   claim terminates
 
-  proof if trail.size > 1 { progress.trail_is_a_stretch(job) }
-  proof if trail.size == 2 { progress.step_is_settled(job, 0) }
   if trail.size <= 2 { return List.filled_by(trail.size, index => index) }
 
   // The trail is settled up to `start`, and `ends` has the end of each unfinished stretch after it,

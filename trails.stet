@@ -85,7 +85,6 @@ pub fn kept_indices(trail: [Point], tolerance: F64) -> List<Size> fails Problem 
 
   kept = slim(trail, tolerance)
   proof if geometry.fits_a_map(trail) {
-    prove job_of(trail, tolerance).is_exact
     progress.answer_is_the_models(job_of(trail, tolerance), kept.indices())
     progress.answer_is_within(job_of(trail, tolerance), kept.indices())
   }
@@ -109,6 +108,8 @@ fn slim(trail: [Point], tolerance: F64) -> Kept fails Problem {
   if tolerance.is_nan() or tolerance < 0.0 { fail :bad_tolerance }
   if trail.size >= sections.min_size and Outline.of(trail) is some(outline) {
     parts = sections.kept_parts(trail, outline, tolerance)
+
+    // Settled stretches that meet end to end can only rise.
     proof progress.answer_rises(
       Outline.job(trail, tolerance),
       sections.indices_of(parts) + [trail.size - 1],
@@ -122,7 +123,6 @@ fn slim(trail: [Point], tolerance: F64) -> Kept fails Problem {
   }
 
   indices = stepwise.kept_indices(trail, is_ordinary, tolerance)
-  proof progress.answer_rises(job_of(trail, tolerance), indices)
   :listed(indices)
 }
 
@@ -141,16 +141,11 @@ inline fn Kept.map<T: Owned>(self, item: fn(Size) -> T) -> List<T> {
       items.reserve_exact(sections.kept_count(parts) + 1)
       for number, part in parts {
         invariant items.size == sections.indices_of(parts[..number]).size
-        invariant items.size < indices.size
-          and every at in 0..items.size { identical(items[at], item(indices[at])) }
 
-        spec base = items.size
         proof sections.part_is_in_place(parts, number)
-        for slot, offset in part.offsets {
-          invariant items.size == base + slot
+        for offset in part.offsets {
           invariant every at in 0..items.size { identical(items[at], item(indices[at])) }
 
-          prove indices[base + slot] == part.start + offset
           items.push(item(part.start + offset))
         }
       }

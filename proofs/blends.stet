@@ -115,13 +115,9 @@ pub proof fn products_blend(blend: Blend, factor: F64, length: F64, size: F64) {
 
   middle = mix(blend.from, blend.to, blend.share)
   mix_is_bounded(blend.from, blend.to, blend.share, blend.size)
-  product_is_bounded(blend.from, blend.size, factor, length, size)
-  product_is_bounded(blend.to, blend.size, factor, length, size)
   product_is_bounded(blend.whole, blend.size, factor, length, size)
-  product_is_bounded(blend.rest, blend.size, factor, length, size)
   products_are_near(blend.whole, middle, blend.rest, blend.size, factor, length, size)
   products_mix(blend.from, blend.to, blend.share, blend.size, factor, length, size)
-  mix_is_bounded(blend.from * factor, blend.to * factor, blend.share, size)
   near_term(
     blend.whole * factor,
     middle * factor,
@@ -334,12 +330,8 @@ proof fn mix_is_under(from: F64, to: F64, a: F64, b: F64, share: F64, size: F64,
   require 0.0 <= reach <= 2.0 * size, from - reach <= a, to - reach <= b
   claim mix(from, to, share) - reach <= mix(a, b, share) + 1.2e-14 * size
 
-  prove (from - reach).abs() <= 3.01 * size and (to - reach).abs() <= 3.01 * size
-
   mix_keeps_order(from - reach, to - reach, a, b, share, size)
-  shifts_mix(from, to, share, size, reach)
   mix_is_bounded(from, to, share, size)
-  mix_is_bounded(a, b, share, size)
   orders_add_up(
     mix(from, to, share),
     reach,
@@ -357,11 +349,6 @@ proof fn mix_keeps_order(p: F64, q: F64, a: F64, b: F64, share: F64, size: F64) 
     p <= a,
     q <= b
   claim mix(p, q, share).abs() <= 3.1 * size, mix(p, q, share) - mix(a, b, share) <= 5e-15 * size
-}
-
-proof fn shifts_mix(from: F64, to: F64, share: F64, size: F64, reach: F64) {
-  require are_in_range(from, to, share, size), size >= 1e-29, reach.abs() <= 2.0 * size
-  claim mix(from, to, share) - reach - mix(from - reach, to - reach, share) <= 5e-15 * size
 }
 
 proof fn orders_add_up(middle: F64, reach: F64, shifted: F64, bound: F64, size: F64) {

@@ -27,17 +27,8 @@ pub proof fn segment_is_on_map(start: Point, end: Point) {
   claim (segment.reach == 0.0) == (start == end)
 
   (dx, dy) = (end.x - start.x, end.y - start.y)
-  prove dx.abs() <= 2.1e10 and dy.abs() <= 2.1e10
   square_is_clear(dx, dy)
-  if start == end {
-    prove dx == 0.0 and dy == 0.0
-    prove identical(segment.weight, 1.0)
-      and identical(segment.dx, 1.0)
-      and identical(segment.dy, 0.0)
-    unit_has_weight_one(segment.dx, segment.dy)
-  } else {
-    prove dx * dx + dy * dy >= 9e-19
-  }
+  if start == end { unit_has_weight_one(segment.dx, segment.dy) }
 }
 
 proof fn unit_has_weight_one(dx: F64, dy: F64) {
@@ -45,16 +36,12 @@ proof fn unit_has_weight_one(dx: F64, dy: F64) {
   claim identical(dx * dx + dy * dy, 1.0)
 
   prove dx * dx == 1.0
-  prove dy * dy == 0.0
-  prove dx * dx + dy * dy == 1.0
 }
 
 proof fn square_is_clear(x: F64, y: F64) {
   require x.abs() <= 2.1e10, y.abs() <= 2.1e10
   claim 0.0 <= x * x + y * y <= 9e20
-  claim if x.abs() >= 1e-9 or y.abs() >= 1e-9 { x * x + y * y >= 9e-19 } by {
-    cases x >= 0.0, y >= 0.0
-  }
+  claim if x.abs() >= 1e-9 or y.abs() >= 1e-9 { x * x + y * y >= 9e-19 }
 
   claim if x == 0.0 and y == 0.0 { x * x + y * y == 0.0 }
 }
@@ -98,9 +85,7 @@ pub proof fn score_is_a_number(segment: Segment, point: Point) {
   claim segment.gap(point).is_valid()
 
   (x, y) = (point.x - segment.start.x, point.y - segment.start.y)
-  prove x.abs() <= 2.1e10 and y.abs() <= 2.1e10
   (across, along) = (segment.across(x, y), segment.along(x, y))
-  prove across.abs() <= 1e21 and along.abs() <= 1e21
   beyond = blends.beyond(along, segment.reach)
   prove beyond.abs() <= 1e21
   prove identical(segment.score(point), across * across + beyond * beyond)
@@ -116,8 +101,6 @@ proof fn sides_make_a_vector(x: F64, y: F64) {
   claim if x.abs() <= 1e21 and y.abs() <= 1e21 { square <= 1e43 }
   claim Vector { x: x.abs(), y: y.abs(), length: square.sqrt() }.is_valid()
 
-  prove 0.0 <= square <= 1e45
-  lengths.sqrt_is_root(square)
   lengths.length_is_like_its_sides(square.sqrt(), x, y)
 }
 
@@ -221,8 +204,6 @@ proof fn sides_are_under(length: F64, x: F64, y: F64) {
   require lengths.is_length(length, x, y)
   claim x.abs() <= 1.001 * length + 1e-33, y.abs() <= 1.001 * length + 1e-33
   claim if x.abs() <= 2.1e10 and y.abs() <= 2.1e10 { length <= 2.98e10 }
-
-  lengths.length_is_like_its_sides(length, x, y)
 }
 
 proof fn sizes_are_in_range(extent: F64, offset: F64, length: F64) {
@@ -271,7 +252,6 @@ proof fn gaps_blend(
   claim point.x <= blends.mix(from.x, to.x, xs.share) + rest.x + 1.1e-13 * larger
   claim point.y <= blends.mix(from.y, to.y, xs.share) + rest.y + 1.1e-13 * larger
 
-  blends.offsets_blend(segment.start.x, xs, offset, size)
   blends.offsets_blend(segment.start.y, ys, offset, size)
   (x, y) = (xs.from_start(segment.start.x, size), ys.from_start(segment.start.y, size))
   blends.products_blend(x, segment.dx, length, larger)
@@ -301,9 +281,7 @@ proof fn turned_is_product(segment: Segment, x: F64, y: F64, length: F64) {
   claim vector.is_valid(),
     lengths.is_about_product(vector.length, length, segment.weight.sqrt(), segment.weight)
 
-  prove segment.across(x, y).abs() <= 2e22 and segment.along(x, y).abs() <= 2e22
   sides_make_a_vector(segment.across(x, y), segment.along(x, y))
-  lengths.sqrt_is_root(segment.weight)
   lengths.turning_scales_length(
     x,
     y,

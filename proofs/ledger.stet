@@ -100,14 +100,6 @@ pub spec fn Ledger.split(self, start: Int, offset: Int) -> Ledger {
   @with_stretch(start, offset).with_stretch(start + offset, @open[start] - offset)
 }
 
-pub proof fn stretch_is_clear(ledger: Ledger, start: Int) {
-  require ledger.is_valid(), 0 <= start < ledger.open.size
-  claim start + ledger.spans[start] <= ledger.spans.size
-  claim every inner in start + 1..start + ledger.spans[start] {
-    ledger.spans[inner] == 0 and ledger.open[inner] == 0
-  }
-}
-
 pub proof fn open_stretch_is_clear(ledger: Ledger, start: Int) {
   spec end = start + ledger.open[start]
 
@@ -118,27 +110,6 @@ pub proof fn open_stretch_is_clear(ledger: Ledger, start: Int) {
   claim every inner in start + 1..end { ledger.spans[inner] == 0 and ledger.open[inner] == 0 }
 }
 
-pub proof fn extending_keeps_valid(ledger: Ledger, span: Int) {
-  spec start = ledger.origin + ledger.covered
-
-  require ledger.is_valid(), ledger.covered + span <= ledger.spans.size
-  require ledger.job.has_stretch(start, start + span)
-
-  claim ledger.open[ledger.covered] == 0
-  claim ledger.extended(span).is_valid()
-
-  if span == 1 { progress.step_is_settled(ledger.job, start) }
-  after = ledger.extended(span)
-  prove every at in ledger.covered..ledger.spans.size {
-    ledger.spans[at] == 0 and ledger.open[at] == 0
-  }
-
-  prove after.has_stretch_at(ledger.covered)
-  prove every at in 0..ledger.covered {
-    if ledger.spans[at] != 0 { after.has_stretch_at(at) }
-  }
-}
-
 pub proof fn splitting_keeps_valid(ledger: Ledger, start: Int, offset: Int) {
   spec first = ledger.origin + start
 
@@ -146,20 +117,6 @@ pub proof fn splitting_keeps_valid(ledger: Ledger, start: Int, offset: Int) {
   require ledger.job.splits_at(first, first + ledger.open[start], first + offset)
 
   claim start + offset < ledger.spans.size and ledger.split(start, offset).is_valid()
-
-  open_stretch_is_clear(ledger, start)
-  span = ledger.open[start]
-  progress.search_makes_progress(ledger.job, first, first + span, first + offset)
-  if offset == 1 { progress.step_is_settled(ledger.job, first) }
-  if offset == span - 1 { progress.step_is_settled(ledger.job, first + offset) }
-  after = ledger.split(start, offset)
-  prove ledger.has_stretch_at(start)
-  prove after.has_stretch_at(start) and after.has_stretch_at(start + offset)
-  prove every at in 0..ledger.spans.size {
-    if ledger.spans[at] != 0 and at != start { after.has_stretch_at(at) }
-  } by {
-    prove ledger.has_stretch_at(at)
-  }
 }
 
 // Says that no stretch is left to search, in the section that has these marks.
@@ -187,11 +144,5 @@ pub proof fn finished_marks_are_a_route(ledger: Ledger, links: [Mark], stop: Int
     ledger.job.is_settled(ledger.origin + offsets[offsets.size - 1], ledger.origin + size)
   }
 
-  if stop > 1 {
-    finished_marks_are_a_route(ledger, links, stop - 1)
-    earlier = marks.kept_before(links, stop - 1)
-    prove ledger.has_stretch_at(earlier[earlier.size - 1])
-  }
-
-  if links[stop - 1] != marks.dropped { prove ledger.has_stretch_at(stop - 1) }
+  if stop > 1 { finished_marks_are_a_route(ledger, links, stop - 1) }
 }

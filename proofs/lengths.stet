@@ -93,24 +93,13 @@ proof fn own_shadow_is_as_long(length: F64, x: F64, y: F64, divisor: F64) {
   claim length <= (x / divisor * x + y / divisor * y) * (1.0 + 4e-15) + 2e-33
 
   length_is_like_its_sides(length, x, y)
-  squares_differ(length, divisor)
   quotients_are_a_direction(length, x, y, divisor)
   quotients_give_length(length, x, y, divisor)
-}
-
-proof fn squares_differ(length: F64, divisor: F64) {
-  require 0.0 <= length <= 3e23, identical(divisor, length + 1e-33)
-  claim length * length + 5e-67 <= divisor * divisor * (1.0 + 9e-16)
 }
 
 proof fn quotients_give_length(length: F64, x: F64, y: F64, divisor: F64) {
   require x >= 0.0, y >= 0.0, is_length(length, x, y), identical(divisor, length + 1e-33)
   claim length <= (x / divisor * x + y / divisor * y) * (1.0 + 4e-15) + 2e-33
-
-  if length >= 1e-33 {
-    prove length * length / divisor <= (x / divisor * x + y / divisor * y) * (1.0 + 2.5e-15) + 1e-35
-    prove length <= length * length / divisor * (1.0 + 1e-15) + 1.5e-33
-  }
 }
 
 proof fn quotients_are_a_direction(length: F64, x: F64, y: F64, divisor: F64) {
@@ -239,9 +228,6 @@ pub proof fn turning_scales_length(
     )
   } else {
     turning_scales_square(x, y, dx, dy)
-    prove weight >= 0.9 or x * x + y * y >= 0.9 by {
-      cases x >= 0.0, y >= 0.0, dx >= 0.0, dy >= 0.0
-    }
 
     large_roots_scale(
       x * x + y * y,
@@ -261,18 +247,6 @@ proof fn products_keep_order(p: F64, big_p: F64, q: F64, big_q: F64) {
   claim if p <= 5.0 and big_p <= 5.0 and q <= 5.0 and big_q <= 5.0 {
     p * q <= big_p * big_q * (1.0 + 4.8e-15) + 2e-69
   }
-
-  product_keeps_order(p, big_p, q)
-  product_keeps_order(q, big_q, big_p)
-}
-
-proof fn product_keeps_order(p: F64, big_p: F64, q: F64) {
-  require 0.0 <= p <= 5e22,
-    0.0 <= big_p <= 5e22,
-    0.0 <= q <= 5e22,
-    p <= big_p * (1.0 + 1e-15) + 1e-70
-  claim p * q <= big_p * q * (1.0 + 1.8e-15) + 9e-48
-  claim if q <= 5.0 { p * q <= big_p * q * (1.0 + 1.8e-15) + 9e-70 }
 }
 
 // These two take the square root of Lagrange's identity. `a`, `b` and `c` are the roots of `p`, `q`

@@ -130,8 +130,6 @@ proof fn stray_is_a_number(place: Place) {
 
   steady_is_near_chord(place.from.x, place.to.x, place.step)
   steady_is_near_chord(place.from.y, place.to.y, place.step)
-  prove stray_of(place.from.x, place.to.x, place.point.x, place.step).abs() <= 2.1e10
-  prove stray_of(place.from.y, place.to.y, place.point.y, place.step).abs() <= 2.1e10
 }
 
 proof fn slack_covers(place: Place, widest: F64) {
@@ -141,7 +139,6 @@ proof fn slack_covers(place: Place, widest: F64) {
   stray_is_a_number(place)
   roots_keep_order(place.squared_stray(), widest)
   chord = (place.to.x - place.from.x).abs() + (place.to.y - place.from.y).abs()
-  prove 0.0 <= chord <= 4.1e10 and widest.sqrt() <= 5e10
   margin_covers(
     place.squared_stray().sqrt(),
     widest.sqrt(),
@@ -156,10 +153,6 @@ proof fn roots_keep_order(low: F64, high: F64) {
   claim 0.0 <= low.sqrt() <= 3e23,
     0.0 <= high.sqrt() <= 3e23,
     lengths.is_about_under(low.sqrt(), high.sqrt())
-
-  lengths.sqrt_is_root(low)
-  lengths.sqrt_is_root(high)
-  lengths.lower_square_has_lower_root(low.sqrt(), high.sqrt())
 }
 
 proof fn margin_covers(stray: F64, widest: F64, chord: F64, x: F64, y: F64) {
@@ -392,12 +385,7 @@ proof fn square_is_reached(needed: F64, score: F64) {
     needed == 0.0 or (0.0 <= needed <= 3e23 and needed * (1.0 + 1e-13) + 1e-32 <= score.sqrt())
   claim needed * needed <= score
 
-  if needed == 0.0 {
-    prove needed * needed == 0.0
-  } else {
-    lengths.sqrt_is_root(score)
-    lower_root_has_lower_square(needed, score.sqrt(), score)
-  }
+  if needed == 0.0 {} else { lower_root_has_lower_square(needed, score.sqrt(), score) }
 }
 
 proof fn lower_root_has_lower_square(needed: F64, root: F64, score: F64) {
@@ -405,6 +393,4 @@ proof fn lower_root_has_lower_square(needed: F64, root: F64, score: F64) {
     0.0 <= needed <= 3e23,
     needed * (1.0 + 1e-13) + 1e-32 <= root
   claim needed * needed <= score
-
-  prove needed * needed * (1.0 + 1e-13) + 1e-65 <= root * root by { cases needed <= 1.0 }
 }

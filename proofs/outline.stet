@@ -61,12 +61,6 @@ proof fn window_describes(knots: Group, window: [Point], trail: [Point], number:
   }
 
   claim knots.is_made_from(trail, number)
-
-  prove every index in 0..group {
-    identical(place_of(window, index), place_of(trail, number * group + index))
-  }
-
-  prove not is_on_map(trail) or is_on_map(window)
 }
 
 // What `squared_strays` works out for the point that's `step` steps into the block at `knot`.
@@ -163,20 +157,6 @@ spec fn is_limit_or_inner(
     })
 }
 
-proof fn bits_are_added(word: u64, bits: u8, shift: Int) {
-  require 0 <= shift <= 56
-  claim every bit in 0..64 {
-    has_bit(word | (u64(bits) << shift), bit) == (has_bit(word, bit) or has_bit(bits, bit - shift))
-  }
-}
-
-proof fn knot_is_on_trail(outline: Outline, trail: [Point], number: Int) {
-  require outline.describes(trail), 0 <= number < outline.groups.size * lanes
-  claim identical(knot_at(outline.groups, number), point_at(trail, number * block))
-
-  prove outline.groups[number / lanes].describes(trail, number / lanes)
-}
-
 // The target comes from a knot of the stretch, which can't be farther than the point to find.
 proof fn winner_is_hopeful(
   outline: Outline,
@@ -212,14 +192,11 @@ proof fn winner_is_hopeful(
   if split == start { return }
   prove every knot in 0..groups.size * lanes {
     identical(knot_at(groups, knot), point_at(trail, origin + knot * block))
-  } by {
-    knot_is_on_trail(outline, trail, origin / block + knot)
   }
 
   prove model.limit(trail, start, end, tolerance)
     <= highest
     <= model.score(trail, start, end, split)
-  prove outline.groups[split / group].describes(trail, split / group)
   prove place_of(trail, split / group * group + split % group)
     .is_covered_by(slack_at(outline.groups, split / block))
   geometry.segment_is_on_map(trail[start], trail[end])
@@ -231,10 +208,6 @@ proof fn winner_is_hopeful(
     slack_at(outline.groups, split / block),
     highest,
   )
-  winner = (split - origin) / block
-  prove identical(slack_at(groups, winner), slack_at(outline.groups, split / block))
-  prove identical(scores[winner], segment.score(point_at(trail, split / block * block)))
-  prove identical(scores[winner + 1], segment.score(point_at(trail, split / block * block + block)))
 }
 
 // The job of slimming the trail with the help of its outline.

@@ -74,16 +74,6 @@ spec fn Job.next_kept(self, start: Int, end: Int, index: Int) -> Int {
   if index < split { @next_kept(start, split, index) } else { @next_kept(split, end, index) }
 }
 
-pub proof fn trail_is_a_stretch(job: Job) {
-  require job.trail.size > 1
-  claim job.has_stretch(0, job.trail.size - 1)
-}
-
-pub proof fn step_is_settled(job: Job, start: Int) {
-  require job.has_stretch(start, start + 1)
-  claim job.is_settled(start, start + 1)
-}
-
 pub proof fn search_makes_progress(job: Job, start: Int, end: Int, split: Int) {
   require job.has_stretch(start, end), job.splits_at(start, end, split)
   claim if split == start {
@@ -130,23 +120,12 @@ pub proof fn answer_is_the_models(job: Job, indices: [Int]) {
   require job.is_exact, job.is_answer(indices)
   claim indices == model.kept_indices(job.trail, job.tolerance)
 
-  if job.trail.size <= 1 {
-    prove indices.size <= 1 by {
-      if indices.size > 1 { prove job.is_settled(indices[0], indices[1]) }
-    }
-
-    return
-  }
+  if job.trail.size <= 1 { return }
 
   last = job.trail.size - 1
   expected = model.kept_indices(job.trail, job.tolerance)
   model_follows_next_kept(job, 0, last)
-  prove follows_next_kept(job, indices, 0, last)
   prove every at in 0..min(indices.size, expected.size) { indices[at] == expected[at] }
-  prove indices.size == expected.size by {
-    if indices.size < expected.size { prove expected[indices.size - 1] < last }
-    if expected.size < indices.size { prove indices[expected.size - 1] < last }
-  }
 }
 
 spec fn follows_next_kept(job: Job, indices: [Int], start: Int, end: Int) -> Bool {

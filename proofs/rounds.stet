@@ -45,8 +45,5 @@ proof fn ends_rise(job: Job, start: Int, ends: [Int]) {
   require is_section(job, start, ends), ends.size > 0
   claim every end in ends { start < end <= ends[ends.size - 1] < job.trail.size }
 
-  if ends.size > 1 {
-    prove job.has_stretch(ends[ends.size - 2], ends[ends.size - 1])
-    ends_rise(job, start, ends[..ends.size - 1])
-  }
+  if ends.size > 1 { ends_rise(job, start, ends[..ends.size - 1]) }
 }

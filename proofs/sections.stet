@@ -31,10 +31,7 @@ proof fn parts_make_a_route(job: Job, parts: [Part], stop: Int) {
 
   claim job.is_route(indices_of(parts) + [stop], 0, stop)
 
-  if parts.last() is some(last) {
-    parts_make_a_route(job, parts[..parts.size - 1], last.start)
-    prove job.leads_by(last.offsets, last.start, stop)
-  }
+  if parts.last() is some(last) { parts_make_a_route(job, parts[..parts.size - 1], last.start) }
 }
 
 pub proof fn part_is_in_place(parts: [Part], number: Int) {

@@ -78,72 +78,6 @@ spec fn without(queued: [Int], taken: [Int]) -> [Int] {
   range_list(0, queued.size).map(start => if taken.has(start) { 0 } else { queued[start] })
 }
 
-proof fn adding_keeps_links(
-  before: Queues,
-  old_links: [Mark],
-  after: Queues,
-  links: [Mark],
-  start: Int,
-  span: Int,
-) {
-  require before.is_linked(old_links), 0 <= start < before.queued.size, before.queued[start] == 0
-  require 0 <= span <= max_span, start + span <= before.queued.size
-  require links == old_links.with_item_at(start, before.firsts[span])
-  require every other in 0..=max_span {
-    after.firsts[other] == if other == span { start } else { before.firsts[other] }
-  }
-
-  require after.lists == before.lists.with_item_at(span, [start] + before.lists[span])
-  require after.queued == before.queued.with_item_at(start, ledger.open_span(span))
-  claim after.is_linked(links)
-
-  prove every other in 2..=max_span { after.has_list(links, other) } by {
-    prove before.has_list(old_links, other)
-    cases other == span
-  }
-}
-
-proof fn taking_keeps_links(before: Queues, after: Queues, links: [Mark], span: Int, count: Int) {
-  require before.is_linked(links), 2 <= span <= max_span, 0 <= count <= before.lists[span].size
-  require every other in 0..=max_span {
-    after.firsts[other]
-      == if other == span { link_to(before.lists[span], count) } else { before.firsts[other] }
-  }
-
-  require after.lists == before.lists.with_item_at(span, before.lists[span][count..])
-  require after.queued == without(before.queued, before.lists[span][..count])
-  claim after.is_linked(links)
-
-  prove before.has_list(links, span)
-  prove every other in 2..=max_span { after.has_list(links, other) } by {
-    prove before.has_list(links, other)
-    cases other == span
-  }
-}
-
-proof fn keeping_keeps_links(queues: Queues, links: [Mark], start: Int) {
-  require queues.is_linked(links), 0 <= start < queues.queued.size, queues.queued[start] == 0
-  claim queues.is_linked(links.with_item_at(start, marks.kept))
-
-  prove every span in 2..=max_span {
-    queues.has_list(links.with_item_at(start, marks.kept), span)
-  } by {
-    prove queues.has_list(links, span)
-  }
-}
-
-proof fn list_is_empty(queues: Queues, links: [Mark], span: Int) {
-  require queues.is_linked(links), 2 <= span <= max_span, queues.firsts[span] == marks.kept
-  claim queues.waiting(span) == 0
-
-  prove queues.has_list(links, span)
-}
-
-proof fn nothing_is_queued(queues: Queues, links: [Mark]) {
-  require queues.is_linked(links), every span in 2..=max_span { queues.waiting(span) == 0 }
-  claim every span in queues.queued { span == 0 }
-}
-
 // A stretch has the same split whether it's counted from the section's start or the trail's.
 proof fn split_is_the_models(
   book: Ledger,
@@ -158,32 +92,10 @@ proof fn split_is_the_models(
 
   claim book.origin + model.split_point(section, start, start + span, tolerance)
     == model.split_point(book.job.trail, first, first + span, tolerance)
-
-  prove every index in start..start + span + 1 {
-    identical(
-      model.score(section, start, start + span, index),
-      model.score(book.job.trail, first, first + span, book.origin + index),
-    )
-  }
-
-  here = model.split_point(section, start, start + span, tolerance)
-  there = model.split_point(book.job.trail, first, first + span, tolerance)
-  prove identical(
-    model.score(section, start, start + span, here),
-    model.score(book.job.trail, first, first + span, book.origin + here),
-  )
-  prove identical(
-    model.score(section, start, start + span, there - book.origin),
-    model.score(book.job.trail, first, first + span, there),
-  )
 }
 
 // The marks that pad a section hold no links.
 pub proof fn links_can_be_cut(queues: Queues, links: [Mark]) {
   require queues.is_linked(links)
   claim queues.is_linked(links[..queues.queued.size])
-
-  prove every span in 2..=max_span { queues.has_list(links[..queues.queued.size], span) } by {
-    prove queues.has_list(links, span)
-  }
 }

@@ -60,8 +60,6 @@ proof fn start_is_within(x: F64, y: F64, dx: F64, dy: F64, size: F64, tolerance:
     tolerance >= 1e11
   claim is_near_share(x, y, dx, dy, 0.0, size, tolerance)
 
-  prove length_of(x - 0.0 * dx, y - 0.0 * dy) <= 1e11
-  prove 0.0 <= 1e-12 * size + 1e-20 <= 1.0
   prove tolerance <= tolerance + (1e-12 * size + 1e-20)
 }
 
@@ -129,8 +127,6 @@ proof fn root_is_under_limit(score: F64, weight: F64, tolerance: F64) {
     score <= tolerance * weight * tolerance
   claim score.sqrt() <= tolerance * weight.sqrt() * (1.0 + 2e-14) + 1e-23 * weight.sqrt()
 
-  lengths.sqrt_is_root(score)
-  lengths.sqrt_is_root(weight)
   product_is_over_root(score.sqrt(), score, weight.sqrt(), weight, tolerance)
 }
 
@@ -279,8 +275,6 @@ proof fn length_is_bounded(length: F64, x: F64, y: F64, size: F64) {
     x.abs() <= 2.01 * size + 1e-60,
     y.abs() <= 2.01 * size + 1e-60
   claim length <= 5.0 * size + 1e-32, length <= 1e12
-
-  lengths.length_is_like_its_sides(length, x, y)
 }
 
 spec fn have_products_under(x: F64, y: F64, dx: F64, dy: F64, bound: F64) -> Bool {
@@ -439,7 +433,4 @@ proof fn foot_errors_add_up(
     <= (root + 2.3 * (4e-14 * (1.01 * (size * length) + 1e-40))) * (1.0 + 4e-14) + 1e-32
   require root <= tolerance * length * (1.0 + 2e-14) + 1e-23 * length
   claim gap <= tolerance + (1e-12 * size + 1e-20)
-
-  prove gap * length <= (tolerance * (1.0 + 1e-13) + 2e-13 * size + 1e-21) * length
-  prove gap <= tolerance * (1.0 + 1.1e-13) + 2.1e-13 * size + 2e-21
 }
