@@ -141,6 +141,11 @@ test "a loop that all but closes is measured as a loop" {
   expect trails.kept_indices(trail, 5.001) == [0, 2]
 }
 
+test "a loop that all but closes keeps the same one of two far points as the plain version" {
+  trail = [(0.0, 0.0), (5.0, 0.0), (3.0, 4.0), (1e-125, 3e-126)].map(((x, y)) => Point { x, y })
+  expect_plain(trail, 4.5)
+}
+
 // A float of any size, from those that round to 0 up to nearly the largest.
 data AnyFloat { digits: i8, power: Int } where -1085 <= power <= 1016
 
