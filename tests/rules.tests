@@ -146,6 +146,18 @@ test "a loop that all but closes keeps the same one of two far points as the pla
   expect_plain(trail, 4.5)
 }
 
+// Every point is equally far from the start, so any change in rounding shows. With a gap under
+// 2^-480, the plain version's own squares would begin to vanish.
+test "a ring keeps the plain version's points, however near or far its finish is" (
+  angles: [u8; 6],
+  finish: (Cell, Cell),
+) {
+  gap = F64(0.7).ldexp(each(-480, -410, -390, -200, -50, 0, 20))
+  ring = angles.map(angle => Point { x: 5.0 * F64(angle).cos(), y: 5.0 * F64(angle).sin() })
+  last = Point { x: F64(finish.0) * gap, y: F64(finish.1) * gap }
+  expect_plain([Point { x: 0.0, y: 0.0 }] + ring + [last], 4.5)
+}
+
 // A float of any size, from those that round to 0 up to nearly the largest.
 data AnyFloat { digits: i8, power: Int } where -1085 <= power <= 1016
 
