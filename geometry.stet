@@ -14,7 +14,7 @@ pub data Point { x: F64, y: F64 }
 pub fn Point.is_finite(self) -> Bool { @x.is_finite() and @y.is_finite() }
 
 // A segment with a smaller squared length counts as a point, since its weight would make scores
-// vanish. Only a rescaled stretch, about 1e120 times its length, can have one that isn't a point.
+// vanish. With ordinary coordinates, as scale.stet defines them, only a point is that short.
 const negligible_square = 1e-120
 
 // The segment runs from `start` along (dx, dy). The weight is that direction's squared length, and

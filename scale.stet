@@ -3,9 +3,10 @@
 // dropped.
 
 import ./geometry { Point }
+import ./search
 
-// A rescaled stretch reaches about 2^200 from its start, so its scores stay under 2^810.
-const rescaled_exponent = 200
+// Lengths are rescaled to about 2^500 at most, so that a product of two never overflows.
+const rescaled_exponent = 500
 
 // An ordinary coordinate is 0, or has a size in this range.
 pub const smallest = 1e-30
@@ -28,25 +29,61 @@ pub simd fn is_ordinary(trail: [Point]) -> Bool {
 
 fn is_moderate(x: F64) -> Bool { (x == 0.0) | ((smallest <= x.abs()) & (x.abs() <= largest)) }
 
-// Moves a stretch to the origin, and scales it and the tolerance by a power of two so that it's
-// safe to measure. Measuring starts with the same subtraction, so this adds no rounding that
-// matters.
-pub fn rescaled(stretch: [Point], tolerance: F64) -> (List<Point>, F64) {
-  require stretch.size > 0
-  claim result.0.size == stretch.size
+// Does the job of `search.split_point` for a whole stretch with extreme coordinates. This is
+// `Segment.score` in stages, each scaled by a power of two, so it rounds just as that does.
+pub fn split_point(stretch: [Point], tolerance: F64) -> Int {
+  require stretch.size >= 2
+  claim 0 <= result < stretch.size - 1
 
   // Two finite coordinates can be too far apart to subtract, but their halves can't.
-  start = stretch[0]
+  (start, end) = (stretch[0], stretch[stretch.size - 1])
   shrink = if stretch.all(point => offset(point, start, 1.0).is_finite()) { 1.0 } else { 0.5 }
   offsets = stretch.map(point => offset(point, start, shrink))
+  zoom = Zoom.to_fit(offsets, rescaled_exponent)
+
+  // The direction gets its own scale, since the segment may be far shorter than the stretch.
+  span = offset(end, start, shrink)
+  heading = if size_of(span) == 0.0 { Point { x: 1.0, y: 0.0 } } else { span }
+  direction = Zoom.to_fit([heading], rescaled_exponent).of(heading)
+  reach = dot(zoom.of(span), direction)
+
+  // So do the gaps, since they may all be far shorter too.
+  var gaps = offsets.map(point => gap_of(zoom.of(point), direction, reach))
+  gap_zoom = Zoom.to_fit(gaps, 0)
+  for edit gap in gaps { gap = gap_zoom.of(gap) }
+
+  // Both ends have no gap, so the gaps make a loop, whose farthest point is the longest gap.
+  farthest = search.split_point(gaps, 0, gaps.size - 1, 0.0)
+  limit = (tolerance * shrink).ldexp(zoom.power + gap_zoom.power)
+  is_beyond = dot(gaps[farthest], gaps[farthest]) > limit * dot(direction, direction) * limit
+  if is_beyond { farthest } else { 0 }
+}
+
+// How far a point is past either end of the segment, and to its side, times the direction's length.
+fn gap_of(point: Point, direction: Point, reach: F64) -> Point {
+  along = dot(point, direction)
+  Point { x: along - min(max(along, 0.0), reach), y: point.x * direction.y - point.y * direction.x }
+}
+
+// Multiplies by 2^power, which is exact.
+type Zoom { power: Int } where -1_100 <= power <= 1_600
+
+// Returns the zoom that brings the largest of these coordinates to just under 2^exponent.
+fn Zoom.to_fit(points: [Point], exponent: Size) -> Zoom {
+  require exponent <= rescaled_exponent
 
   var extent = 0.0
-  for point in offsets { extent = max(extent, max(point.x.abs(), point.y.abs())) }
-  power = rescaled_exponent - extent.frexp().1
-  points = offsets.map(point => Point { x: point.x.ldexp(power), y: point.y.ldexp(power) })
-  (points, (tolerance * shrink).ldexp(power))
+  for point in points { extent = max(extent, size_of(point)) }
+  Zoom { power: exponent - extent.frexp().1 }
+}
+
+fn Zoom.of(self, point: Point) -> Point {
+  Point { x: point.x.ldexp(@power), y: point.y.ldexp(@power) }
 }
 
 fn offset(point: Point, start: Point, shrink: F64) -> Point {
   Point { x: point.x * shrink - start.x * shrink, y: point.y * shrink - start.y * shrink }
 }
+
+fn size_of(point: Point) -> F64 { max(point.x.abs(), point.y.abs()) }
+fn dot(a: Point, b: Point) -> F64 { a.x * b.x + a.y * b.y }

@@ -27,7 +27,7 @@ pub fn kept_indices(trail: [Point], is_ordinary: Bool, tolerance: F64) -> List<S
     } else if is_ordinary {
       search.split_point(trail, start, end, tolerance)
     } else {
-      rescaled_split_point(trail, start, end, tolerance)
+      start + scale.split_point(trail[start..end + 1], tolerance)
     }
 
     proof progress.search_makes_progress(job, start, end, split)
@@ -41,14 +41,4 @@ pub fn kept_indices(trail: [Point], is_ordinary: Bool, tolerance: F64) -> List<S
   }
 
   kept
-}
-
-// Does the job of `search.split_point` for a trail with extreme coordinates. Each stretch gets its
-// own scale, so that one absurd position doesn't cost the rest of the walk its precision.
-fn rescaled_split_point(trail: [Point], start: Size, end: Size, tolerance: F64) -> Int {
-  require start < end < trail.size
-  claim start <= result < end
-
-  (stretch, scaled_tolerance) = scale.rescaled(trail[start..end + 1], tolerance)
-  start + search.split_point(stretch, 0, end - start, scaled_tolerance)
 }
