@@ -108,6 +108,20 @@ test "one absurd position doesn't spoil the rest of the walk" {
   expect_safe(trail, 2.0)
 }
 
+// A receiver or a file may give a huge number, such as the largest F32, to mean that it has no fix.
+test "a walk keeps the same points beside an absurd position as beside one that's just far off" {
+  walk = walks.made_up(:ramble, 300, 3).map(point => Point { x: point.x - 5e5, y: point.y - 52e5 })
+  absurd = each(1e17, 1e20, 1e30, -3.4028235e38, 1e100, F64.max_value())
+  far = if absurd > 0.0 { 1e9 } else { -1e9 }
+  (first, count) = (each(0, 150, 297), each(1, 3))
+  var trail = copy walk, milder = copy walk
+  for index in first..first + count {
+    (trail[index], milder[index]) = (Point { x: absurd, y: absurd }, Point { x: far, y: far })
+  }
+
+  expect trails.kept_indices(trail, 2.0) == plain.kept_indices(milder, 2.0)
+}
+
 test "an absurd position is noticed whichever section it's in" {
   var trail = recordings.recorded(:ramble, 2_100, 2)
   trail[each(1, 639, 640, 1_300, 2_098)].y = each(1e200, -F64.max_value())
