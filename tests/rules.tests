@@ -30,6 +30,14 @@ test "the exact judge notices a point that strays" {
   expect exact.first_stray(trail, [0, 2], 4.999_999_999_99) == 1
 }
 
+test "the exact judge notices a point that strays beside an absurd position" {
+  absurd = each(1e17, F64.max_value())
+  var trail = [Point { x: absurd, y: absurd }, Point { x: 7.0, y: -1.0 }, Point { x: 0.0, y: 0.0 }]
+  if each(false, true) { trail.reverse() }
+  expect exact.first_stray(trail, [0, 2], 5.7) is none
+  expect exact.first_stray(trail, [0, 2], 5.6) == 1
+}
+
 test "made-up walks keep the rules" (kind: walks.Kind, size: WalkSize, seed: Int, quarters: u8) {
   trail = walks.made_up(kind, size, seed)
   tolerance = F64(quarters % 32) / 4.0
@@ -179,4 +187,25 @@ fn AnyFloat.value(self) -> F64 { F64(@digits).ldexp(@power) }
 
 test "coordinates of any size are safe" (pairs: List<(AnyFloat, AnyFloat)>, tolerance: AnyFloat) {
   expect_safe(pairs.map(((x, y)) => Point { x: x.value(), y: y.value() }), tolerance.value().abs())
+}
+
+test "a walk is safe with glitches of any size, wherever they are" (
+  kind: walks.Kind,
+  size: WalkSize,
+  seed: Int,
+  glitches: [(u8, AnyFloat, AnyFloat); 2],
+) {
+  var trail = walks.made_up(kind, size + 1, seed)
+  for (at, x, y) in glitches {
+    trail[Int(at) % trail.size] = Point { x: x.value(), y: y.value() }
+  }
+
+  expect_safe(trail, 2.0)
+}
+
+test "a walk is safe after a jump of any length" (kind: walks.Kind, seed: Int, angle: u8) {
+  var trail = walks.made_up(kind, each(40, 140), seed)
+  jump = each(1e11, 1e14, 1e17, 1e23, 1e29, 1e200)
+  trail[0] = Point { x: jump * F64(angle).cos(), y: jump * F64(angle).sin() }
+  expect_safe(trail, 0.5)
 }
