@@ -37,7 +37,7 @@ test "rounding never hides the farthest point of a path beside the segment" (dx:
 }
 
 test "one coordinate that isn't ordinary is noticed, wherever it is" {
-  odd = each(F64.nan(), F64.infinity(), -1.01e30, 0.99e-30)
+  odd = each(F64.nan(), F64.infinity(), -1.01e12, 0.99e-30)
   size = group + block + 2
   for index in 0..size {
     var trail = straight(size)
@@ -48,17 +48,17 @@ test "one coordinate that isn't ordinary is noticed, wherever it is" {
 
 test "zero and the edges of the ordinary range are ordinary" {
   var trail = straight(2 * group)
-  trail[each(0, 7, group, 2 * group - 1)].x = each(0.0, -1e30, 1e-30)
+  trail[each(0, 7, group, 2 * group - 1)].x = each(0.0, -1e12, 1e-30)
   expect Outline.of(trail) is not none
 }
 
 // The margin is only proved for trails that fit a map, so these go to the edges of the ordinary
 // range.
-type Power = Int where -90 <= it <= 55
+type Power = Int where -90 <= it <= 28
 
 test "a long search agrees with the row search at every scale" (seed: Int, power: Power) {
   var rng = random.new(seed)
-  origin = [0.0, 3.0, 5e6, 1e12][rng.below(4)]
+  origin = min([0.0, 3.0, 5e6, 1e12][rng.below(4)], F64(8e11).ldexp(-power))
   noise = [0.0, 1e-15, 1e-9, 0.5][rng.below(4)]
   (dx, dy) = (1.0 + rng.float(), 1.0 + rng.float())
   var trail = List.filled_by(2 * group, step => Point {
@@ -85,13 +85,13 @@ test "a long search agrees with the row search at every scale" (seed: Int, power
 
 test "a trail that drifts over an edge of the ordinary range has no outline" (seed: Int) {
   var rng = random.new(seed)
-  edge = each(1e-30, -1e-30, 1e30, -1e30)
+  edge = each(1e-30, -1e-30, 1e12, -1e12)
   pace = [1e-3, 1e-9, 1e-15][rng.below(3)]
   var drift = F64(rng.between(-40, 40)) * pace
   trail = List.filled_by(group + rng.below(2 * group), _ => {
     drift += pace * (2.0 * rng.float() - 1.0)
-    Point { x: edge * (1.0 + drift), y: if edge.abs() > 1.0 { 1e20 } else { 1e-20 } }
+    Point { x: edge * (1.0 + drift), y: if edge.abs() > 1.0 { 1e2 } else { 1e-20 } }
   })
 
-  expect (Outline.of(trail) is not none) == trail.all(point => 1e-30 <= point.x.abs() <= 1e30)
+  expect (Outline.of(trail) is not none) == trail.all(point => 1e-30 <= point.x.abs() <= 1e12)
 }

@@ -1,19 +1,25 @@
-// Keeps scores within the range of a float. A score is a product of four lengths, so with very
-// large or very small coordinates it would overflow or vanish, and the wrong points would be
-// dropped.
+// Measures trails with extreme coordinates, where the usual way would drop the wrong points. A
+// score is a product of four lengths, so it can overflow or vanish. And seen from an absurdly
+// distant start, a whole walk rounds to a single position.
 
 import ./geometry { Point }
+import ./rows { higher }
 import ./search
 
 // Lengths are rescaled to about 2^500 at most, so that a product of two never overflows.
 const rescaled_exponent = 500
 
-// An ordinary coordinate is 0, or has a size in this range.
+// An ordinary coordinate is 0, or has a size in this range. Subtracting one from another then
+// rounds by less than a thousandth of a unit.
 pub const smallest = 1e-30
-pub const largest = 1e30
+pub const largest = 1e12
+
+// A point that's this many times nearer to a segment's end than to its start would lose 20 bits of
+// its position by being measured from the start.
+const lopsided = 1_048_576.0
 
 // Says whether the trail can be measured as it is, as any on a real map can. Its points are then
-// all finite, and a score that isn't 0 lies between 2^-610 and 2^410.
+// all finite, and a score that isn't 0 lies between 2^-610 and 2^170.
 pub simd fn is_ordinary(trail: [Point]) -> Bool {
   claim if result {
     every point in trail { point.x.is_finite() and point.y.is_finite() }
@@ -30,7 +36,8 @@ pub simd fn is_ordinary(trail: [Point]) -> Bool {
 fn is_moderate(x: F64) -> Bool { (x == 0.0) | ((smallest <= x.abs()) & (x.abs() <= largest)) }
 
 // Does the job of `search.split_point` for a whole stretch with extreme coordinates. This is
-// `Segment.score` in stages, each scaled by a power of two, so it rounds just as that does.
+// `Segment.score` in stages, each scaled by a power of two, so it rounds just as that does, except
+// that a point beside the end is measured from there if the start is absurdly far away.
 pub fn split_point(stretch: [Point], tolerance: F64) -> Int {
   require stretch.size >= 2
   claim 0 <= result < stretch.size - 1
@@ -38,8 +45,7 @@ pub fn split_point(stretch: [Point], tolerance: F64) -> Int {
   // Two finite coordinates can be too far apart to subtract, but their halves can't.
   (start, end) = (stretch[0], stretch[stretch.size - 1])
   shrink = if stretch.all(point => offset(point, start, 1.0).is_finite()) { 1.0 } else { 0.5 }
-  offsets = stretch.map(point => offset(point, start, shrink))
-  zoom = Zoom.to_fit(offsets, rescaled_exponent)
+  zoom = Zoom.to_fit(stretch.map(point => offset(point, start, shrink)), rescaled_exponent)
 
   // The direction gets its own scale, since the segment may be far shorter than the stretch.
   span = offset(end, start, shrink)
@@ -47,8 +53,16 @@ pub fn split_point(stretch: [Point], tolerance: F64) -> Int {
   direction = Zoom.to_fit([heading], rescaled_exponent).of(heading)
   reach = dot(zoom.of(span), direction)
 
-  // So do the gaps, since they may all be far shorter too.
-  var gaps = offsets.map(point => gap_of(zoom.of(point), direction, reach))
+  var gaps = stretch.map(point => {
+    (from_start, from_end) = (offset(point, start, shrink), offset(point, end, shrink))
+    if size_of(from_start) > higher(largest, lopsided * size_of(from_end)) {
+      gap_of(zoom.of(from_end), direction, -reach, 0.0)
+    } else {
+      gap_of(zoom.of(from_start), direction, 0.0, reach)
+    }
+  })
+
+  // The gaps get their own scale too, since they may all be far shorter than the stretch.
   gap_zoom = Zoom.to_fit(gaps, 0)
   for edit gap in gaps { gap = gap_zoom.of(gap) }
 
@@ -60,30 +74,34 @@ pub fn split_point(stretch: [Point], tolerance: F64) -> Int {
 }
 
 // How far a point is past either end of the segment, and to its side, times the direction's length.
-fn gap_of(point: Point, direction: Point, reach: F64) -> Point {
+// The segment starts and ends where the dot product with the direction is `low` and `high`.
+fn gap_of(point: Point, direction: Point, low: F64, high: F64) -> Point {
   along = dot(point, direction)
-  Point { x: along - min(max(along, 0.0), reach), y: point.x * direction.y - point.y * direction.x }
+  nearest = if along < high { higher(along, low) } else { high }
+  Point { x: along - nearest, y: point.x * direction.y - point.y * direction.x }
 }
 
-// Multiplies by 2^power, which is exact.
-type Zoom { power: Int } where -1_100 <= power <= 1_600
+// Multiplies by 2^power, which is exact. That's quickest as two factors, since it may be too large
+// for one float.
+type Zoom { power: Int, first: F64, second: F64 } where -1_100 <= power <= 1_600
 
 // Returns the zoom that brings the largest of these coordinates to just under 2^exponent.
 fn Zoom.to_fit(points: [Point], exponent: Size) -> Zoom {
   require exponent <= rescaled_exponent
 
   var extent = 0.0
-  for point in points { extent = max(extent, size_of(point)) }
-  Zoom { power: exponent - extent.frexp().1 }
+  for point in points { extent = higher(extent, size_of(point)) }
+  power = exponent - extent.frexp().1
+  Zoom { power, first: F64(1.0).ldexp(power / 2), second: F64(1.0).ldexp(power - power / 2) }
 }
 
 fn Zoom.of(self, point: Point) -> Point {
-  Point { x: point.x.ldexp(@power), y: point.y.ldexp(@power) }
+  Point { x: point.x * @first * @second, y: point.y * @first * @second }
 }
 
-fn offset(point: Point, start: Point, shrink: F64) -> Point {
-  Point { x: point.x * shrink - start.x * shrink, y: point.y * shrink - start.y * shrink }
+fn offset(point: Point, from: Point, shrink: F64) -> Point {
+  Point { x: point.x * shrink - from.x * shrink, y: point.y * shrink - from.y * shrink }
 }
 
-fn size_of(point: Point) -> F64 { max(point.x.abs(), point.y.abs()) }
+fn size_of(point: Point) -> F64 { higher(point.x.abs(), point.y.abs()) }
 fn dot(a: Point, b: Point) -> F64 { a.x * b.x + a.y * b.y }
