@@ -27,6 +27,7 @@ fn main() {
 - Coordinates are flat, such as meters east and north, so project latitude and longitude first. The tolerance is in the same unit.
 - Distance is to the segment, and not the line through it, so the far end of an out-and-back walk survives.
 - Both calls fail with `:bad_tolerance` if the tolerance is negative or NaN, and otherwise with `:not_finite(index)` at the first point that has a NaN or an infinite coordinate.
+- A huge number that means "no fix", such as -3.4e38, counts as a real position, so remove those first. One of them leaves the rest of the walk intact, but a walk between two on opposite sides can be dropped.
 
 demo/main.stet slims a walk around a lake: `stet build demo/main.stet -o tmp/demo && tmp/demo`.
 
@@ -43,10 +44,11 @@ To time them: `stet build bench/library.stet -o tmp/bench && tmp/bench`.
 - A trail of 2,048 points or more is shared between idle cores, with the same result on any number. That uses more processor time in all, since the threads spin for a moment between calls. `STET_CORES=1` keeps a program to one core.
 - Besides its result, a call on a long trail needs about 4 bytes for each point. A program that imports the package gets Stet's threaded runtime, which adds about 1 MB to its file. It also adds about 5% to the memory of that benchmark, which is 185 MB with its walks.
 - A trail of 50 points takes 0.1 to 1.6 microseconds.
-- Like any classic Douglas-Peucker, it takes quadratic time at worst. A perfect zigzag of ten thousand points takes 25 to 50 ms, and ten times as many would take a hundred times as long.
+- A trail with a coordinate over 1e12 in size, or under 1e-30 and not 0, is *rescaled* a stretch at a time, on one core. A walk of ten thousand points then takes 1 to 4 ms, and at least 16 bytes for each point.
+- Like any classic Douglas-Peucker, it takes quadratic time at worst. A perfect zigzag or staircase of ten thousand points takes 25 to 50 ms, and ten times as many would take a hundred times as long.
 
 ## How it works
-Every choice of a point is made by the one formula in geometry.stet. The rest only decides what to measure, and when.
+Every choice of a point is made by the one formula in geometry.stet, which scale.stet works out in stages for a rescaled trail. The rest only decides what to measure, and when.
 
 | File | Its job |
 |-|-|
@@ -77,8 +79,8 @@ These are proved for a trail that *fits a map*. That means each coordinate is 0 
 The proofs are about the source. They assume that the compiler's vector code and Stet's parallel loops give a plain loop's results.
 
 ## What's only tested
-- The last three rules, on a trail that doesn't fit a map. That includes every trail that's rescaled, and telling which trails have to be. tests/exact.stet judges the tolerance in exact arithmetic, on coordinates of every size, and allows less than 1e-14 of the stretch's size for rounding. outline.tests compares the long search with the row search from about 1e-27 to 1e28.
+- The last three rules, on a trail that doesn't fit a map. That includes every trail that's rescaled, and telling which trails have to be. tests/exact.stet judges the tolerance in exact arithmetic, on coordinates of every size, and allows less than 1e-14 of the stretch's size for rounding. However large the stretch is, it allows no more than 0.015, or 1e-8 of the point's distance from the segment's nearer end if that's more. outline.tests compares the long search with the row search from about 1e-27 to 1e12.
 - That the point with the highest score is the one that a textbook would keep. tests/plain.stet is a plain version that's written apart from model.stet. The package is compared with it on generated trails, and on full-size walks and odd trails with real vector instructions and threads.
 - That made-up recordings, in meters on a map grid, fit a map.
-- A thousand walks take under five seconds.
+- A thousand made-up walks take under five seconds.
 - That an app can use the proof that no call panics. slow/app_never_panics.sh releases one. The gate doesn't run it, so run it after you change a proof.
