@@ -63,7 +63,7 @@ Every choice of a point is made by the one formula in geometry.stet, which scale
 
 ## What's proved
 These hold for both calls, on every trail and tolerance:
-- No call panics, unless memory runs out, and every call ends. An app that says `must not panic` can be released with this package, which adds a minute or two to its first proof.
+- No call panics, unless memory runs out, and every call ends. An app that says `must not panic` can be released with this package, which adds a few minutes to its first proof.
 - A call fails exactly if the tolerance is negative or NaN, or a coordinate isn't finite. It names a bad tolerance first, and otherwise the first bad point.
 - The start and the finish survive, even on a loop.
 - The indices that are kept belong to the trail and strictly rise, so no point is invented, repeated or reordered.
