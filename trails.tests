@@ -68,6 +68,13 @@ test "the first position that isn't finite is refused" {
   expect simplify(trail[index..index + 1], 1.0) fails :not_finite(0)
 }
 
+test "a walk between two 'no fix' positions is refused, and not silently lost" {
+  square = trail_of([(0, 0), (0, 100), (100, 100), (100, 0)])
+  trail = [Point { x: 1e38, y: 1e38 }] + square + [Point { x: -1e38, y: -1e38 }]
+  expect kept_indices(trail, 5.0) fails _
+  expect simplify(trail, 5.0) fails _
+}
+
 test "a negative or NaN tolerance is refused" {
   trail = trail_of([(0, 0), (1, 1), (2, 0)])[..each(0..=3)]
   expect simplify(trail, each(-0.001, -F64.infinity(), F64.nan())) fails :bad_tolerance
