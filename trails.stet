@@ -19,14 +19,16 @@ import ./stepwise
 // A recorded position in flat map coordinates, as in `Point { x: 12.5, y: -3.0 }`.
 pub type Point = geometry.Point
 
-// Why a trail can't be simplified. `not_finite` has the index of the first point with a NaN or an
-// infinite coordinate, and `bad_tolerance` means that the tolerance is negative or NaN.
-pub type Problem = not_finite(Size) | bad_tolerance
+// Why a trail can't be simplified. `bad_tolerance` means that the tolerance is negative or NaN. The
+// others have the index of the first bad point, which is `not_finite` if it has a NaN or an
+// infinite coordinate, and otherwise `too_large` if it has one over 1e12 in size.
+pub type Problem = not_finite(Size) | too_large(Size) | bad_tolerance
 
 Problem is Shown {
   fn text(self) -> Text {
     match self {
       :not_finite(index) => "point {index} has a coordinate that isn't finite"
+      :too_large(index) => "point {index} has a coordinate over 1e12 in size"
       :bad_tolerance => "the tolerance has to be 0 or more"
     }
   }
@@ -172,7 +174,7 @@ spec fn job_of(trail: [Point], tolerance: F64) -> Job {
 }
 
 spec fn is_acceptable(trail: [Point], tolerance: F64) -> Bool {
-  tolerance >= 0.0 and every point in trail { is_finite(point) }
+  tolerance >= 0.0 and every point in trail { is_finite(point) and not is_too_large(point) }
 }
 
 // A bad tolerance is named before any point is, and otherwise the first bad point is.
@@ -182,10 +184,15 @@ spec fn is_the_problem(problem: Problem, trail: [Point], tolerance: F64) -> Bool
     :not_finite(index) => index < trail.size
       and not is_finite(trail[index])
       and is_acceptable(trail[..index], tolerance)
+    :too_large(index) => index < trail.size
+      and is_finite(trail[index])
+      and is_too_large(trail[index])
+      and is_acceptable(trail[..index], tolerance)
   }
 }
 
 spec fn is_finite(point: Point) -> Bool { point.x.is_finite() and point.y.is_finite() }
+spec fn is_too_large(point: Point) -> Bool { point.x.abs() > 1e12 or point.y.abs() > 1e12 }
 
 spec fn is_rising(indices: [Int]) -> Bool {
   every at in 1..indices.size { indices[at - 1] < indices[at] }

@@ -81,4 +81,5 @@ test "a negative or NaN tolerance is refused" {
 }
 
 expect "{Problem.not_finite(7)}" == "point 7 has a coordinate that isn't finite"
+expect "{Problem.too_large(3)}" == "point 3 has a coordinate over 1e12 in size"
 expect "{Problem.bad_tolerance}" == "the tolerance has to be 0 or more"
