@@ -11,7 +11,14 @@ import ./proofs/lengths { Vector }
 
 pub data Point { x: F64, y: F64 }
 
+// No map is larger, even in millimeters. Seen from much farther away, a whole walk would round to a
+// single position. Up to here, a subtraction rounds by less than a thousandth of a unit.
+pub const max_coordinate = 1e12
+
 pub fn Point.is_finite(self) -> Bool { @x.is_finite() and @y.is_finite() }
+
+// A NaN isn't in range either.
+pub fn Point.is_in_range(self) -> Bool { @x.abs() <= max_coordinate and @y.abs() <= max_coordinate }
 
 // A segment with a smaller squared length counts as a point, since its weight would make scores
 // vanish. With ordinary coordinates, as scale.stet defines them, only a point is that short.

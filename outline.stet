@@ -6,7 +6,7 @@
 // farther knot plus its slack. A search measures the knots, and then only the blocks that could
 // hold the farthest point. Those are measured as usual, so the answer is the same.
 
-part proofs/outline, proofs/margin
+part proofs/outline, proofs/margin, proofs/range
 
 import masks
 import parallel
@@ -44,7 +44,7 @@ pub type Outline { groups: List<Group> }
 pub fn Outline.of(trail: [Point]) -> Outline? {
   require trail.size > 0
   claim if result is some(outline) {
-    outline.describes(trail) and every point in trail { point.is_finite() }
+    outline.describes(trail) and every point in trail { point.is_in_range() }
   }
 
   count = (trail.size - 1).ceil_div(block) / lanes + 1
@@ -64,9 +64,9 @@ pub fn Outline.of(trail: [Point]) -> Outline? {
 
   if is_ordinary.has(false) { return none }
 
-  prove every index in 0..trail.size { trail[index].is_finite() } by {
+  prove every index in 0..trail.size { trail[index].is_in_range() } by {
     prove groups[index / group].is_made_from(trail, index / group)
-    prove point_at(trail, index / group * group + index % group).is_finite()
+    prove point_at(trail, index / group * group + index % group).is_in_range()
   }
 
   Outline { groups }
@@ -109,7 +109,11 @@ inline fn Group.of(points: [Point]) -> Group {
   var strays = [[0.0; lanes]; lanes], total = [0.0; lanes]
   for number in 0..lanes {
     invariant if total.all(sum => sum.is_finite()) {
-      every index in 0..number * block { points[index].is_finite() }
+      every done in 0..number {
+        (every square in strays[done] { not square.is_nan() }) and every step in 0..block {
+          squared_stray(points, done * block, step) <= strays[done][step % 4 * 2 + step / 4 % 2]
+        }
+      }
     }
 
     invariant if is_on_map(points) {
@@ -151,6 +155,12 @@ inline fn Group.of(points: [Point]) -> Group {
     every lane in 0..lanes { is_widest(widest[lane], points, lane * block) }
   }
 
+  prove if total.all(sum => sum.is_finite()) {
+    every lane in 0..lanes {
+      every step in 0..block { squared_stray(points, lane * block, step) <= widest[lane] }
+    }
+  }
+
   var xs = [0.0; lanes], ys = [0.0; lanes], slacks = [0.0; lanes], doubts: u8 = 0
   for lane in 0..lanes {
     invariant every done in 0..lane {
@@ -161,7 +171,10 @@ inline fn Group.of(points: [Point]) -> Group {
     }
 
     invariant if doubts == 0 {
-      every done in 0..lane { total[done].is_finite() }
+      every done in 0..lane {
+        total[done].is_finite()
+          and is_bounded_block(points[done * block], points[done * block + block], widest[done])
+      }
     }
 
     (from, to) = (points[lane * block], points[lane * block + block])
@@ -173,11 +186,20 @@ inline fn Group.of(points: [Point]) -> Group {
     // A block that's clear of both axes, and isn't huge, has only ordinary coordinates.
     radius = chord + slacks[lane]
     is_clear = (x - radius > scale.smallest) & (y - radius > scale.smallest)
-    is_bounded = (x + y + radius < scale.largest) & total[lane].is_finite()
+    is_bounded = (x + y + radius < geometry.max_coordinate) & total[lane].is_finite()
     doubts |= if is_clear & is_bounded { 0 } else { u8(1) << lane }
   }
 
   if doubts != 0 and not scale.is_ordinary(points) { fail NotOrdinary {} }
+  prove if doubts == 0 {
+    every index in 0..group { points[index].is_in_range() }
+  } by {
+    prove every index in 0..group { points[index].is_in_range() } by {
+      prove squared_stray(points, index / block * block, index % block) <= widest[index / block]
+      bounded_block_is_in_range(place_of(points, index), widest[index / block])
+    }
+  }
+
   prove if is_on_map(points) {
     every index in 0..group { place_of(points, index).is_covered_by(slacks[index / block]) }
   } by {
@@ -199,10 +221,6 @@ inline fn squared_strays(points: [Point], knot: Size) -> [Row; 2] {
   proved require knot + block < points.size
   claim every step in 0..block {
     identical(result[step / 8][step % 4 * 2 + step / 4 % 2], squared_stray(points, knot, step))
-  }
-
-  claim if result[0].all(sum => sum.is_finite()) and result[1].all(sum => sum.is_finite()) {
-    every index in knot..knot + block { points[index].is_finite() }
   }
 
   var steady = [0.0; lanes], advance = [0.0; lanes]
@@ -248,10 +266,6 @@ inline fn squared_strays(points: [Point], knot: Size) -> [Row; 2] {
 
   prove every step in 0..block {
     identical(sums[step / 8][step % 4 * 2 + step / 4 % 2], squared_stray(points, knot, step))
-  }
-
-  prove every index in knot..knot + block {
-    if squared_stray(points, knot, index - knot).is_finite() { points[index].is_finite() }
   }
 
   sums

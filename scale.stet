@@ -2,27 +2,25 @@
 // score is a product of four lengths, so it can overflow or vanish. And seen from an absurdly
 // distant start, a whole walk rounds to a single position.
 
-import ./geometry { Point }
+import ./geometry { Point, max_coordinate }
 import ./rows { higher }
 import ./search
 
 // Lengths are rescaled to about 2^500 at most, so that a product of two never overflows.
 const rescaled_exponent = 500
 
-// An ordinary coordinate is 0, or has a size in this range. Subtracting one from another then
-// rounds by less than a thousandth of a unit.
+// An ordinary coordinate is 0, or has a size from this up to `max_coordinate`.
 pub const smallest = 1e-30
-pub const largest = 1e12
 
 // A point that's this many times nearer to a segment's end than to its start would lose 20 bits of
 // its position by being measured from the start.
 const lopsided = 1_048_576.0
 
 // Says whether the trail can be measured as it is, as any on a real map can. Its points are then
-// all finite, and a score that isn't 0 lies between 2^-610 and 2^170.
+// all in range, and a score that isn't 0 lies between 2^-610 and 2^170.
 pub simd fn is_ordinary(trail: [Point]) -> Bool {
   claim if result {
-    every point in trail { point.x.is_finite() and point.y.is_finite() }
+    every point in trail { point.is_in_range() }
   }
 
   claim result == every point in trail { is_moderate(point.x) and is_moderate(point.y) }
@@ -33,7 +31,9 @@ pub simd fn is_ordinary(trail: [Point]) -> Bool {
   count == trail.size
 }
 
-fn is_moderate(x: F64) -> Bool { (x == 0.0) | ((smallest <= x.abs()) & (x.abs() <= largest)) }
+fn is_moderate(x: F64) -> Bool {
+  (x == 0.0) | ((smallest <= x.abs()) & (x.abs() <= max_coordinate))
+}
 
 // Does the job of `search.split_point` for a whole stretch with extreme coordinates. This is
 // `Segment.score` in stages, each scaled by a power of two, so it rounds just as that does, except
@@ -55,7 +55,7 @@ pub fn split_point(stretch: [Point], tolerance: F64) -> Int {
 
   var gaps = stretch.map(point => {
     (from_start, from_end) = (offset(point, start, shrink), offset(point, end, shrink))
-    if size_of(from_start) > higher(largest, lopsided * size_of(from_end)) {
+    if size_of(from_start) > higher(max_coordinate, lopsided * size_of(from_end)) {
       gap_of(zoom.of(from_end), direction, -reach, 0.0)
     } else {
       gap_of(zoom.of(from_start), direction, 0.0, reach)

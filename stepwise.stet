@@ -6,7 +6,7 @@ import ./proofs/progress { Job }
 import ./scale
 import ./search
 
-// Returns the indices of the points that are kept. The coordinates have to be finite.
+// Returns the indices of the points that are kept. The coordinates have to be in range.
 pub fn kept_indices(trail: [Point], is_ordinary: Bool, tolerance: F64) -> List<Size> {
   spec job = Job { trail, tolerance, is_exact: is_ordinary }
 

@@ -120,8 +120,8 @@ fn slim(trail: [Point], tolerance: F64) -> Kept fails Problem {
   }
 
   is_ordinary = scale.is_ordinary(trail)
-  if not is_ordinary and trail.find_where(point => not point.is_finite()) is some(index) {
-    fail :not_finite(index)
+  if not is_ordinary and trail.find_where(point => not point.is_in_range()) is some(index) {
+    fail if trail[index].is_finite() { Problem.too_large(index) } else { Problem.not_finite(index) }
   }
 
   indices = stepwise.kept_indices(trail, is_ordinary, tolerance)

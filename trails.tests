@@ -52,10 +52,10 @@ test "a long trail keeps its ends, and the points at its indices" {
   expect simplify(trail, 1.0) == kept.map(index => trail[index])
 }
 
-test "ends that are too far apart to subtract are kept" {
-  trail = [-1.0, 0.0, 1.0].map(side => Point { x: side * F64.max_value(), y: 0.0 })
-  expect kept_indices(trail, 1.0) == [0, 2]
-  expect simplify(trail, 1.0) == [trail[0], trail[2]]
+test "very small coordinates are measured as closely as any" {
+  trail = [(0.0, 0.0), (1e-40, 3e-40), (2e-40, 0.0)].map(((x, y)) => Point { x, y })
+  expect kept_indices(trail, 1e-40) == [0, 1, 2] and simplify(trail, 1e-40) == trail
+  expect kept_indices(trail, 4e-40) == [0, 2] and simplify(trail, 4e-40) == [trail[0], trail[2]]
 }
 
 test "the first position that isn't finite is refused" {
@@ -71,8 +71,8 @@ test "the first position that isn't finite is refused" {
 test "a walk between two 'no fix' positions is refused, and not silently lost" {
   square = trail_of([(0, 0), (0, 100), (100, 100), (100, 0)])
   trail = [Point { x: 1e38, y: 1e38 }] + square + [Point { x: -1e38, y: -1e38 }]
-  expect kept_indices(trail, 5.0) fails _
-  expect simplify(trail, 5.0) fails _
+  expect kept_indices(trail, 5.0) fails :too_large(0)
+  expect simplify(trail, 5.0) fails :too_large(0)
 }
 
 test "a negative or NaN tolerance is refused" {

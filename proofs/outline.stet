@@ -31,17 +31,17 @@ spec fn Group.describes(self, trail: [Point], number: Int) -> Bool {
 }
 
 // This is kept out of `describes`, since a `proved require` mustn't lead to ordinary code such as
-// `is_finite`, or an app couldn't prove that it never panics.
-spec fn is_finite_group(trail: [Point], number: Int) -> Bool {
+// `is_in_range`, or an app couldn't prove that it never panics.
+spec fn is_group_in_range(trail: [Point], number: Int) -> Bool {
   opaque
 
   trail.size > 0
     and number >= 0
-    and every index in 0..group { point_at(trail, number * group + index).is_finite() }
+    and every index in 0..group { point_at(trail, number * group + index).is_in_range() }
 }
 
 spec fn Group.is_made_from(self, trail: [Point], number: Int) -> Bool {
-  @describes(trail, number) and is_finite_group(trail, number)
+  @describes(trail, number) and is_group_in_range(trail, number)
 }
 
 spec fn is_on_map(points: [Point]) -> Bool {

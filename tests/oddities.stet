@@ -8,7 +8,9 @@ type Run = still | straight | zigzag | scatter | retrace | jump
 // Returns a trail, and a tolerance that suits its scale.
 pub fn made_up(size: Size, seed: Int) -> (List<Point>, F64) {
   var rng = random.new(seed), trail = List<Point>()
-  unit = [1.0, 0.1, 1e-12, 300.1, 3e20][rng.below(5)]
+
+  // The largest unit comes near the limit on coordinates, and the smallest has a trail rescaled.
+  unit = [1.0, 0.1, 1e-12, 300.1, 3e-40][rng.below(5)]
   origin = unit * [0.0, -40.0, 5e6, 1e9][rng.below(4)]
   var x = 0, y = 0
   while trail.size < size {

@@ -14,6 +14,75 @@ fn problem_of(trail: [Point], tolerance: F64) -> Problem? {
   of_indices
 }
 
+fn expect_kept(trail: [Point], tolerance: F64, indices: [Size]) {
+  expect trails.kept_indices(trail, tolerance) == indices
+  expect trails.simplify(trail, tolerance) == indices.map(index => trail[index])
+}
+
+fn trail_of(pairs: [(F64, F64)]) -> List<Point> { pairs.map(((x, y)) => Point { x, y }) }
+
+test "a coordinate of exactly 1e12 is accepted, and the next float isn't" {
+  var trail =
+    trail_of([(1e12, 1e12), (0.0, 0.0), (0.0, 100.0), (100.0, 100.0), (100.0, 0.0), (-1e12, -1e12)])
+  expect_kept(trail, 5.0, [0, 1, 2, 3, 4, 5])
+  trail[5].y = -1_000_000_000_000.000_1
+  expect trail[5].y == F64(-1e12).nextafter(-2e12)
+  expect problem_of(trail, 5.0) == :too_large(5)
+}
+
+test "a walk is accepted once its bad point is removed, at any tolerance" {
+  var trail = trail_of([(0.0, 0.0), (50.0, 1.0), (100.0, 0.0), (100.0, -3.4e38), (100.0, 80.0)])
+  expect problem_of(trail, 5.0) == :too_large(3)
+  _ = trail.remove(3)
+  expect_kept(trail, 5.0, [0, 2, 3])
+  expect_kept(trail, 1e300, [0, 3])
+}
+
+test "the first bad point is named, whichever way it's bad" {
+  expect problem_of(trail_of([(0.0, 0.0), (2e12, 0.0), (F64.nan(), 0.0)]), 5.0) == :too_large(1)
+  expect problem_of(trail_of([(0.0, 0.0), (F64.nan(), 0.0), (2e12, 0.0)]), 5.0) == :not_finite(1)
+}
+
+test "a point that's bad in both ways isn't finite" {
+  expect problem_of(trail_of([(0.0, 0.0), (2e12, F64.infinity())]), 5.0) == :not_finite(1)
+}
+
+test "a bad tolerance is named before any point" {
+  expect problem_of(trail_of([(0.0, 0.0), (2e12, 0.0)]), -1.0) == :bad_tolerance
+}
+
+test "a single point is refused, even at an infinite tolerance" {
+  expect problem_of(trail_of([(0.0, -2e12)]), F64.infinity()) == :too_large(0)
+}
+
+test "a long trail's first bad point is named, whichever sections have one" {
+  var trail = List.filled_by(10_000, index => Point { x: F64(index), y: 0.0 })
+  expect_kept(trail, 5.0, [0, 9_999])
+  trail[9_999].y = 1e13
+  expect problem_of(trail, 5.0) == :too_large(9_999)
+  trail[2_000] = Point { x: 3.4e38, y: 3.4e38 }
+  trail[8_000] = Point { x: F64.nan(), y: 0.0 }
+  expect problem_of(trail, 5.0) == :too_large(2_000)
+}
+
+// The outline clears whole blocks by their bounds, which have no room to spare here.
+test "a long trail that runs along the limit is refused if one point is over it" {
+  (sign, is_x) = (each(1.0, -1.0), each(false, true))
+  edge = sign * (1e12 - each(0.0, 0.5, 2.0, 1e3))
+  along = List.filled_by(150, index => {
+    other = 1e-3 + 1e-6 * F64(index)
+    if is_x { Point { x: edge, y: other } } else { Point { x: other, y: edge } }
+  })
+
+  expect problem_of(along, 5.0) is none
+  over = sign * 1_000_000_000_000.000_1
+  for index in 0..along.size {
+    var trail = copy along
+    if is_x { trail[index].x = over } else { trail[index].y = over }
+    expect problem_of(trail, 5.0) == :too_large(index)
+  }
+}
+
 fn first_bad_point(trail: [Point]) -> Problem? {
   for index, point in trail {
     coordinates = [point.x, point.y]
