@@ -165,6 +165,31 @@ test "a ring keeps the plain version's points, however near or far its finish is
   expect_plain([Point { x: 0.0, y: 0.0 }] + ring + [last], 4.5)
 }
 
+// The tiny coordinate has the trail rescaled. The middle point is exactly at the tolerance, so any
+// change in rounding shows.
+test "a rescaled trail that crosses the whole map keeps the plain version's points" {
+  pairs = [(-1e12, 1e-40), (9e11 + 2.0, 9e11), (9e11, 9e11)]
+  expect_plain(pairs.map(((x, y)) => Point { x, y }), 2.0)
+}
+
+// Scribbles are full of ties. Here they lie anywhere in the range, with jumps between them.
+test "scribbles all over the map keep the rules, rescaled or not" (
+  scribbles: [((Cell, Cell), [(Cell, Cell); 4]); 3],
+  halves: u8,
+) {
+  var trail = List<Point>()
+  for ((east, north), cells) in scribbles {
+    for (x, y) in cells {
+      trail.push(Point { x: F64(east) * 333e9 + F64(x), y: F64(north) * 333e9 + F64(y) })
+    }
+  }
+
+  trail[0].y = each(0.0, 1e-40)
+  tolerance = F64(halves % 8) / 2.0
+  expect_plain(trail, tolerance)
+  expect_safe(trail, tolerance)
+}
+
 // A float of any size, from those that round to 0 up to nearly the largest.
 data AnyFloat { digits: i8, power: Int } where -1085 <= power <= 1016
 
