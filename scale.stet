@@ -1,6 +1,5 @@
 // Measures trails with extreme coordinates, where the usual way would drop the wrong points. A
-// score is a product of four lengths, so it can overflow or vanish. And seen from an absurdly
-// distant start, a whole walk rounds to a single position.
+// score is a product of four lengths, so it can overflow or vanish.
 
 import ./geometry { Point, max_coordinate }
 import ./rows { higher }
@@ -11,10 +10,6 @@ const rescaled_exponent = 500
 
 // An ordinary coordinate is 0, or has a size from this up to `max_coordinate`.
 pub const smallest = 1e-30
-
-// A point that's this many times nearer to a segment's end than to its start would lose 20 bits of
-// its position by being measured from the start.
-const lopsided = 1_048_576.0
 
 // Says whether the trail can be measured as it is, as any on a real map can. Its points are then
 // all in range, and a score that isn't 0 lies between 2^-610 and 2^170.
@@ -36,8 +31,7 @@ fn is_moderate(x: F64) -> Bool {
 }
 
 // Does the job of `search.split_point` for a whole stretch with extreme coordinates. This is
-// `Segment.score` in stages, each scaled by a power of two, so it rounds just as that does, except
-// that a point beside the end is measured from there if the start is absurdly far away.
+// `Segment.score` in stages, each scaled by a power of two, so it rounds just as that does.
 pub fn split_point(stretch: [Point], tolerance: F64) -> Int {
   require stretch.size >= 2
   claim 0 <= result < stretch.size - 1
@@ -45,7 +39,8 @@ pub fn split_point(stretch: [Point], tolerance: F64) -> Int {
   // Two finite coordinates can be too far apart to subtract, but their halves can't.
   (start, end) = (stretch[0], stretch[stretch.size - 1])
   shrink = if stretch.all(point => offset(point, start, 1.0).is_finite()) { 1.0 } else { 0.5 }
-  zoom = Zoom.to_fit(stretch.map(point => offset(point, start, shrink)), rescaled_exponent)
+  offsets = stretch.map(point => offset(point, start, shrink))
+  zoom = Zoom.to_fit(offsets, rescaled_exponent)
 
   // The direction gets its own scale, since the segment may be far shorter than the stretch.
   span = offset(end, start, shrink)
@@ -53,16 +48,8 @@ pub fn split_point(stretch: [Point], tolerance: F64) -> Int {
   direction = Zoom.to_fit([heading], rescaled_exponent).of(heading)
   reach = dot(zoom.of(span), direction)
 
-  var gaps = stretch.map(point => {
-    (from_start, from_end) = (offset(point, start, shrink), offset(point, end, shrink))
-    if size_of(from_start) > higher(max_coordinate, lopsided * size_of(from_end)) {
-      gap_of(zoom.of(from_end), direction, -reach, 0.0)
-    } else {
-      gap_of(zoom.of(from_start), direction, 0.0, reach)
-    }
-  })
-
   // The gaps get their own scale too, since they may all be far shorter than the stretch.
+  var gaps = offsets.map(point => gap_of(zoom.of(point), direction, reach))
   gap_zoom = Zoom.to_fit(gaps, 0)
   for edit gap in gaps { gap = gap_zoom.of(gap) }
 
@@ -74,10 +61,10 @@ pub fn split_point(stretch: [Point], tolerance: F64) -> Int {
 }
 
 // How far a point is past either end of the segment, and to its side, times the direction's length.
-// The segment starts and ends where the dot product with the direction is `low` and `high`.
-fn gap_of(point: Point, direction: Point, low: F64, high: F64) -> Point {
+// The segment ends where the dot product with the direction is `reach`.
+fn gap_of(point: Point, direction: Point, reach: F64) -> Point {
   along = dot(point, direction)
-  nearest = if along < high { higher(along, low) } else { high }
+  nearest = if along < reach { higher(along, 0.0) } else { reach }
   Point { x: along - nearest, y: point.x * direction.y - point.y * direction.x }
 }
 
