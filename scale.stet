@@ -1,5 +1,5 @@
-// Measures trails with extreme coordinates, where the usual way would drop the wrong points. A
-// score is a product of four lengths, so it can overflow or vanish.
+// Measures trails with tiny coordinates, where the usual way would drop the wrong points. A score
+// is a product of four lengths, so it can vanish.
 
 import ./geometry { Point, max_coordinate }
 import ./rows { higher }
@@ -30,20 +30,17 @@ fn is_moderate(x: F64) -> Bool {
   (x == 0.0) | ((smallest <= x.abs()) & (x.abs() <= max_coordinate))
 }
 
-// Does the job of `search.split_point` for a whole stretch with extreme coordinates. This is
+// Does the job of `search.split_point` for a whole stretch with tiny coordinates. This is
 // `Segment.score` in stages, each scaled by a power of two, so it rounds just as that does.
 pub fn split_point(stretch: [Point], tolerance: F64) -> Int {
   require stretch.size >= 2
   claim 0 <= result < stretch.size - 1
 
-  // Two finite coordinates can be too far apart to subtract, but their halves can't.
-  (start, end) = (stretch[0], stretch[stretch.size - 1])
-  shrink = if stretch.all(point => offset(point, start, 1.0).is_finite()) { 1.0 } else { 0.5 }
-  offsets = stretch.map(point => offset(point, start, shrink))
+  offsets = stretch.map(point => minus(point, stretch[0]))
   zoom = Zoom.to_fit(offsets, rescaled_exponent)
 
   // The direction gets its own scale, since the segment may be far shorter than the stretch.
-  span = offset(end, start, shrink)
+  span = offsets[offsets.size - 1]
   heading = if size_of(span) == 0.0 { Point { x: 1.0, y: 0.0 } } else { span }
   direction = Zoom.to_fit([heading], rescaled_exponent).of(heading)
   reach = dot(zoom.of(span), direction)
@@ -55,7 +52,7 @@ pub fn split_point(stretch: [Point], tolerance: F64) -> Int {
 
   // Both ends have no gap, so the gaps make a loop, whose farthest point is the longest gap.
   farthest = search.split_point(gaps, 0, gaps.size - 1, 0.0)
-  limit = (tolerance * shrink).ldexp(zoom.power + gap_zoom.power)
+  limit = tolerance.ldexp(zoom.power + gap_zoom.power)
   is_beyond = dot(gaps[farthest], gaps[farthest]) > limit * dot(direction, direction) * limit
   if is_beyond { farthest } else { 0 }
 }
@@ -86,9 +83,6 @@ fn Zoom.of(self, point: Point) -> Point {
   Point { x: point.x * @first * @second, y: point.y * @first * @second }
 }
 
-fn offset(point: Point, from: Point, shrink: F64) -> Point {
-  Point { x: point.x * shrink - from.x * shrink, y: point.y * shrink - from.y * shrink }
-}
-
+fn minus(a: Point, b: Point) -> Point { Point { x: a.x - b.x, y: a.y - b.y } }
 fn size_of(point: Point) -> F64 { higher(point.x.abs(), point.y.abs()) }
 fn dot(a: Point, b: Point) -> F64 { a.x * b.x + a.y * b.y }

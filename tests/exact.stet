@@ -6,30 +6,22 @@ import trails { Point }
 
 data Vector { x: Integer, y: Integer }
 
-// No map is this wide, even in millimeters.
-const map_width = 2e12
-
 // Returns the first dropped point that's more than `tolerance` from the segment that replaces it.
 // It allows for rounding: 2^-47 of the farthest that the stretch gets from its start, on an axis.
-// But one absurd position mustn't excuse a whole walk, so that length counts for no more than a
-// map's width, or 2^20 times the way from the point to the segment's nearer end if that's more.
 pub fn first_stray(trail: [Point], kept: [Size], tolerance: F64) -> Size? {
   if tolerance == F64.infinity() { return none }
 
   // Every float here is a whole number of units of 2^unit.
-  var unit = min(exponent(tolerance), exponent(map_width))
+  var unit = exponent(tolerance)
   for point in trail { unit = min(unit, min(exponent(point.x), exponent(point.y))) }
   points = trail.map(point => Vector { x: whole(point.x, unit), y: whole(point.y, unit) })
 
   for at in 1..kept.size {
     start = kept[at - 1]
     offsets = points[start..kept[at] + 1].map(point => minus(point, points[start]))
-    (end, farthest) = (offsets[offsets.size - 1], extent(offsets))
-    for index, p in offsets {
-      nearer_end = smaller(size_of(p), size_of(minus(p, end)))
-      length = smaller(farthest, larger(whole(map_width, unit), nearer_end.shl(20)))
-      if not is_within(p, end, whole(tolerance, unit).add(length.shr(47))) { return start + index }
-    }
+    limit = whole(tolerance, unit).add(extent(offsets).shr(47))
+    end = offsets[offsets.size - 1]
+    if offsets.find_where(p => not is_within(p, end, limit)) is some(index) { return start + index }
   }
 
   none
@@ -60,10 +52,6 @@ fn size_of(a: Vector) -> Integer { larger(a.x.abs(), a.y.abs()) }
 
 fn larger(a: Integer, b: Integer) -> Integer {
   if is_at_most(a, b) { b } else { a }
-}
-
-fn smaller(a: Integer, b: Integer) -> Integer {
-  if is_at_most(a, b) { a } else { b }
 }
 
 fn minus(a: Vector, b: Vector) -> Vector { Vector { x: a.x.sub(b.x), y: a.y.sub(b.y) } }

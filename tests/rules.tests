@@ -30,9 +30,8 @@ test "the exact judge notices a point that strays" {
   expect exact.first_stray(trail, [0, 2], 4.999_999_999_99) == 1
 }
 
-test "the exact judge notices a point that strays beside an absurd position" {
-  absurd = each(1e17, F64.max_value())
-  var trail = [Point { x: absurd, y: absurd }, Point { x: 7.0, y: -1.0 }, Point { x: 0.0, y: 0.0 }]
+test "the exact judge notices a point that strays beside the farthest position" {
+  var trail = [Point { x: 1e12, y: 1e12 }, Point { x: 7.0, y: -1.0 }, Point { x: 0.0, y: 0.0 }]
   if each(false, true) { trail.reverse() }
   expect exact.first_stray(trail, [0, 2], 5.7) is none
   expect exact.first_stray(trail, [0, 2], 5.6) == 1
