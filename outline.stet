@@ -155,12 +155,6 @@ inline fn Group.of(points: [Point]) -> Group {
     every lane in 0..lanes { is_widest(widest[lane], points, lane * block) }
   }
 
-  prove if total.all(sum => sum.is_finite()) {
-    every lane in 0..lanes {
-      every step in 0..block { squared_stray(points, lane * block, step) <= widest[lane] }
-    }
-  }
-
   var xs = [0.0; lanes], ys = [0.0; lanes], slacks = [0.0; lanes], doubts: u8 = 0
   for lane in 0..lanes {
     invariant every done in 0..lane {
@@ -191,11 +185,12 @@ inline fn Group.of(points: [Point]) -> Group {
   }
 
   if doubts != 0 and not scale.is_ordinary(points) { fail NotOrdinary {} }
+
+  // With no doubts, no point was tested by itself, so the bounds alone have to keep it in range.
   prove if doubts == 0 {
     every index in 0..group { points[index].is_in_range() }
   } by {
     prove every index in 0..group { points[index].is_in_range() } by {
-      prove squared_stray(points, index / block * block, index % block) <= widest[index / block]
       bounded_block_is_in_range(place_of(points, index), widest[index / block])
     }
   }
@@ -206,7 +201,6 @@ inline fn Group.of(points: [Point]) -> Group {
     prove every index in 0..group {
       place_of(points, index).is_covered_by(slacks[index / block])
     } by {
-      prove squared_stray(points, index / block * block, index % block) <= widest[index / block]
       slack_covers(place_of(points, index), widest[index / block])
     }
   }
@@ -262,10 +256,6 @@ inline fn squared_strays(points: [Point], knot: Size) -> [Row; 2] {
         squares[row * 2 + lane % 2][lane / 2 * 2] + squares[row * 2 + lane % 2][lane / 2 * 2 + 1],
       )
     }
-  }
-
-  prove every step in 0..block {
-    identical(sums[step / 8][step % 4 * 2 + step / 4 % 2], squared_stray(points, knot, step))
   }
 
   sums

@@ -46,13 +46,8 @@ proof fn sides_are_under_root(x: F64, y: F64, widest: F64) {
   require x * x + y * y <= widest, widest.sqrt() <= 1e12
   claim x.abs() <= widest.sqrt() + 0.1, y.abs() <= widest.sqrt() + 0.1
 
-  prove 0.0 <= widest <= 2e24
-  prove x.abs() <= 2e12 and y.abs() <= 2e12
-
   square = x * x + y * y
-  roots_keep_order(square, widest)
   lengths.sqrt_is_root(square)
-  lengths.length_is_like_its_sides(square.sqrt(), x, y)
 }
 
 proof fn coordinate_is_in_range(from: F64, to: F64, point: F64, step: Int, stray: F64) {
