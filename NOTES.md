@@ -16,7 +16,8 @@
    regular zigzag or staircase may take quadratic time, so long as README.md says so.
 
 ## Other rules
-- A trail of two points or fewer comes back as it is, even if it's empty or its points are equal.
+- An accepted trail of two points or fewer comes back as it is, even if it's empty or its points are
+  equal.
 - An infinite tolerance is allowed, and keeps just the start and the finish.
 - A point exactly at the tolerance is dropped, unless rounding tips it over. A tolerance of 0 still
   drops points that lie on the segment.
