@@ -1,6 +1,9 @@
 # Notes
 
 ## Rules that must always hold
+Rules 2 and 3 are about `simplify` and `kept_indices`. For `fit`, rules 8 and 9 take their place, and
+rule 10 adds to the refusals of rule 5.
+
 1. My trail still starts and finishes where I did, even on a loop that ends where it began.
 2. On any trail that's accepted, no dropped point is farther than my tolerance from the segment that
    replaces it, allowing for float rounding.
@@ -14,6 +17,18 @@
    `must not panic` can be released with this.
 6. A thousand recorded walks of about ten thousand points each take seconds at most. A perfectly
    regular zigzag or staircase may take quadratic time, so long as README.md says so.
+7. When I fit a walk to a budget, my start, my finish and every point that I marked survive, and I
+   never get more points than my budget. A larger budget only adds points.
+8. The gap is true, allowing for float rounding: no dropped point is farther, and one is that far if
+   any was dropped. I'm told that the tolerance was met exactly when it was, and otherwise my budget
+   is full.
+9. With budget enough, I get exactly the points that `kept_indices` keeps on each leg between
+   neighboring marks and ends.
+10. `fit` refuses what rule 5 does, in the same order and words. Next it refuses the first mark in my
+    list that isn't an index of the trail, and last a budget too small for the ends and marks.
+11. `fit` gives the same result on any processor and any number of cores. A thousand recorded walks of
+    about ten thousand points, each with 20 marks, a tolerance of 0 and a budget of 500, take seconds
+    at most. So does one of a million points, with 10,000 marks and a budget of 200,000.
 
 ## Other rules
 - An accepted trail of two points or fewer comes back as it is, even if it's empty or its points are
@@ -23,3 +38,7 @@
   drops points that lie on the segment.
 - The plain version compares squared distances times the segment's squared length. That needs no
   division, so on a grid of modest whole numbers a tie is a true tie.
+- `fit` asks whether a point is beyond the tolerance just as the plain version does. If rounding
+  would put the gap on the other side of the tolerance, the gap gives way: it's the tolerance itself
+  if that was met, and just over it if not.
+- A negative mark is a bad mark, and a negative budget is too small, even for an empty trail.
