@@ -1,6 +1,7 @@
 // Measures trails with tiny coordinates, where the usual way would drop the wrong points. A score
 // is a product of four lengths, so it can vanish.
 
+import ./distance { Distance }
 import ./geometry { Point, max_coordinate }
 import ./rows { higher }
 import ./search
@@ -38,11 +39,8 @@ pub fn split_point(stretch: [Point], tolerance: F64) -> Int {
 
   offsets = stretch.map(point => minus(point, stretch[0]))
   zoom = Zoom.to_fit(offsets, rescaled_exponent)
-
-  // The direction gets its own scale, since the segment may be far shorter than the stretch.
   span = offsets[offsets.size - 1]
-  heading = if size_of(span) == 0.0 { Point { x: 1.0, y: 0.0 } } else { span }
-  direction = Zoom.to_fit([heading], rescaled_exponent).of(heading)
+  direction = direction_of(span)
   reach = dot(zoom.of(span), direction)
 
   // The gaps get their own scale too, since they may all be far shorter than the stretch.
@@ -55,6 +53,23 @@ pub fn split_point(stretch: [Point], tolerance: F64) -> Int {
   limit = tolerance.ldexp(zoom.power + gap_zoom.power)
   is_beyond = dot(gaps[farthest], gaps[farthest]) > limit * dot(direction, direction) * limit
   if is_beyond { farthest } else { 0 }
+}
+
+// Returns how far a point is from the segment between `start` and `end`, whether or not they're
+// tiny.
+pub fn distance_of(point: Point, start: Point, end: Point) -> Distance {
+  (offset, span) = (minus(point, start), minus(end, start))
+  zoom = Zoom.to_fit([offset, span], rescaled_exponent)
+  direction = direction_of(span)
+  gap = gap_of(zoom.of(offset), direction, dot(zoom.of(span), direction))
+  gap_zoom = Zoom.to_fit([gap], 0)
+  Distance.new(gap_zoom.of(gap), dot(direction, direction), i16(-zoom.power - gap_zoom.power))
+}
+
+// The direction gets its own scale, since the segment may be far shorter than the stretch.
+fn direction_of(span: Point) -> Point {
+  heading = if size_of(span) == 0.0 { Point { x: 1.0, y: 0.0 } } else { span }
+  Zoom.to_fit([heading], rescaled_exponent).of(heading)
 }
 
 // How far a point is past either end of the segment, and to its side, times the direction's length.
