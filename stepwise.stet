@@ -2,6 +2,7 @@
 // one whose stretches have to be rescaled.
 
 import ./geometry { Point }
+import ./model
 import ./proofs/progress { Job }
 import ./scale
 import ./search
@@ -22,14 +23,7 @@ pub fn kept_indices(trail: [Point], is_ordinary: Bool, tolerance: F64) -> List<S
     invariant job.is_route(kept, 0, start) and job.is_left(start, ends)
     decreases (trail.size - start, ends.last() else 0)
 
-    split = if end - start == 1 {
-      start
-    } else if is_ordinary {
-      search.split_point(trail, start, end, tolerance)
-    } else {
-      start + scale.split_point(trail[start..end + 1], tolerance)
-    }
-
+    split = split_point(trail, is_ordinary, start, end, tolerance)
     proof progress.search_makes_progress(job, start, end, split)
     if split > start {
       ends.push(split)
@@ -41,4 +35,25 @@ pub fn kept_indices(trail: [Point], is_ordinary: Bool, tolerance: F64) -> List<S
   }
 
   kept
+}
+
+// Does the job of `search.split_point`, and rescales the stretch unless the trail is ordinary.
+pub inline fn split_point(
+  trail: [Point],
+  is_ordinary: Bool,
+  start: Size,
+  end: Size,
+  tolerance: F64,
+) -> Int {
+  require start < end < trail.size
+  claim start <= result < end
+  claim if is_ordinary { result == model.split_point(trail, start, end, tolerance) }
+
+  if end - start == 1 {
+    start
+  } else if is_ordinary {
+    search.split_point(trail, start, end, tolerance)
+  } else {
+    start + scale.split_point(trail[start..end + 1], tolerance)
+  }
 }

@@ -1,6 +1,7 @@
 // Slims a recorded walk to the few points that keep its shape, by Douglas-Peucker simplification.
 //
 //     slim = trails.simplify(walk, 5.0)
+//     for_watch = trails.fit(walk, 5.0, marks: [summit], budget: 100)
 //
 // Coordinates are flat, such as meters east and north, and the tolerance is in the same unit.
 
@@ -8,6 +9,7 @@ pub module
 
 must not panic
 
+import ./fitting { Walk }
 import ./geometry
 import ./model
 import ./outline { Outline }
@@ -30,6 +32,31 @@ Problem is Shown {
       :not_finite(index) => "point {index} has a coordinate that isn't finite"
       :too_large(index) => "point {index} has a coordinate over 1e12 in size"
       :bad_tolerance => "the tolerance has to be 0 or more"
+    }
+  }
+}
+
+// What `fit` returns: the `indices` that are kept, in rising order, their `points`,
+// `is_tolerance_met`, and the `gap`, which is the distance of the farthest dropped point.
+pub type Fit = fitting.Fit
+
+// Why a trail can't be fitted. The first three are a `Problem`'s. `bad_mark` has the first mark
+// that isn't an index of the trail, and `small_budget` has how many points the ends and marks need.
+pub type FitProblem =
+  | not_finite(Size)
+  | too_large(Size)
+  | bad_tolerance
+  | bad_mark(Int)
+  | small_budget(Size)
+
+FitProblem is Shown {
+  fn text(self) -> Text {
+    match self {
+      :not_finite(index) => Problem.not_finite(index).text()
+      :too_large(index) => Problem.too_large(index).text()
+      :bad_tolerance => Problem.bad_tolerance.text()
+      :bad_mark(mark) => "mark {mark} isn't a point of the trail"
+      :small_budget(needed) => "the budget has to be {needed} or more"
     }
   }
 }
@@ -92,6 +119,28 @@ pub fn kept_indices(trail: [Point], tolerance: F64) -> List<Size> fails Problem 
   }
 
   kept.map(index => index)
+}
+
+// Slims a trail to at most `budget` points. It keeps the start, the finish and the point at each
+// index in `marks`. Then it keeps whichever dropped point is farthest from the segment that
+// replaces it, until none is beyond `tolerance` or the budget is full. A full budget isn't a
+// failure.
+pub fn fit(trail: [Point], tolerance: F64, marks: [Int], budget: Int) -> Fit fails FitProblem {
+  if tolerance.is_nan() or tolerance < 0.0 { fail :bad_tolerance }
+
+  is_ordinary = scale.is_ordinary(trail)
+  if not is_ordinary and trail.find_where(point => not point.is_in_range()) is some(index) {
+    if trail[index].is_finite() { fail :too_large(index) } else { fail :not_finite(index) }
+  }
+
+  if marks.first_where(mark => mark < 0 or mark >= trail.size) is some(mark) {
+    fail :bad_mark(mark)
+  }
+
+  is_kept = fitting.ends_and_marks(trail.size, marks)
+  needed = is_kept.count(is_needed => is_needed)
+  if budget < needed { fail :small_budget(needed) }
+  Walk { trail, is_ordinary }.fit(tolerance, is_kept, budget - needed)
 }
 
 // The points that are kept, in the form that the method which found them leaves them in.

@@ -5,12 +5,16 @@ import ./walks
 
 type TrailSize = Int where 1 <= it <= 2_500
 
-// Returns what both calls fail with, or none if they both succeed.
+// Returns what all three calls fail with, or none if they all succeed.
 fn problem_of(trail: [Point], tolerance: F64) -> Problem? {
   var of_indices: Problem? = none, of_points: Problem? = none
   _ = trails.kept_indices(trail, tolerance) catch problem { of_indices = problem }
   _ = trails.simplify(trail, tolerance) catch problem { of_points = problem }
   expect of_indices == of_points
+
+  var fit_words: Text? = none
+  _ = trails.fit(trail, tolerance, [], 2) catch problem { fit_words = "{problem}" }
+  expect fit_words == of_indices.map(problem => "{problem}")
   of_indices
 }
 

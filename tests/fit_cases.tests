@@ -1,0 +1,112 @@
+// Examples of fitting a trail to a budget, through the package's public names.
+
+import trails { FitProblem, Point }
+
+// The gap is rounded to four places.
+type Outcome = met(F64) | not_met(F64)
+
+const corner = trail_of([(0, 0), (50, 1), (100, 0), (100, 80)])
+
+fn trail_of(pairs: [(Int, Int)]) -> List<Point> {
+  pairs.map(((x, y)) => Point { x: F64(x), y: F64(y) })
+}
+
+fn fitted(
+  trail: [Point],
+  marks: [Int],
+  budget: Int,
+  tolerance: F64 = 5.0,
+) -> (List<Size>, Outcome) {
+  fit = trails.fit(trail, tolerance, marks, budget)
+  expect fit.points == fit.indices.map(index => trail[index])
+  gap = fit.gap.round_to(4)
+  (fit.indices, if fit.is_tolerance_met { :met(gap) } else { :not_met(gap) })
+}
+
+test "a full budget isn't a failure, and spare budget isn't spent" {
+  expect fitted(corner, [], 2) == ([0, 3], :not_met(62.4695))
+  expect fitted(corner, [], each(3, 1_000_000_000_000, Int.max_value())) == ([0, 2, 3], :met(1.0))
+}
+
+test "marks may come in any order, repeat, or name an end" {
+  expect fitted(corner, [3, 1, 1, 0], 3) == ([0, 1, 3], :not_met(42.7838))
+  expect fitted(corner, [3, 1, 1, 0], 4, F64.infinity()) == ([0, 1, 3], :met(42.7838))
+}
+
+test "a mark can put other points beyond the tolerance" {
+  trail = trail_of([(0, 0), (25, -4), (50, 4), (100, 0)])
+  expect fitted(trail, [], 9) == ([0, 3], :met(4.0))
+  expect fitted(trail, [2], 9) == ([0, 1, 2, 3], :met(0.0))
+  expect fitted(trail, [2], 3) == ([0, 2, 3], :not_met(5.9809))
+}
+
+test "the greater distance wins, however long the segments are, and in any unit" {
+  trail = trail_of([(0, 0), (500, 6), (1000, 0), (1005, 8), (1010, 0)])
+  expect fitted(trail, [2], 4) == ([0, 2, 3, 4], :not_met(6.0))
+
+  tiny = trail.map(point => Point { x: point.x * 1e-200, y: point.y * 1e-200 })
+  fit = trails.fit(tiny, 5.0 * 1e-200, [2], 4)
+  expect fit.indices == [0, 2, 3, 4] and not fit.is_tolerance_met
+  expect (fit.gap - 6e-200).abs() < 1e-214
+}
+
+test "a tie between stretches goes to the earlier point" {
+  var trail = trail_of([(0, 0), (500, 6), (1000, 0), (1005, 6), (1010, 0)])
+  if each(false, true) { trail.reverse() }
+  expect fitted(trail, [2], 4) == ([0, 1, 2, 4], :not_met(6.0))
+  expect fitted(trail, [2], 4, 6.0) == ([0, 2, 4], :met(6.0))
+}
+
+test "one more point can widen the gap" {
+  trail = trail_of([(0, 0), (10, -9), (20, 10), (100, 0)])
+  expect fitted(trail, [], 2) == ([0, 3], :not_met(10.0))
+  expect fitted(trail, [], 3) == ([0, 2, 3], :not_met(12.5220))
+}
+
+test "a loop's start and finish are two points" {
+  trail = trail_of([(0, 0), (30, 0), (30, 40), (0, 40), (0, 0)])
+  expect fitted(trail, [], 1) fails :small_budget(2)
+  expect fitted(trail, [], 2) == ([0, 4], :not_met(50.0))
+  expect fitted(trail, [], 3) == ([0, 2, 4], :not_met(24.0))
+  expect fitted(trail, [], 4) == ([0, 1, 2, 4], :not_met(24.0))
+}
+
+test "a long trail's budget goes to the leg with the farthest points" {
+  var trail = List.filled_by(10_000, index => Point { x: F64(index), y: 0.0 })
+  trail[2_000].y = 30.0
+  trail[7_000].y = 40.0
+  expect fitted(trail, [5_000], 6) == ([0, 5_000, 6_999, 7_000, 7_001, 9_999], :not_met(30.0))
+  expect fitted(trail, [5_000], 100)
+    == ([0, 1_999, 2_000, 2_001, 5_000, 6_999, 7_000, 7_001, 9_999], :met(0.0))
+}
+
+test "a bad tolerance is named first, then a point, then a mark, and last the budget" {
+  expect fitted(corner, [3, 1, 1, 0], 2) fails :small_budget(3)
+  expect fitted(corner, [1, 9, 4], 0) fails :bad_mark(9)
+
+  var trail = copy corner
+  trail[3].y = 2e12
+  expect fitted(trail, [1, 9, 4], 0) fails :too_large(3)
+  expect fitted(trail, [1, 9, 4], 0, each(-1.0, F64.nan())) fails :bad_tolerance
+}
+
+test "a negative mark or budget is refused" {
+  negative = each(-1, Int.min_value())
+  expect fitted(corner, [1, negative, 4], 9) fails :bad_mark(mark) and mark == negative
+  expect fitted(corner, [], negative) fails :small_budget(2)
+  expect fitted([], [], negative) fails :small_budget(0)
+}
+
+test "an empty trail needs no budget, and a single point needs one" {
+  expect fitted([], [], 0) == ([], :met(0.0))
+  expect fitted([], [0], 0) fails :bad_mark(0)
+  expect fitted(corner[..1], [0], 1) == ([0], :met(0.0))
+  expect fitted(corner[..1], [0], 0) fails :small_budget(1)
+}
+
+test "the indices that one call keeps can be another's marks" {
+  expect fitted(corner, trails.kept_indices(corner, 5.0), 9, 0.5) == ([0, 1, 2, 3], :met(0.0))
+}
+
+expect "{FitProblem.bad_mark(9)}" == "mark 9 isn't a point of the trail"
+expect "{FitProblem.small_budget(3)}" == "the budget has to be 3 or more"
