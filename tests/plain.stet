@@ -2,6 +2,7 @@
 // has to keep exactly the points that this does, so it shares no code with the package.
 
 import trails { Point }
+import ./exact { Square }
 
 pub fn kept_indices(trail: [Point], tolerance: F64) -> List<Size> {
   var kept = List<Size>()
@@ -12,6 +13,48 @@ pub fn kept_indices(trail: [Point], tolerance: F64) -> List<Size> {
 
 // allow(may-not-terminate): Each call gets a shorter stretch, and only tests pass it a trail.
 fn keep_after(trail: [Point], start: Size, end: Size, tolerance: F64, edit kept: List<Size>) {
+  if split_point(trail, start, end, tolerance) is some(farthest) {
+    keep_after(trail, start, farthest, tolerance, edit kept)
+    keep_after(trail, farthest, end, tolerance, edit kept)
+  } else {
+    kept.push(end)
+  }
+}
+
+// Returns the ends and the marks, in order and once each.
+pub fn ends_and_marks(size: Size, marks: [Int]) -> List<Size> {
+  indices: List<Size> = List.filled_by(size, index => index)
+  indices.filter(index => index == 0 or index == size - 1 or marks.has(index))
+}
+
+// Returns the point that a fit keeps next, or none if the tolerance is met. It compares stretches
+// with no rounding, so off a grid of whole numbers, the package may settle a tie differently.
+pub fn next_point(trail: [Point], kept: [Size], tolerance: F64) -> Size? {
+  var next: Size? = none, widest: Square? = none
+  for at in 1..kept.size {
+    index = split_point(trail, kept[at - 1], kept[at], tolerance) else continue
+    square = Square.of(trail[index], trail[kept[at - 1]], trail[kept[at]])
+    if widest is some(other) and not square.is_over(other) { continue }
+    next = index
+    widest = square
+  }
+
+  next
+}
+
+pub fn fitted_indices(trail: [Point], tolerance: F64, marks: [Int], budget: Int) -> List<Size> {
+  var kept = ends_and_marks(trail.size, marks)
+  for _ in kept.size..budget {
+    next = next_point(trail, kept, tolerance) else break
+    kept.push(next)
+    kept.sort()
+  }
+
+  kept
+}
+
+// Returns the stretch's farthest point, if that's beyond the tolerance.
+fn split_point(trail: [Point], start: Size, end: Size, tolerance: F64) -> Size? {
   a = trail[start]
   b = trail[end]
   var farthest = start, best = 0.0
@@ -20,12 +63,7 @@ fn keep_after(trail: [Point], start: Size, end: Size, tolerance: F64, edit kept:
     if score > best { (farthest, best) = (index, score) }
   }
 
-  if best > tolerance * weight(a, b) * tolerance {
-    keep_after(trail, start, farthest, tolerance, edit kept)
-    keep_after(trail, farthest, end, tolerance, edit kept)
-  } else {
-    kept.push(end)
-  }
+  if best > tolerance * weight(a, b) * tolerance { farthest } else { none }
 }
 
 // Returns the squared distance from p to the segment from a to b, times `weight(a, b)`.
