@@ -1,0 +1,85 @@
+// Fits full-size marked walks to budgets. It fails if that's slow, or if a result is wrong.
+
+import parallel
+import random
+import trails { Point }
+import /tests/plain
+import /tests/recordings
+
+const walk_count = 1000
+const compared_count = 20
+const tiny_power = -664
+const time_allowed = 5s
+
+fn main() -> u8 {
+  var results: List<Bool> = [
+    library_is_quick("in meters", 0),
+    library_is_quick("rescaled", tiny_power),
+  ]
+  for route in recordings.Route.all {
+    walk = recordings.recorded(route, 1_000_000, 1)
+    spread = marks_below(walk.size, 10_000, 1)
+    results.push(long_walk_is_quick("{route}", walk, 0, spread))
+    results.push(long_walk_is_quick("{route}, rescaled", walk, tiny_power, spread))
+
+    // These marks leave nearly all of the walk as one leg.
+    results.push(
+      long_walk_is_quick("{route}, marked early", walk, 0, marks_below(20_000, 10_000, 1))
+    )
+  }
+
+  same_count = parallel.filled_by(compared_count, agrees).count(is_same => is_same)
+  Console.print("{same_count} of {compared_count} fits at once are the same as the plain version's")
+  if results.has(false) or same_count < compared_count { 1 } else { 0 }
+}
+
+fn library_is_quick(name: Str, power: Int) -> Bool {
+  var time = 0s
+  for number in 0..walk_count {
+    walk = recordings.from_library(number)
+    time += time_to_fit(walk, power, marks_below(walk.size, 20, number), 500)
+  }
+
+  Console.print("{walk_count} walks, {name}: {time.ms()} ms")
+  time <= time_allowed
+}
+
+fn long_walk_is_quick(name: Str, walk: [Point], power: Int, marks: [Int]) -> Bool {
+  time = time_to_fit(walk, power, marks, 200_000)
+  Console.print("a million points, {name}: {time.ms()} ms")
+  time <= time_allowed
+}
+
+// The walk is scaled by 2^power first.
+fn time_to_fit(walk: [Point], power: Int, marks: [Int], budget: Size) -> Duration {
+  scaled = walk.map(point => Point { x: point.x.ldexp(power), y: point.y.ldexp(power) })
+  started = Clock.monotonic()
+  fit = trails.fit(scaled, 0.0, marks, budget)
+  time = Clock.monotonic() - started
+
+  // A long walk is noisy enough to fill its budget.
+  expected = if walk.size > budget {
+    budget
+  } else {
+    plain.fitted_indices(walk, 0.0, marks, budget).size
+  }
+
+  if fit.points.size != expected {
+    panic("a fit kept {fit.points.size} points, and not {expected}")
+  }
+
+  time
+}
+
+// Whole meters make for many ties between stretches.
+fn agrees(number: Int) -> Bool {
+  walk = recordings.rounded(recordings.from_library(number))
+  marks = marks_below(walk.size, 20, number)
+  fit = trails.fit(walk, 0.0, marks, 500) catch _ { return false }
+  fit.indices == plain.fitted_indices(walk, 0.0, marks, 500)
+}
+
+fn marks_below(limit: Size, count: Size, seed: Int) -> List<Int> {
+  var rng = random.new(seed)
+  List.filled_by(count, _ => rng.below(limit))
+}
