@@ -1,8 +1,11 @@
 // Fits a trail to a budget. Where the other calls finish their stretches in any order, this always
 // splits the one whose point is farthest, so that it can stop at any count.
 
+part proofs/fitting
+
 import ./distance { Distance }
 import ./geometry { Point }
+import ./model
 import ./scale
 import ./stepwise
 
@@ -24,23 +27,60 @@ pub data Walk { trail: [Point], is_ordinary: Bool }
 // The farthest point of the stretch from `start` to `end`.
 type Stray { start: Size, index: Size, end: Size, distance: Distance }
 
+// How many points are an end or are marked.
+pub spec fn needed_count(size: Int, marks: [Int]) -> Int { kept_count(needed(size, marks)) }
+
+pub spec fn needed(size: Int, marks: [Int]) -> [Bool] {
+  range_list(0, size).map(index => index == 0 or index == size - 1 or marks.has(index))
+}
+
 // Says of each point of a trail whether it's an end or is marked.
 pub fn ends_and_marks(size: Size, marks: [Int]) -> List<Bool> {
   proved require every mark in marks { 0 <= mark < size }
+  claim result == needed(size, marks)
 
   var is_kept = List.filled_by(size, index => index == 0 or index == size - 1)
-  for mark in marks { is_kept[mark] = true }
+  for at, mark in marks {
+    invariant is_kept.size == size
+    invariant every index in 0..size {
+      is_kept[index] == (index == 0 or index == size - 1 or marks[..at].has(index))
+    }
+
+    is_kept[mark] = true
+  }
+
   is_kept
 }
 
 // Keeps up to `spare` more points, the farthest first, until none is beyond the tolerance.
 pub fn Walk.fit(self, tolerance: F64, take is_kept: List<Bool>, spare: Int) -> Fit {
-  var queue = Heap.of(@strays(indices_of(is_kept), tolerance), comes_first)
-  for _ in 0..spare {
-    stray = queue.pop(comes_first) else break
-    is_kept[stray.index] = true
-    if @stray(stray.start, stray.index, tolerance) is some(next) { queue.push(next, comes_first) }
-    if @stray(stray.index, stray.end, tolerance) is some(next) { queue.push(next, comes_first) }
+  spec given = old is_kept
+
+  proved require is_kept.size == @trail.size, spare >= 0
+  claim rise_below(result.indices, @trail.size) and result.points.size == result.indices.size
+  claim every at, index in result.indices { identical(result.points[at], @trail[index]) }
+  claim every index in 0..given.size {
+    if given[index] { lists(result.indices, index) }
+  }
+
+  claim result.indices.size <= kept_count(given) + spare
+  claim result.is_tolerance_met or result.indices.size == kept_count(given) + spare
+
+  leg_ends = indices_of(is_kept)
+  strays = @strays(leg_ends, tolerance)
+  spec found = strays
+  var queue = Heap.of(strays, comes_first)
+  proof {
+    strays_make_a_queue(self, found, leg_ends, is_kept, tolerance)
+    order_is_ignored(self, queue.items(), found, is_kept, tolerance)
+  }
+
+  for spent in 0..spare {
+    invariant @is_queue(queue.items(), is_kept, tolerance)
+    invariant kept_count(is_kept) == kept_count(given) + spent and is_part_of(given, is_kept)
+
+    if queue.is_empty() { break }
+    @keep_next(tolerance, edit is_kept, edit queue)
   }
 
   // Scores decide what's beyond the tolerance, as in the other calls. A distance rounds
@@ -60,6 +100,33 @@ pub fn Walk.fit(self, tolerance: F64, take is_kept: List<Bool>, spare: Int) -> F
   }
 }
 
+// Keeps the queue's first point, and queues the strays on either side of it.
+fn Walk.keep_next(self, tolerance: F64, edit is_kept: List<Bool>, edit queue: Heap<Stray>) {
+  proved require queue.size > 0, @is_queue(queue.items(), is_kept, tolerance)
+  claim @is_queue(queue.items(), is_kept, tolerance)
+  claim kept_count(is_kept) == kept_count(old is_kept) + 1 and is_part_of(old is_kept, is_kept)
+
+  spec (strays, was_kept) = (queue.items(), is_kept)
+  first = queue.pop(comes_first) else never
+  spec rest = queue.items()
+  is_kept[first.index] = true
+  earlier = @stray(first.start, first.index, tolerance)
+  later = @stray(first.index, first.end, tolerance)
+  if earlier is some(stray) { queue.push(stray, comes_first) }
+  if later is some(stray) { queue.push(stray, comes_first) }
+  proof {
+    order_is_ignored(self, rest + [first], strays, was_kept, tolerance)
+    split_keeps_queue(self, rest, first, earlier, later, was_kept, tolerance)
+    order_is_ignored(
+      self,
+      queue.items(),
+      rest + listed(earlier) + listed(later),
+      is_kept,
+      tolerance,
+    )
+  }
+}
+
 // The greater distance wins, and a tie goes to the earlier point.
 fn comes_first(a: Stray, b: Stray) -> Bool {
   if a.distance.rank() == b.distance.rank() {
@@ -72,6 +139,7 @@ fn comes_first(a: Stray, b: Stray) -> Bool {
 // Returns none if the whole stretch is within the tolerance.
 fn Walk.stray(self, start: Size, end: Size, tolerance: F64) -> Stray? {
   require start < end < @trail.size
+  claim @is_search(start, end, tolerance, result)
 
   index = stepwise.split_point(@trail, @is_ordinary, start, end, tolerance)
   if index == start { return none }
@@ -85,8 +153,13 @@ fn Walk.stray(self, start: Size, end: Size, tolerance: F64) -> Stray? {
 
 // Returns the stray of each stretch between these indices that has one.
 fn Walk.strays(self, indices: [Size], tolerance: F64) -> List<Stray> {
+  proved require rise_below(indices, @trail.size)
+  claim @are_strays(result, indices, indices.size, tolerance)
+
   var strays = List<Stray>()
   for at in 1..indices.size {
+    invariant @are_strays(strays, indices, at, tolerance)
+
     if @stray(indices[at - 1], indices[at], tolerance) is some(stray) { strays.push(stray) }
   }
 
@@ -95,14 +168,20 @@ fn Walk.strays(self, indices: [Size], tolerance: F64) -> List<Stray> {
 
 // A search doesn't name a point that's within its tolerance, so this searches again with none.
 fn Walk.widest_gap(self, indices: [Size]) -> F64 {
+  proved require rise_below(indices, @trail.size)
+
   var widest = 0.0
   for stray in @strays(indices, 0.0) { widest = max(widest, stray.distance.to_float()) }
   widest
 }
 
 fn indices_of(is_kept: [Bool]) -> List<Size> {
+  claim are_indices_of(result, is_kept)
+
   var indices = List<Size>()
   for index in 0..is_kept.size {
+    invariant are_indices_of(indices, is_kept[..index])
+
     if is_kept[index] { indices.push(index) }
   }
 

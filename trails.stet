@@ -126,6 +126,37 @@ pub fn kept_indices(trail: [Point], tolerance: F64) -> List<Size> fails Problem 
 // replaces it, until none is beyond `tolerance` or the budget is full. A full budget isn't a
 // failure.
 pub fn fit(trail: [Point], tolerance: F64, marks: [Int], budget: Int) -> Fit fails FitProblem {
+  claim fails
+    == not (is_acceptable(trail, tolerance)
+      and are_indices(marks, trail.size)
+      and budget >= fitting.needed_count(trail.size, marks))
+  claim if fails problem { is_the_fit_problem(problem, trail, tolerance, marks) }
+
+  claim if succeeds {
+    is_rising(result.indices)
+      and result.points.size == result.indices.size
+      and every at, index in result.indices {
+        index < trail.size and identical(result.points[at], trail[index])
+      }
+  }
+
+  // The start, the finish and every marked point survive.
+  claim if succeeds and trail.size > 0 {
+    result.indices.first() == 0
+      and result.indices.last() == trail.size - 1
+      and every mark in marks {
+        any index in result.indices { index == mark }
+      }
+  }
+
+  // The budget is never overspent, and it's full unless the tolerance was met.
+  claim if succeeds {
+    result.indices.size <= budget and (result.is_tolerance_met or result.indices.size == budget)
+  }
+
+  claim never panics
+  claim terminates
+
   if tolerance.is_nan() or tolerance < 0.0 { fail :bad_tolerance }
 
   is_ordinary = scale.is_ordinary(trail)
@@ -138,7 +169,8 @@ pub fn fit(trail: [Point], tolerance: F64, marks: [Int], budget: Int) -> Fit fai
   }
 
   is_kept = fitting.ends_and_marks(trail.size, marks)
-  needed = is_kept.count(is_needed => is_needed)
+  prove every mark in marks { is_kept[mark] }
+  needed = is_kept.count(flag => flag)
   if budget < needed { fail :small_budget(needed) }
   Walk { trail, is_ordinary }.fit(tolerance, is_kept, budget - needed)
 }
@@ -238,6 +270,30 @@ spec fn is_the_problem(problem: Problem, trail: [Point], tolerance: F64) -> Bool
       and is_too_large(trail[index])
       and is_acceptable(trail[..index], tolerance)
   }
+}
+
+// A bad mark is only named on an acceptable trail, and the budget only if all else is well.
+spec fn is_the_fit_problem(
+  problem: FitProblem,
+  trail: [Point],
+  tolerance: F64,
+  marks: [Int],
+) -> Bool {
+  match problem {
+    :bad_tolerance => is_the_problem(:bad_tolerance, trail, tolerance)
+    :not_finite(index) => is_the_problem(:not_finite(index), trail, tolerance)
+    :too_large(index) => is_the_problem(:too_large(index), trail, tolerance)
+    :bad_mark(mark) => is_acceptable(trail, tolerance)
+      and not (0 <= mark < trail.size)
+      and any at in 0..marks.size { marks[at] == mark and are_indices(marks[..at], trail.size) }
+    :small_budget(needed) => is_acceptable(trail, tolerance)
+      and are_indices(marks, trail.size)
+      and needed == fitting.needed_count(trail.size, marks)
+  }
+}
+
+spec fn are_indices(marks: [Int], size: Int) -> Bool {
+  every mark in marks { 0 <= mark < size }
 }
 
 spec fn is_finite(point: Point) -> Bool { point.x.is_finite() and point.y.is_finite() }

@@ -1,0 +1,143 @@
+// Why the queue always has one stray for each stretch that's beyond the tolerance, and no other.
+
+part of fitting
+
+pub spec fn kept_count(is_kept: [Bool]) -> Int { is_kept.count(flag => flag) }
+
+spec fn is_part_of(fewer: [Bool], more: [Bool]) -> Bool {
+  fewer.size == more.size and every index in 0..fewer.size {
+    if fewer[index] { more[index] }
+  }
+}
+
+pub spec fn lists(indices: [Int], index: Int) -> Bool {
+  any other in indices { other == index }
+}
+
+spec fn rise_below(indices: [Int], size: Int) -> Bool {
+  every at in 0..indices.size {
+    0 <= indices[at] < size and every earlier in 0..at { indices[earlier] < indices[at] }
+  }
+}
+
+spec fn are_indices_of(indices: [Int], is_kept: [Bool]) -> Bool {
+  rise_below(indices, is_kept.size)
+    and indices.size == kept_count(is_kept)
+    and (every index in indices { is_kept[index] })
+    and every index in 0..is_kept.size {
+      if is_kept[index] { lists(indices, index) }
+    }
+}
+
+// Says that these two points are kept, and none between them is.
+spec fn is_stretch(is_kept: [Bool], start: Int, end: Int) -> Bool {
+  0 <= start < end < is_kept.size
+    and is_kept[start]
+    and is_kept[end]
+    and every index in start + 1..end { not is_kept[index] }
+}
+
+// Says that a search of this stretch may answer `split`. The model doesn't cover a rescaled trail.
+spec fn Walk.splits_at(self, start: Int, end: Int, tolerance: F64, split: Int) -> Bool {
+  0 <= start <= split < end < @trail.size
+    and (not @is_ordinary or split == model.split_point(@trail, start, end, tolerance))
+}
+
+spec fn Walk.has_stray(self, stray: Stray, tolerance: F64) -> Bool {
+  stray.start < stray.index and @splits_at(stray.start, stray.end, tolerance, stray.index)
+}
+
+spec fn Walk.is_search(self, start: Int, end: Int, tolerance: F64, found: Stray?) -> Bool {
+  stray = found else return @splits_at(start, end, tolerance, start)
+  stray.start == start and stray.end == end and @has_stray(stray, tolerance)
+}
+
+// Says that these are the strays of the stretches between the first `count` indices, in order.
+spec fn Walk.are_strays(self, strays: [Stray], indices: [Int], count: Int, tolerance: F64) -> Bool {
+  stop = min(count, indices.size)
+  (every number, stray in strays {
+    @has_stray(stray, tolerance)
+      and (any at in 1..stop { stray.start == indices[at - 1] and stray.end == indices[at] })
+      and every earlier in 0..number { strays[earlier].start < stray.start }
+  }) and every at in 1..stop { @is_handled(strays, indices[at - 1], indices[at], tolerance) }
+}
+
+// Says that a stretch is within the tolerance, or is queued.
+spec fn Walk.is_handled(self, strays: [Stray], start: Int, end: Int, tolerance: F64) -> Bool {
+  @splits_at(start, end, tolerance, start) or any stray in strays { stray.start == start }
+}
+
+spec fn Walk.is_queue(self, strays: [Stray], is_kept: [Bool], tolerance: F64) -> Bool {
+  is_kept.size == @trail.size
+    and strays.all_distinct(stray => stray.start)
+    and (every stray in strays {
+      @has_stray(stray, tolerance) and is_stretch(is_kept, stray.start, stray.end)
+    })
+    and every start in 0..is_kept.size {
+      every end in 0..is_kept.size {
+        if is_stretch(is_kept, start, end) { @is_handled(strays, start, end, tolerance) }
+      }
+    }
+}
+
+spec fn listed(found: Stray?) -> [Stray] {
+  if found is some(stray) { [stray] } else { [] }
+}
+
+proof fn order_is_ignored(
+  walk: Walk,
+  shuffled: [Stray],
+  strays: [Stray],
+  is_kept: [Bool],
+  tolerance: F64,
+) {
+  require walk.is_queue(strays, is_kept, tolerance), is_permutation(shuffled, strays)
+  claim walk.is_queue(shuffled, is_kept, tolerance)
+
+  permutation_distinct(shuffled, strays, stray => stray.start)
+}
+
+proof fn neighbors_are_stretches(indices: [Int], is_kept: [Bool]) {
+  require are_indices_of(indices, is_kept)
+  claim every at in 1..indices.size { is_stretch(is_kept, indices[at - 1], indices[at]) }
+  claim every start in 0..is_kept.size {
+    every end in 0..is_kept.size {
+      if is_stretch(is_kept, start, end) {
+        any at in 1..indices.size { indices[at - 1] == start and indices[at] == end }
+      }
+    }
+  }
+}
+
+proof fn strays_make_a_queue(
+  walk: Walk,
+  strays: [Stray],
+  indices: [Int],
+  is_kept: [Bool],
+  tolerance: F64,
+) {
+  require is_kept.size == walk.trail.size, are_indices_of(indices, is_kept)
+  require walk.are_strays(strays, indices, indices.size, tolerance)
+  claim walk.is_queue(strays, is_kept, tolerance)
+
+  neighbors_are_stretches(indices, is_kept)
+}
+
+proof fn split_keeps_queue(
+  walk: Walk,
+  rest: [Stray],
+  first: Stray,
+  earlier: Stray?,
+  later: Stray?,
+  is_kept: [Bool],
+  tolerance: F64,
+) {
+  require walk.is_queue(rest + [first], is_kept, tolerance)
+  require walk.is_search(first.start, first.index, tolerance, earlier)
+  require walk.is_search(first.index, first.end, tolerance, later)
+  claim walk.is_queue(
+    rest + listed(earlier) + listed(later),
+    is_kept.with_item_at(first.index, true),
+    tolerance,
+  )
+}
