@@ -6,6 +6,7 @@ part proofs/fitting
 import ./distance { Distance }
 import ./geometry { Point }
 import ./model
+import ./proofs/progress
 import ./scale
 import ./stepwise
 
@@ -65,6 +66,9 @@ pub fn Walk.fit(self, tolerance: F64, take is_kept: List<Bool>, spare: Int) -> F
 
   claim result.indices.size <= kept_count(given) + spare
   claim result.is_tolerance_met or result.indices.size == kept_count(given) + spare
+  claim if @is_ordinary {
+    result.is_tolerance_met == is_unsplit(@trail, result.indices, tolerance)
+  }
 
   leg_ends = indices_of(is_kept)
   strays = @strays(leg_ends, tolerance)
@@ -83,9 +87,13 @@ pub fn Walk.fit(self, tolerance: F64, take is_kept: List<Bool>, spare: Int) -> F
     @keep_next(tolerance, edit is_kept, edit queue)
   }
 
+  indices = indices_of(is_kept)
+  proof if @is_ordinary {
+    empty_queue_is_unsplit(self, queue.items(), indices, is_kept, tolerance)
+  }
+
   // Scores decide what's beyond the tolerance, as in the other calls. A distance rounds
   // differently, and mustn't contradict them by its last digit.
-  indices = indices_of(is_kept)
   gap = if queue.peek() is some(stray) {
     max(stray.distance.to_float(), tolerance.nextafter(F64.infinity()))
   } else {

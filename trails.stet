@@ -154,6 +154,24 @@ pub fn fit(trail: [Point], tolerance: F64, marks: [Int], budget: Int) -> Fit fai
     result.indices.size <= budget and (result.is_tolerance_met or result.indices.size == budget)
   }
 
+  // The tolerance is met exactly if measuring one by one finds no dropped point beyond it.
+  claim if succeeds and geometry.fits_a_map(trail) {
+    result.is_tolerance_met == every at in 1..result.indices.size {
+      (start, end) = (result.indices[at - 1], result.indices[at])
+      model.split_point(trail, start, end, tolerance) == start
+    }
+  }
+
+  // Each dropped point is then within the tolerance of the segment that replaces it.
+  claim if succeeds and geometry.fits_a_map(trail) and result.is_tolerance_met {
+    every at in 1..result.indices.size {
+      (start, end) = (result.indices[at - 1], result.indices[at])
+      every index in start + 1..end { trail[index].is_within(tolerance, trail[start], trail[end]) }
+    }
+  } by {
+    fitting.unsplit_is_within(trail, result.indices, tolerance)
+  }
+
   claim never panics
   claim terminates
 

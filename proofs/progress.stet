@@ -98,20 +98,18 @@ pub proof fn answer_is_within(job: Job, indices: [Int]) {
       job.trail[index].is_within(job.tolerance, job.trail[start], job.trail[end])
     }
   } by {
-    settled_is_within(job, indices[at - 1], indices[at])
+    settled_is_within(job.trail, indices[at - 1], indices[at], job.tolerance)
   }
 }
 
-proof fn settled_is_within(job: Job, start: Int, end: Int) {
-  spec trail = job.trail
-
-  require job.is_exact, job.is_settled(start, end), geometry.fits_a_map(trail), job.tolerance >= 0.0
+pub proof fn settled_is_within(trail: [Point], start: Int, end: Int, tolerance: F64) {
+  require geometry.fits_a_map(trail), tolerance >= 0.0
+  require 0 <= start < end < trail.size, model.split_point(trail, start, end, tolerance) == start
 
   claim every index in start + 1..end {
-    trail[index].is_within(job.tolerance, trail[start], trail[end])
+    trail[index].is_within(tolerance, trail[start], trail[end])
   } by {
-    prove model.split_point(trail, start, end, job.tolerance) == start
-    geometry.low_score_is_within(trail[start], trail[end], trail[index], job.tolerance)
+    geometry.low_score_is_within(trail[start], trail[end], trail[index], tolerance)
   }
 }
 
