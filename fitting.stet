@@ -1,7 +1,7 @@
 // Fits a trail to a budget. Where the other calls finish their stretches in any order, this always
 // splits the one whose point is farthest, so that it can stop at any count.
 
-part proofs/fitting
+part proofs/fitting, proofs/growth
 
 import ./distance { Distance }
 import ./geometry { Point }
@@ -33,6 +33,11 @@ pub spec fn needed_count(size: Int, marks: [Int]) -> Int { kept_count(needed(siz
 
 pub spec fn needed(size: Int, marks: [Int]) -> [Bool] {
   range_list(0, size).map(index => index == 0 or index == size - 1 or marks.has(index))
+}
+
+// Says of each point whether it's kept at this budget.
+pub spec fn kept_at(trail: [Point], tolerance: F64, marks: [Int], budget: Int) -> [Bool] {
+  grown(trail, needed(trail.size, marks), tolerance, budget - needed_count(trail.size, marks))
 }
 
 // Says of each point of a trail whether it's an end or is marked.
@@ -70,11 +75,16 @@ pub fn Walk.fit(self, tolerance: F64, take is_kept: List<Bool>, spare: Int) -> F
     result.is_tolerance_met == is_unsplit(@trail, result.indices, tolerance)
   }
 
+  claim if @is_ordinary {
+    are_indices_of(result.indices, grown(@trail, given, tolerance, spare))
+  }
+
   leg_ends = indices_of(is_kept)
   strays = @strays(leg_ends, tolerance)
   spec found = strays
   var queue = Heap.of(strays, comes_first)
   proof {
+    strays_have_an_order(found)
     strays_make_a_queue(self, found, leg_ends, is_kept, tolerance)
     order_is_ignored(self, queue.items(), found, is_kept, tolerance)
   }
@@ -82,6 +92,13 @@ pub fn Walk.fit(self, tolerance: F64, take is_kept: List<Bool>, spare: Int) -> F
   for spent in 0..spare {
     invariant @is_queue(queue.items(), is_kept, tolerance)
     invariant kept_count(is_kept) == kept_count(given) + spent and is_part_of(given, is_kept)
+    invariant is_in_order(@trail, queue.items())
+    invariant if @is_ordinary { is_kept == grown(@trail, given, tolerance, spent) }
+
+    proof if @is_ordinary {
+      first_is_next(self, queue.items(), is_kept, tolerance)
+      steps_only_add(@trail, given, tolerance, spent, spare)
+    }
 
     if queue.is_empty() { break }
     @keep_next(tolerance, edit is_kept, edit queue)
@@ -113,15 +130,18 @@ fn Walk.keep_next(self, tolerance: F64, edit is_kept: List<Bool>, edit queue: He
   proved require queue.size > 0, @is_queue(queue.items(), is_kept, tolerance)
   claim @is_queue(queue.items(), is_kept, tolerance)
   claim kept_count(is_kept) == kept_count(old is_kept) + 1 and is_part_of(old is_kept, is_kept)
+  claim is_kept == (old is_kept).with_item_at((old queue).items()[0].index, true)
+  claim if is_in_order(@trail, (old queue).items()) { is_in_order(@trail, queue.items()) }
 
   spec (strays, was_kept) = (queue.items(), is_kept)
+  proof strays_have_an_order(strays)
   first = queue.pop(comes_first) else never
   spec rest = queue.items()
   is_kept[first.index] = true
   earlier = @stray(first.start, first.index, tolerance)
   later = @stray(first.index, first.end, tolerance)
-  if earlier is some(stray) { queue.push(stray, comes_first) }
-  if later is some(stray) { queue.push(stray, comes_first) }
+  enqueue(edit queue, earlier)
+  enqueue(edit queue, later)
   proof {
     order_is_ignored(self, rest + [first], strays, was_kept, tolerance)
     split_keeps_queue(self, rest, first, earlier, later, was_kept, tolerance)
@@ -133,6 +153,15 @@ fn Walk.keep_next(self, tolerance: F64, edit is_kept: List<Bool>, edit queue: He
       tolerance,
     )
   }
+}
+
+fn enqueue(edit queue: Heap<Stray>, found: Stray?) {
+  claim is_permutation(queue.items(), (old queue).items() + listed(found))
+  claim if is_heap((old queue).items(), comes_first) { is_heap(queue.items(), comes_first) }
+
+  stray = found else return
+  proof strays_have_an_order(queue.items() + [stray])
+  queue.push(stray, comes_first)
 }
 
 // The greater distance wins, and a tie goes to the earlier point.
@@ -148,6 +177,7 @@ fn comes_first(a: Stray, b: Stray) -> Bool {
 fn Walk.stray(self, start: Size, end: Size, tolerance: F64) -> Stray? {
   require start < end < @trail.size
   claim @is_search(start, end, tolerance, result)
+  claim if result is some(stray) { is_measured(@trail, stray) }
 
   index = stepwise.split_point(@trail, @is_ordinary, start, end, tolerance)
   if index == start { return none }
@@ -163,10 +193,12 @@ fn Walk.stray(self, start: Size, end: Size, tolerance: F64) -> Stray? {
 fn Walk.strays(self, indices: [Size], tolerance: F64) -> List<Stray> {
   proved require rise_below(indices, @trail.size)
   claim @are_strays(result, indices, indices.size, tolerance)
+  claim every stray in result { is_measured(@trail, stray) }
 
   var strays = List<Stray>()
   for at in 1..indices.size {
     invariant @are_strays(strays, indices, at, tolerance)
+    invariant every stray in strays { is_measured(@trail, stray) }
 
     if @stray(indices[at - 1], indices[at], tolerance) is some(stray) { strays.push(stray) }
   }

@@ -154,6 +154,11 @@ pub fn fit(trail: [Point], tolerance: F64, marks: [Int], budget: Int) -> Fit fai
     result.indices.size <= budget and (result.is_tolerance_met or result.indices.size == budget)
   }
 
+  // The other points are kept one at a time, the farthest first.
+  claim if succeeds and geometry.fits_a_map(trail) {
+    fitting.are_indices_of(result.indices, fitting.kept_at(trail, tolerance, marks, budget))
+  }
+
   // The tolerance is met exactly if measuring one by one finds no dropped point beyond it.
   claim if succeeds and geometry.fits_a_map(trail) {
     result.is_tolerance_met == every at in 1..result.indices.size {
@@ -191,6 +196,33 @@ pub fn fit(trail: [Point], tolerance: F64, marks: [Int], budget: Int) -> Fit fai
   needed = is_kept.count(flag => flag)
   if budget < needed { fail :small_budget(needed) }
   Walk { trail, is_ordinary }.fit(tolerance, is_kept, budget - needed)
+}
+
+pub proof fn larger_budget_only_adds(
+  trail: [Point],
+  tolerance: F64,
+  marks: [Int],
+  less: Int,
+  more: Int,
+) {
+  require geometry.fits_a_map(trail), less <= more
+  claim if fit(trail, tolerance, marks, less) returns small
+      and fit(trail, tolerance, marks, more) returns large {
+    every index in small.indices {
+      any other in large.indices { other == index }
+    }
+  }
+
+  count = fitting.needed_count(trail.size, marks)
+  if count <= less {
+    fitting.steps_only_add(
+      trail,
+      fitting.needed(trail.size, marks),
+      tolerance,
+      less - count,
+      more - count,
+    )
+  }
 }
 
 // The points that are kept, in the form that the method which found them leaves them in.

@@ -20,7 +20,7 @@ spec fn rise_below(indices: [Int], size: Int) -> Bool {
   }
 }
 
-spec fn are_indices_of(indices: [Int], is_kept: [Bool]) -> Bool {
+pub spec fn are_indices_of(indices: [Int], is_kept: [Bool]) -> Bool {
   rise_below(indices, is_kept.size)
     and indices.size == kept_count(is_kept)
     and (every index in indices { is_kept[index] })

@@ -1,0 +1,120 @@
+// Which point a fit keeps next, said without the queue, and why the queue gives that one. The
+// budget only says how many such steps are taken, so a larger one only adds points.
+//
+// These words lead to ordinary code, so they mustn't be used in a `proved require`. See model.stet.
+
+part of fitting
+
+// The points that are kept after some steps. Once the tolerance is met, a step adds none.
+pub spec fn grown(trail: [Point], given: [Bool], tolerance: F64, steps: Int) -> [Bool] {
+  decreases max(steps, 0)
+  claim result.size == given.size
+
+  if steps <= 0 { return given }
+  stepped(trail, grown(trail, given, tolerance, steps - 1), tolerance)
+}
+
+spec fn stepped(trail: [Point], is_kept: [Bool], tolerance: F64) -> [Bool] {
+  range_list(0, is_kept.size)
+    .map(index => is_kept[index] or is_next(trail, is_kept, tolerance, index))
+}
+
+// Says that the model splits some stretch at this point, and that no other stretch's point is
+// farther, or as far and earlier.
+spec fn is_next(trail: [Point], is_kept: [Bool], tolerance: F64, index: Int) -> Bool {
+  opaque
+
+  any stray: Stray {
+    stray.index == index and is_candidate(trail, is_kept, tolerance, stray) and every other: Stray {
+      if is_candidate(trail, is_kept, tolerance, other) { leads(stray, other) }
+    }
+  }
+}
+
+spec fn leads(stray: Stray, other: Stray) -> Bool {
+  other.distance.rank() < stray.distance.rank()
+    or (other.distance.rank() == stray.distance.rank() and stray.index <= other.index)
+}
+
+spec fn is_candidate(trail: [Point], is_kept: [Bool], tolerance: F64, stray: Stray) -> Bool {
+  is_measured(trail, stray)
+    and is_stretch(is_kept, stray.start, stray.end)
+    and stray.index == model.split_point(trail, stray.start, stray.end, tolerance)
+}
+
+spec fn is_measured(trail: [Point], stray: Stray) -> Bool {
+  stray.start < stray.index < stray.end < trail.size
+    and identical(
+      stray.distance,
+      scale.distance_of(trail[stray.index], trail[stray.start], trail[stray.end]),
+    )
+}
+
+spec fn is_in_order(trail: [Point], strays: [Stray]) -> Bool {
+  is_heap(strays, comes_first) and every stray in strays { is_measured(trail, stray) }
+}
+
+proof fn strays_have_an_order(strays: [Stray]) { claim is_strict_weak_order(strays, comes_first) }
+
+proof fn candidate_is_queued(
+  walk: Walk,
+  strays: [Stray],
+  is_kept: [Bool],
+  tolerance: F64,
+  stray: Stray,
+) {
+  require walk.is_ordinary, walk.is_queue(strays, is_kept, tolerance)
+  require every other in strays { is_measured(walk.trail, other) }
+  require is_candidate(walk.trail, is_kept, tolerance, stray)
+  claim any other in strays { identical(other, stray) }
+
+  prove walk.is_handled(strays, stray.start, stray.end, tolerance)
+
+  if strays.first_where(each => each.start == stray.start) is some(other) {
+    prove other.end == stray.end
+    prove other.index == stray.index
+    prove identical(other, stray)
+  }
+}
+
+proof fn first_is_next(walk: Walk, strays: [Stray], is_kept: [Bool], tolerance: F64) {
+  spec trail = walk.trail
+
+  require walk.is_ordinary, walk.is_queue(strays, is_kept, tolerance), is_in_order(trail, strays)
+
+  claim stepped(trail, is_kept, tolerance)
+    == if strays.size == 0 { is_kept } else { is_kept.with_item_at(strays[0].index, true) }
+
+  strays_have_an_order(strays)
+  heap_root_is_minimum(strays, comes_first)
+  prove every other: Stray {
+    if is_candidate(trail, is_kept, tolerance, other) {
+      strays.size > 0 and leads(strays[0], other)
+    }
+  } by {
+    candidate_is_queued(walk, strays, is_kept, tolerance, other)
+  }
+
+  if strays.size > 0 {
+    prove is_candidate(trail, is_kept, tolerance, strays[0])
+    prove is_next(trail, is_kept, tolerance, strays[0].index)
+  }
+
+  prove every index in 0..is_kept.size {
+    if is_next(trail, is_kept, tolerance, index) { strays.size > 0 and index == strays[0].index }
+  }
+}
+
+// Later steps only add points, and add none once a step has added none.
+pub proof fn steps_only_add(trail: [Point], given: [Bool], tolerance: F64, fewer: Int, more: Int) {
+  spec (earlier, later) =
+    (grown(trail, given, tolerance, fewer), grown(trail, given, tolerance, more))
+
+  require 0 <= fewer <= more
+  decreases more
+
+  claim is_part_of(earlier, later)
+  claim if stepped(trail, earlier, tolerance) == earlier { later == earlier }
+
+  if fewer < more { steps_only_add(trail, given, tolerance, fewer, more - 1) }
+}
