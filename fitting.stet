@@ -1,7 +1,7 @@
 // Fits a trail to a budget. Where the other calls finish their stretches in any order, this always
 // splits the one whose point is farthest, so that it can stop at any count.
 
-part proofs/fitting, proofs/growth
+part proofs/fitting, proofs/growth, proofs/legs
 
 import ./distance { Distance }
 import ./geometry { Point }
@@ -71,6 +71,7 @@ pub fn Walk.fit(self, tolerance: F64, take is_kept: List<Bool>, spare: Int) -> F
 
   claim result.indices.size <= kept_count(given) + spare
   claim result.is_tolerance_met or result.indices.size == kept_count(given) + spare
+  claim result.is_tolerance_met or result.indices.size < @trail.size
   claim if @is_ordinary {
     result.is_tolerance_met == is_unsplit(@trail, result.indices, tolerance)
   }

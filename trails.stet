@@ -177,6 +177,23 @@ pub fn fit(trail: [Point], tolerance: F64, marks: [Int], budget: Int) -> Fit fai
     fitting.unsplit_is_within(trail, result.indices, tolerance)
   }
 
+  // Each leg between neighboring marks and ends then has the points that `kept_indices` keeps of
+  // it.
+  claim if succeeds and geometry.fits_a_map(trail) and result.is_tolerance_met {
+    fitting.matches_each_leg(trail, fitting.needed(trail.size, marks), tolerance, result.indices)
+  } by {
+    spare = budget - fitting.needed_count(trail.size, marks)
+    fitting.finished_legs_match(
+      trail,
+      fitting.needed(trail.size, marks),
+      tolerance,
+      spare,
+      result.indices,
+    )
+  }
+
+  claim if succeeds and budget >= trail.size { result.is_tolerance_met }
+
   claim never panics
   claim terminates
 
