@@ -25,3 +25,19 @@ END
 
 stet release
 out/main
+
+# An app only proves what it calls, so this one calls just `fit`.
+cat >src/main.stet <<'END'
+must not panic
+
+import hiking/trails { Point }
+
+fn main() -> u8 {
+  walk = List.filled_by(3_000, step => Point { x: F64(step), y: F64(min(step, 1_000)) })
+  fit = trails.fit(walk, 1.0, marks: [2_000], budget: 100) catch _ { return 1 }
+  if fit.indices == [0, 1_000, 2_000, 2_999] and fit.is_tolerance_met { 0 } else { 1 }
+}
+END
+
+stet release
+out/main
