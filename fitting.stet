@@ -46,15 +46,7 @@ pub fn ends_and_marks(size: Size, marks: [Int]) -> List<Bool> {
   claim result == needed(size, marks)
 
   var is_kept = List.filled_by(size, index => index == 0 or index == size - 1)
-  for at, mark in marks {
-    invariant is_kept.size == size
-    invariant every index in 0..size {
-      is_kept[index] == (index == 0 or index == size - 1 or marks[..at].has(index))
-    }
-
-    is_kept[mark] = true
-  }
-
+  for mark in marks { is_kept[mark] = true }
   is_kept
 }
 
@@ -93,6 +85,8 @@ pub fn Walk.fit(self, tolerance: F64, take is_kept: List<Bool>, spare: Int) -> F
   for spent in 0..spare {
     invariant @is_queue(queue.items(), is_kept, tolerance)
     invariant kept_count(is_kept) == kept_count(given) + spent and is_part_of(given, is_kept)
+
+    // The queue's first stray is the farthest, so each pass takes one of `grown`'s steps.
     invariant is_in_order(@trail, queue.items())
     invariant if @is_ordinary { is_kept == grown(@trail, given, tolerance, spent) }
 
@@ -161,7 +155,6 @@ fn enqueue(edit queue: Heap<Stray>, found: Stray?) {
   claim if is_heap((old queue).items(), comes_first) { is_heap(queue.items(), comes_first) }
 
   stray = found else return
-  proof strays_have_an_order(queue.items() + [stray])
   queue.push(stray, comes_first)
 }
 
@@ -198,9 +191,6 @@ fn Walk.strays(self, indices: [Size], tolerance: F64) -> List<Stray> {
 
   var strays = List<Stray>()
   for at in 1..indices.size {
-    invariant @are_strays(strays, indices, at, tolerance)
-    invariant every stray in strays { is_measured(@trail, stray) }
-
     if @stray(indices[at - 1], indices[at], tolerance) is some(stray) { strays.push(stray) }
   }
 
@@ -221,8 +211,6 @@ fn indices_of(is_kept: [Bool]) -> List<Size> {
 
   var indices = List<Size>()
   for index in 0..is_kept.size {
-    invariant are_indices_of(indices, is_kept[..index])
-
     if is_kept[index] { indices.push(index) }
   }
 

@@ -93,20 +93,6 @@ proof fn order_is_ignored(
 ) {
   require walk.is_queue(strays, is_kept, tolerance), is_permutation(shuffled, strays)
   claim walk.is_queue(shuffled, is_kept, tolerance)
-
-  permutation_distinct(shuffled, strays, stray => stray.start)
-}
-
-proof fn neighbors_are_stretches(indices: [Int], is_kept: [Bool]) {
-  require are_indices_of(indices, is_kept)
-  claim every at in 1..indices.size { is_stretch(is_kept, indices[at - 1], indices[at]) }
-  claim every start in 0..is_kept.size {
-    every end in 0..is_kept.size {
-      if is_stretch(is_kept, start, end) {
-        any at in 1..indices.size { indices[at - 1] == start and indices[at] == end }
-      }
-    }
-  }
 }
 
 proof fn strays_make_a_queue(
@@ -119,8 +105,6 @@ proof fn strays_make_a_queue(
   require is_kept.size == walk.trail.size, are_indices_of(indices, is_kept)
   require walk.are_strays(strays, indices, indices.size, tolerance)
   claim walk.is_queue(strays, is_kept, tolerance)
-
-  neighbors_are_stretches(indices, is_kept)
 }
 
 proof fn split_keeps_queue(
@@ -161,9 +145,6 @@ proof fn empty_queue_is_unsplit(
     walk.is_queue(strays, is_kept, tolerance),
     are_indices_of(indices, is_kept)
   claim (strays.size == 0) == is_unsplit(walk.trail, indices, tolerance)
-
-  neighbors_are_stretches(indices, is_kept)
-  if strays.size > 0 { prove is_stretch(is_kept, strays[0].start, strays[0].end) }
 }
 
 pub proof fn unsplit_is_within(trail: [Point], indices: [Int], tolerance: F64) {

@@ -56,27 +56,6 @@ spec fn is_in_order(trail: [Point], strays: [Stray]) -> Bool {
 
 proof fn strays_have_an_order(strays: [Stray]) { claim is_strict_weak_order(strays, comes_first) }
 
-proof fn candidate_is_queued(
-  walk: Walk,
-  strays: [Stray],
-  is_kept: [Bool],
-  tolerance: F64,
-  stray: Stray,
-) {
-  require walk.is_ordinary, walk.is_queue(strays, is_kept, tolerance)
-  require every other in strays { is_measured(walk.trail, other) }
-  require is_candidate(walk.trail, is_kept, tolerance, stray)
-  claim any other in strays { identical(other, stray) }
-
-  prove walk.is_handled(strays, stray.start, stray.end, tolerance)
-
-  if strays.first_where(each => each.start == stray.start) is some(other) {
-    prove other.end == stray.end
-    prove other.index == stray.index
-    prove identical(other, stray)
-  }
-}
-
 proof fn first_is_next(walk: Walk, strays: [Stray], is_kept: [Bool], tolerance: F64) {
   spec trail = walk.trail
 
@@ -91,18 +70,9 @@ proof fn first_is_next(walk: Walk, strays: [Stray], is_kept: [Bool], tolerance: 
     if is_candidate(trail, is_kept, tolerance, other) {
       strays.size > 0 and leads(strays[0], other)
     }
-  } by {
-    candidate_is_queued(walk, strays, is_kept, tolerance, other)
   }
 
-  if strays.size > 0 {
-    prove is_candidate(trail, is_kept, tolerance, strays[0])
-    prove is_next(trail, is_kept, tolerance, strays[0].index)
-  }
-
-  prove every index in 0..is_kept.size {
-    if is_next(trail, is_kept, tolerance, index) { strays.size > 0 and index == strays[0].index }
-  }
+  if strays.size > 0 { prove is_next(trail, is_kept, tolerance, strays[0].index) }
 }
 
 // Later steps only add points, and add none once a step has added none.

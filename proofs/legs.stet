@@ -46,18 +46,9 @@ proof fn step_stays_partway(trail: [Point], is_kept: [Bool], tolerance: F64, sta
 
   split = model.split_point(trail, start, end, tolerance)
   if is_stretch(is_kept, start, end) {
-    prove every stray: Stray {
-      if is_candidate(trail, is_kept, tolerance, stray) and start < stray.index < end {
-        stray.start == start and stray.end == end
-      }
-    }
-
     prove every index in start + 1..end {
       if next[index] { index == split }
     }
-
-    prove is_stretch(next, start, end)
-      or (is_stretch(next, start, split) and is_stretch(next, split, end))
   } else {
     step_stays_partway(trail, is_kept, tolerance, start, split)
     step_stays_partway(trail, is_kept, tolerance, split, end)
@@ -98,15 +89,6 @@ proof fn leg_splits_alike(
 
   claim first + model.split_point(leg, from, to, tolerance)
     == model.split_point(trail, start, end, tolerance)
-
-  prove identical(model.limit(leg, from, to, tolerance), model.limit(trail, start, end, tolerance))
-  (split, offset) =
-    (model.split_point(trail, start, end, tolerance), model.split_point(leg, from, to, tolerance))
-  prove identical(model.score(leg, from, to, split - first), model.score(trail, start, end, split))
-  prove identical(
-    model.score(leg, from, to, offset),
-    model.score(trail, start, end, first + offset),
-  )
 }
 
 proof fn finished_stretch_matches(
@@ -133,7 +115,7 @@ proof fn finished_stretch_matches(
   leg_splits_alike(trail, first, last, tolerance, start, end)
   split = model.split_point(trail, start, end, tolerance)
   if is_stretch(is_kept, start, end) {
-    prove split == start by { neighbors_are_stretches(indices, is_kept) }
+    prove split == start
   } else {
     finished_stretch_matches(trail, is_kept, indices, tolerance, first, last, start, split)
     finished_stretch_matches(trail, is_kept, indices, tolerance, first, last, split, end)
