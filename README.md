@@ -23,13 +23,48 @@ fn main() {
 |-|-|
 | `simplify(trail, tolerance)` | The points that are kept, in order |
 | `kept_indices(trail, tolerance)` | Their indices, for carrying over times or heights |
+| `fit(trail, tolerance, marks, budget)` | At most `budget` points, which include every marked one. See below |
 
 - Coordinates are flat, such as meters east and north, so project latitude and longitude first. The tolerance is in the same unit.
 - Distance is to the segment, and not the line through it, so the far end of an out-and-back walk survives.
 - A coordinate can be up to 1e12 in size, of either sign, and as small as you like. So a huge number that means "no fix", such as -3.4e38, is refused. The tolerance has no upper limit.
-- Both calls fail with `:bad_tolerance` if the tolerance is negative or NaN. Otherwise they name the first bad point, with `:not_finite(index)` if it has a NaN or an infinite coordinate, and else with `:too_large(index)` if it has one over 1e12 in size.
+- Every call fails with `:bad_tolerance` if the tolerance is negative or NaN. Otherwise it names the first bad point, with `:not_finite(index)` if it has a NaN or an infinite coordinate, and else with `:too_large(index)` if it has one over 1e12 in size.
 
 demo/main.stet slims a walk around a lake: `stet build demo/main.stet -o tmp/demo && tmp/demo`.
+
+## Fitting a marked walk to a watch
+This watch holds four points, and the slim trail has to pass through the summit.
+
+```stet
+import hiking/trails { Point }
+
+fn main() {
+  walk = [
+    Point { x: 0.0, y: 0.0 },
+    Point { x: 25.0, y: -4.0 },
+    Point { x: 50.0, y: 4.0 },  // The summit
+    Point { x: 100.0, y: 0.0 },
+    Point { x: 100.0, y: 80.0 },
+  ]
+
+  // Prints 0 0, 50 4, 100 0 and 100 80, and then "off by up to 6.0 m".
+  fit = trails.fit(walk, 5.0, marks: [2], budget: 4)
+  for point in fit.points { Console.print("{point.x} {point.y}") }
+  if not fit.is_tolerance_met { Console.print("off by up to {fit.gap.to_fixed(1)} m") }
+}
+```
+
+| The result's field | What it holds |
+|-|-|
+| `indices`, `points` | The indices that are kept, in rising order, and their points |
+| `is_tolerance_met` | Whether every dropped point is within the tolerance. If not, the budget is full, which isn't a failure |
+| `gap` | How far the farthest dropped point is from the segment that replaces it, or 0 if none is dropped |
+
+- Marks are indices into the trail, or `[]` for none. They may come in any order, repeat, or name an end. The start, the finish and the marks are always kept, and each index counts once against the budget.
+- Then the farthest dropped point is kept, or the earliest of a tie, until none is beyond the tolerance or the budget is full. Spare budget isn't spent, and a huge budget costs nothing extra.
+- A larger budget only adds points, but **one more point can sometimes widen the gap,** since it moves the segments on either side. (0, 0), (10, -9), (20, 10), (100, 0) has a gap of 10 with two points, and 12.5 with three.
+- With budget enough, it keeps what `kept_indices` keeps of each *leg*, which runs from one mark or end to the next.
+- It fails with a `FitProblem`, which has the three cases of the other calls' `Problem`. After those come `:bad_mark(mark)`, for the first mark that isn't an index of the trail, and last `:small_budget(needed)`, if the ends and marks don't fit.
 
 ## Speed
 bench/library.stet slims a thousand recorded walks of about ten thousand points, each at 1, 5 and 25 m. On a Xeon, those 3,000 calls take:
@@ -47,8 +82,10 @@ To time them: `stet build bench/library.stet -o tmp/bench && tmp/bench`.
 - A trail with a coordinate that's under 1e-30 in size, and not 0, is *rescaled* a stretch at a time, on one core. A walk of ten thousand points then takes 1 to 4 ms, and at least 16 bytes for each point.
 - Like any classic Douglas-Peucker, it takes quadratic time at worst. A perfect zigzag or staircase of ten thousand points takes 25 to 50 ms, and ten times as many would take a hundred times as long.
 
+`fit` uses one core, and bench/fits.stet times it at a tolerance of 0. Those thousand walks take 0.35 s, each with 20 marks and a budget of 500. A walk of a million points takes 0.3 s, with 10,000 marks and a budget of 200,000. Rescaled, they take 1 s and 0.4 s. On a perfect zigzag or staircase, each point that's added can cost a search of its whole leg, which is about 1 ms for a leg of a million points.
+
 ## How it works
-Every choice of a point is made by the one formula in geometry.stet, which scale.stet works out in stages for a rescaled trail. The rest only decides what to measure, and when.
+Every choice of a stretch's farthest point is made by the one formula in geometry.stet, which scale.stet works out in stages for a rescaled trail. `fit` chooses between stretches by distance.stet. The rest only decides what to measure, and when.
 
 | File | Its job |
 |-|-|
@@ -58,11 +95,13 @@ Every choice of a point is made by the one formula in geometry.stet, which scale
 | rounds.stet | Slims one section, searching its longer stretches in rounds |
 | short.stet, batch.stet | Queue the stretches of up to 24 steps, and search eight at once, with two lanes each |
 | stepwise.stet, scale.stet | Slim a trail of under 128 points, or one with tiny coordinates, a stretch at a time |
+| fitting.stet | Queues each stretch's farthest point for `fit`, and keeps the farthest of them first |
+| distance.stet | Ranks distances from different segments, so that they don't vanish and a true tie stays one |
 | model.stet | Douglas-Peucker a point at a time, which claims compare the rest with. It isn't built |
-| proofs/ | Lemmas. The margin's are in margin.stet, which rests on geometry.stet, blends.stet and lengths.stet. range.stet shows that a block's bounds let no point over 1e12 through |
+| proofs/ | Lemmas. The margin's are in margin.stet, which rests on geometry.stet, blends.stet and lengths.stet. range.stet shows that a block's bounds let no point over 1e12 through. fitting.stet, growth.stet and legs.stet are about `fit` |
 
 ## What's proved
-These hold for both calls, on every trail and tolerance:
+These hold for `simplify` and `kept_indices`, on every trail and tolerance:
 - No call panics, unless memory runs out, and every call ends. An app that says `must not panic` can be released with this package, which adds a few minutes to its first proof.
 - A call fails exactly if the tolerance is negative or NaN, or a coordinate isn't finite or is over 1e12 in size. It names a bad tolerance first, and otherwise the first bad point, as `:not_finite` if either coordinate isn't finite and else as `:too_large`.
 - The start and the finish survive, even on a loop.
@@ -76,11 +115,24 @@ These are proved for a trail that *fits a map*. That means each coordinate is 0 
 - The points that are kept are exactly those that model.stet keeps by measuring one by one, with ties going to the earlier point.
 - The long search finds that same point, so the outline's margin never lets rounding hide it.
 
+These hold for `fit`, on every input:
+- It ends, and doesn't panic unless memory runs out.
+- It fails exactly if the other calls would, a mark isn't an index, or the budget is too small for the ends and marks. It names the first of those problems, with the right index, mark or count.
+- The start, the finish and every marked point survive. The indices strictly rise, and the points are the ones at them.
+- It never keeps more points than the budget. If it says that the tolerance wasn't met, the budget is full, and is less than the trail's size.
+
+These are proved for `fit` on a trail that fits a map:
+- Each point that's added is its stretch's farthest by model.stet. Of those, it's the one that distance.stet ranks highest, or the earliest of a tie. That this ranks true distances is only tested.
+- A larger budget only adds points.
+- It says that the tolerance was met exactly if model.stet finds no dropped point beyond it. Every dropped point is then within the tolerance, with the same allowance for rounding, and each leg has exactly the points that model.stet keeps of that leg by itself.
+
 The proofs are about the source. They assume that the compiler's vector code and Stet's parallel loops give a plain loop's results.
 
 ## What's only tested
-- The last three rules, on a trail that's accepted but doesn't fit a map. That includes one with a coordinate between 1e10 and 1e12, every trail that's rescaled, and telling which trails have to be. tests/exact.stet judges the tolerance in exact arithmetic, on coordinates of every size up to the limit, and allows less than 1e-14 of the stretch's size for rounding, which is never more than 0.015. outline.tests compares the long search with the row search from about 1e-27 to 1e12.
+- The rules that are proved for a trail that fits a map, on one that's accepted but doesn't. That includes one with a coordinate between 1e10 and 1e12, every trail that's rescaled, and telling which trails have to be. tests/exact.stet judges the tolerance in exact arithmetic, on coordinates of every size up to the limit, and allows less than 1e-14 of the stretch's size for rounding, which is never more than 0.015. outline.tests compares the long search with the row search from about 1e-27 to 1e12.
 - That the point with the highest score is the one that a textbook would keep. tests/plain.stet is a plain version that's written apart from model.stet. The package is compared with it on generated trails, and on full-size walks and odd trails with real vector instructions and threads.
+- That `fit`'s gap is true, and is within the tolerance exactly if that was met. tests/exact.stet judges it from both sides, on coordinates of every size.
+- That the greater distance wins between stretches, and that a tie is a true tie. On whole numbers, `fit` is compared with a plain version that ranks stretches in exact arithmetic. distance.tests tries ties on segments up to 1e7 long.
 - That made-up recordings, in meters on a map grid, fit a map.
-- A thousand made-up walks take under five seconds.
-- That an app can use the proof that no call panics. slow/app_never_panics.sh releases one. The gate doesn't run it, so run it after you change a proof.
+- A thousand made-up walks take under five seconds to slim or to fit, and so does fitting one of a million points.
+- That an app can use the proof that no call panics. slow/app_never_panics.sh releases one that slims, and one that fits. The gate doesn't run it, so run it after you change a proof.
