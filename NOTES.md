@@ -1,8 +1,16 @@
 # Notes
 
+## Open question
+**Should a step limit keep a point that its halfway points leave beyond the tolerance?** The ticket
+for step limits only asks for halfway points. But they move the segments, which can break rule 2. At
+a tolerance of 5 and a limit of 2, (0, 0), (10, -4), (20, 4), (30, 0), (40, 0) would keep 0, 2 and 4,
+and leave point 1 at 5.9 from its segment. The ticket doesn't name rule 2, so that rule stands, and
+point 1 is kept too (rule 14).
+
 ## Rules that must always hold
 Rules 2 and 3 are about `simplify` and `kept_indices`. For `fit`, rules 8 and 9 take their place, and
-rule 10 adds to the refusals of rule 5.
+rule 10 adds to the refusals of rule 5. With a step limit, which `fit` doesn't take, the plain
+version of rule 3 follows rules 12 to 14 too.
 
 1. My trail still starts and finishes where I did, even on a loop that ends where it began.
 2. On any trail that's accepted, no dropped point is farther than my tolerance from the segment that
@@ -29,6 +37,14 @@ rule 10 adds to the refusals of rule 5.
 11. `fit` gives the same result on any processor and any number of cores. A thousand recorded walks of
     about ten thousand points, each with 20 marks, a tolerance of 0 and a budget of 500, take seconds
     at most. So does one of a million points, with 10,000 marks and a budget of 200,000.
+12. With a step limit of 1 or more, no two neighboring kept points are more steps apart than my
+    limit, even while I stand still. A limit of 1 or less keeps every point. No limit is refused.
+13. A step limit only adds points. If no neighbors were too far apart without it, it adds none.
+14. Between neighbors that are too far apart, the point halfway by index is kept, or the earlier of
+    two, until none are. Only then is each new stretch slimmed by itself, for rule 2. So where the
+    halfway points leave every dropped point within the tolerance, they're all that's added.
+15. A thousand recorded walks of about ten thousand points, at 5 m with a step limit of 60, take
+    seconds at most.
 
 ## Other rules
 - An accepted trail of two points or fewer comes back as it is, even if it's empty or its points are
