@@ -1,6 +1,7 @@
 // Slims a recorded walk to the few points that keep its shape, by Douglas-Peucker simplification.
 //
 //     slim = trails.simplify(walk, 5.0)
+//     for_chart = trails.kept_indices(walk, 5.0, step_limit: 60)
 //     for_watch = trails.fit(walk, 5.0, marks: [summit], budget: 100)
 //
 // Coordinates are flat, such as meters east and north, and the tolerance is in the same unit.
@@ -16,7 +17,7 @@ import ./outline { Outline }
 import ./proofs/progress { Job }
 import ./scale
 import ./sections { Part }
-import ./stepwise
+import ./stepwise { no_limit }
 
 // A recorded position in flat map coordinates, as in `Point { x: 12.5, y: -3.0 }`.
 pub type Point = geometry.Point
@@ -63,7 +64,11 @@ FitProblem is Shown {
 
 // Returns the points that keep the trail's shape, in order, always with its start and finish. Each
 // dropped point is within `tolerance` of the segment that replaces it, allowing for float rounding.
-pub fn simplify(trail: [Point], tolerance: F64) -> List<Point> fails Problem {
+//
+// With a `step_limit`, halfway points are added until no two neighbors' indices differ by more than
+// that, and then any points that the tolerance needs. A limit of 1 or less keeps every point.
+pub fn simplify(trail: [Point], tolerance: F64, step_limit: Int = no_limit) -> List<Point>
+    fails Problem {
   claim fails == not is_acceptable(trail, tolerance)
   claim if fails problem { is_the_problem(problem, trail, tolerance) }
   claim if succeeds and trail.size > 0 {
@@ -74,7 +79,7 @@ pub fn simplify(trail: [Point], tolerance: F64) -> List<Point> fails Problem {
 
   // These are the points at `kept_indices`, so its claims are about them too.
   claim if succeeds {
-    indices = kept_indices(trail, tolerance)
+    indices = kept_indices(trail, tolerance, step_limit)
     result.size == indices.size
       and every at, index in indices { identical(result[at], trail[index]) }
   }
@@ -82,12 +87,13 @@ pub fn simplify(trail: [Point], tolerance: F64) -> List<Point> fails Problem {
   claim never panics
   claim terminates
 
-  slim(trail, tolerance).map(index => trail[index])
+  slim(trail, tolerance).limited(trail, tolerance, step_limit).map(index => trail[index])
 }
 
 // Returns the indices of the points that `simplify` keeps, in rising order. Use it to carry times,
 // heights or other readings over to the slim trail.
-pub fn kept_indices(trail: [Point], tolerance: F64) -> List<Size> fails Problem {
+pub fn kept_indices(trail: [Point], tolerance: F64, step_limit: Int = no_limit) -> List<Size>
+    fails Problem {
   claim fails == not is_acceptable(trail, tolerance)
   claim if fails problem { is_the_problem(problem, trail, tolerance) }
   claim if succeeds and trail.size > 0 { result.first() == 0 and result.last() == trail.size - 1 }
@@ -105,7 +111,7 @@ pub fn kept_indices(trail: [Point], tolerance: F64) -> List<Size> fails Problem 
   }
 
   // These are the points that measuring one by one keeps, with a tie going to the earlier point.
-  claim if succeeds and geometry.fits_a_map(trail) {
+  claim if succeeds and geometry.fits_a_map(trail) and step_limit >= trail.size {
     result == model.kept_indices(trail, tolerance)
   }
 
@@ -118,7 +124,7 @@ pub fn kept_indices(trail: [Point], tolerance: F64) -> List<Size> fails Problem 
     progress.answer_is_within(job_of(trail, tolerance), kept.indices())
   }
 
-  kept.map(index => index)
+  kept.limited(trail, tolerance, step_limit).map(index => index)
 }
 
 // Slims a trail to at most `budget` points. It keeps the start, the finish and the point at each
@@ -274,6 +280,12 @@ fn slim(trail: [Point], tolerance: F64) -> Kept fails Problem {
 
   indices = stepwise.kept_indices(trail, is_ordinary, tolerance)
   :listed(indices)
+}
+
+// Adds the points that a step limit calls for.
+inline fn Kept.limited(take self, trail: [Point], tolerance: F64, step_limit: Int) -> Kept {
+  if step_limit >= trail.size { return self }
+  :listed(stepwise.limit_steps(trail, @map(index => index), tolerance, step_limit))
 }
 
 // Returns `item(index)` for each point that's kept, in order.

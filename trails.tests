@@ -52,6 +52,14 @@ test "a long trail keeps its ends, and the points at its indices" {
   expect simplify(trail, 1.0) == kept.map(index => trail[index])
 }
 
+test "a step limit adds points to a trail of any length or scale" {
+  (steps, y) = (each(8, 300, 2_100), each(1.0, 1e-40))
+  trail = List.filled_by(steps + 1, index => Point { x: F64(index), y })
+  quarters: List<Size> = List.filled_by(5, quarter => quarter * steps / 4)
+  expect kept_indices(trail, 1.0, step_limit: steps / 4) == quarters
+  expect simplify(trail, 1.0, step_limit: steps / 4) == quarters.map(index => trail[index])
+}
+
 test "very small coordinates are measured as closely as any" {
   trail = [(0.0, 0.0), (1e-40, 3e-40), (2e-40, 0.0)].map(((x, y)) => Point { x, y })
   expect kept_indices(trail, 1e-40) == [0, 1, 2] and simplify(trail, 1e-40) == trail
