@@ -21,6 +21,28 @@ fn keep_after(trail: [Point], start: Size, end: Size, tolerance: F64, edit kept:
   }
 }
 
+// Adds the point halfway between each two neighbors that are too far apart, until none are.
+pub fn halved(indices: [Size], step_limit: Int) -> List<Size> {
+  var kept = copy indices, at = 1
+  while at < kept.size {
+    steps = kept[at] - kept[at - 1]
+    if steps > max(step_limit, 1) { kept.insert(at, kept[at - 1] + steps / 2) } else { at += 1 }
+  }
+
+  kept
+}
+
+// Slims the trail, adds the halfway points, and then slims each stretch again.
+pub fn limited_indices(trail: [Point], tolerance: F64, step_limit: Int) -> List<Size> {
+  spaced = halved(kept_indices(trail, tolerance), step_limit)
+  var kept = copy spaced.first_items(1)
+  for at in 1..spaced.size {
+    keep_after(trail, spaced[at - 1], spaced[at], tolerance, edit kept)
+  }
+
+  kept
+}
+
 // Returns the ends and the marks, in order and once each.
 pub fn ends_and_marks(size: Size, marks: [Int]) -> List<Size> {
   indices: List<Size> = List.filled_by(size, index => index)
