@@ -6,7 +6,7 @@ part proofs/fitting, proofs/growth, proofs/legs
 import ./distance { Distance }
 import ./geometry { Point }
 import ./model
-import ./proofs/progress
+import ./proofs/progress { is_unsplit }
 import ./scale
 import ./stepwise
 

@@ -111,3 +111,30 @@ pub spec fn kept_after(trail: [Point], start: Int, end: Int, tolerance: F64) -> 
   if split == start { return [end] }
   kept_after(trail, start, split, tolerance) + kept_after(trail, split, end, tolerance)
 }
+
+// The indices that are kept with a step limit, if `given` are those that are kept without one.
+pub spec fn limited(trail: [Point], given: [Int], tolerance: F64, step_limit: Int) -> [Int] {
+  require every at in 1..given.size { 0 <= given[at - 1] < given[at] < trail.size }
+
+  if given.size <= 1 { return given }
+  last = given.size - 1
+  limited(trail, given[..last], tolerance, step_limit)
+    + limited_after(trail, given[last - 1], given[last], tolerance, step_limit)
+}
+
+// Halves a stretch until it's within the limit, and then slims each piece by itself.
+pub spec fn limited_after(
+  trail: [Point],
+  start: Int,
+  end: Int,
+  tolerance: F64,
+  step_limit: Int,
+) -> [Int] {
+  require 0 <= start < end < trail.size
+  decreases end - start
+
+  if end - start <= max(step_limit, 1) { return kept_after(trail, start, end, tolerance) }
+  halfway = start + (end - start) / 2
+  limited_after(trail, start, halfway, tolerance, step_limit)
+    + limited_after(trail, halfway, end, tolerance, step_limit)
+}

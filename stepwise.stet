@@ -1,9 +1,11 @@
 // Slims a trail one stretch at a time. That's quickest for a small trail, and it's the only way for
 // one whose stretches have to be rescaled. It's also how a step limit's points are added.
 
+part proofs/stepwise
+
 import ./geometry { Point }
 import ./model
-import ./proofs/progress { Job }
+import ./proofs/progress { Job, is_unsplit }
 import ./scale
 import ./search
 
@@ -23,9 +25,27 @@ pub fn kept_indices(trail: [Point], is_ordinary: Bool, tolerance: F64) -> List<S
 
 // Returns the indices that are kept with a step limit, given those that are kept without one.
 pub fn limit_steps(trail: [Point], given: [Size], tolerance: F64, step_limit: Int) -> List<Size> {
+  proved require every at in 1..given.size { given[at - 1] < given[at] < trail.size }
+  claim result.first() == given.first() and result.last() == given.last()
+  claim is_spaced(trail, result, step_limit) and has_all(result, given)
+  claim if is_spaced(trail, given, step_limit) { result == given }
+  claim if scale.is_ordinary(trail) and is_unsplit(trail, given, tolerance) {
+    is_unsplit(trail, result, tolerance)
+      and result == model.limited(trail, given, tolerance, step_limit)
+  }
+
   is_ordinary = scale.is_ordinary(trail)
   var kept = copy given.first_items(1)
   for at in 1..given.size {
+    invariant kept.first() == given.first() and kept.last() == given.get(at - 1)
+    invariant kept.size <= (kept.last() else 0) + 1
+    invariant is_spaced(trail, kept, step_limit) and has_all(kept, given.first_items(at))
+    invariant if is_spaced(trail, given, step_limit) { kept == given.first_items(at) }
+    invariant if is_ordinary and is_unsplit(trail, given, tolerance) {
+      is_unsplit(trail, kept, tolerance)
+        and kept == model.limited(trail, given.first_items(at), tolerance, step_limit)
+    }
+
     (start, end) = (given[at - 1], given[at])
     if end - start > step_limit {
       kept.extend(slim_stretch(trail, is_ordinary, start, end, tolerance, step_limit)[1..])
@@ -50,14 +70,31 @@ inline fn slim_stretch(
 ) -> List<Size> {
   spec job = Job { trail, tolerance, is_exact: is_ordinary }
   spec is_whole = first == 0 and last == trail.size - 1 and step_limit == no_limit
+  spec expected = [first] + model.limited_after(trail, first, last, tolerance, step_limit)
 
   require first < last < trail.size
+  claim result.first() == first and result.last() == last and result.size <= last - first + 1
+  claim is_spaced(trail, result, step_limit)
+  claim if is_ordinary { is_unsplit(trail, result, tolerance) and result == expected }
   claim if is_whole { job.is_answer(result) }
 
   // The trail is settled up to `start`, and `ends` has the end of each unfinished stretch after it,
   // with the nearest on top. Recursion could go as deep as the trail is long, and run out of stack.
   var kept: List<Size> = [first], ends: List<Size> = [last], start: Size = first
   while ends.last() is some(end) {
+    invariant kept.first() == first and kept.last() == start and kept.size <= start - first + 1
+    invariant (ends.first() else start) == last
+      and every at in 0..ends.size { start < ends[at] <= last }
+    invariant every at in 0..ends.size {
+      every earlier in 0..at { ends[at] < ends[earlier] }
+    }
+
+    invariant is_spaced(trail, kept, step_limit)
+    invariant if is_ordinary {
+      is_unsplit(trail, kept, tolerance)
+        and kept + still_to_keep(trail, start, ends, tolerance, step_limit) == expected
+    }
+
     invariant if is_whole { job.is_route(kept, 0, start) and job.is_left(start, ends) }
     decreases (trail.size - start, ends.last() else 0)
 

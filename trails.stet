@@ -102,17 +102,32 @@ pub fn kept_indices(trail: [Point], tolerance: F64, step_limit: Int = no_limit) 
     is_rising(result) and every index in result { index < trail.size }
   }
 
+  // No two neighbors are more steps apart than the limit, and one of 1 or less keeps every point.
+  claim if succeeds and step_limit >= 1 {
+    every at in 1..result.size { result[at] - result[at - 1] <= step_limit }
+  }
+
+  claim if succeeds and step_limit <= 1 { result == range_list(0, trail.size) } by {
+    if trail.size > 0 { stepwise.single_steps_skip_nothing(result) }
+  }
+
   // Each dropped point is within the tolerance of the segment that replaces it.
   claim if succeeds and geometry.fits_a_map(trail) {
     every at in 1..result.size {
       (start, end) = (result[at - 1], result[at])
       every index in start + 1..end { trail[index].is_within(tolerance, trail[start], trail[end]) }
     }
+  } by {
+    progress.unsplit_is_within(trail, result, tolerance)
   }
 
   // These are the points that measuring one by one keeps, with a tie going to the earlier point.
   claim if succeeds and geometry.fits_a_map(trail) and step_limit >= trail.size {
     result == model.kept_indices(trail, tolerance)
+  }
+
+  claim if succeeds and geometry.fits_a_map(trail) {
+    result == model.limited(trail, model.kept_indices(trail, tolerance), tolerance, step_limit)
   }
 
   claim never panics
@@ -121,10 +136,21 @@ pub fn kept_indices(trail: [Point], tolerance: F64, step_limit: Int = no_limit) 
   kept = slim(trail, tolerance)
   proof if geometry.fits_a_map(trail) {
     progress.answer_is_the_models(job_of(trail, tolerance), kept.indices())
-    progress.answer_is_within(job_of(trail, tolerance), kept.indices())
+    progress.answer_is_unsplit(job_of(trail, tolerance), kept.indices())
+    if step_limit >= trail.size {
+      stepwise.met_limit_adds_nothing(trail, kept.indices(), tolerance, step_limit)
+    }
   }
 
   kept.limited(trail, tolerance, step_limit).map(index => index)
+}
+
+pub proof fn step_limit_only_adds(trail: [Point], tolerance: F64, step_limit: Int) {
+  claim if kept_indices(trail, tolerance) returns unlimited
+      and kept_indices(trail, tolerance, step_limit) returns limited {
+    is_met = every at in 1..unlimited.size { unlimited[at] - unlimited[at - 1] <= step_limit }
+    stepwise.has_all(limited, unlimited) and (not is_met or limited == unlimited)
+  }
 }
 
 // Slims a trail to at most `budget` points. It keeps the start, the finish and the point at each
@@ -180,7 +206,7 @@ pub fn fit(trail: [Point], tolerance: F64, marks: [Int], budget: Int) -> Fit fai
       every index in start + 1..end { trail[index].is_within(tolerance, trail[start], trail[end]) }
     }
   } by {
-    fitting.unsplit_is_within(trail, result.indices, tolerance)
+    progress.unsplit_is_within(trail, result.indices, tolerance)
   }
 
   // Each leg between neighboring marks and ends then has the points that `kept_indices` keeps of

@@ -126,14 +126,6 @@ proof fn split_keeps_queue(
   )
 }
 
-// Says that the model splits none of the stretches between these indices.
-spec fn is_unsplit(trail: [Point], indices: [Int], tolerance: F64) -> Bool {
-  every at in 1..indices.size {
-    (start, end) = (indices[at - 1], indices[at])
-    0 <= start < end < trail.size and model.split_point(trail, start, end, tolerance) == start
-  }
-}
-
 proof fn empty_queue_is_unsplit(
   walk: Walk,
   strays: [Stray],
@@ -145,14 +137,4 @@ proof fn empty_queue_is_unsplit(
     walk.is_queue(strays, is_kept, tolerance),
     are_indices_of(indices, is_kept)
   claim (strays.size == 0) == is_unsplit(walk.trail, indices, tolerance)
-}
-
-pub proof fn unsplit_is_within(trail: [Point], indices: [Int], tolerance: F64) {
-  require geometry.fits_a_map(trail), tolerance >= 0.0, is_unsplit(trail, indices, tolerance)
-  claim every at in 1..indices.size {
-    (start, end) = (indices[at - 1], indices[at])
-    every index in start + 1..end { trail[index].is_within(tolerance, trail[start], trail[end]) }
-  } by {
-    progress.settled_is_within(trail, indices[at - 1], indices[at], tolerance)
-  }
 }

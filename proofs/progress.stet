@@ -90,15 +90,26 @@ pub proof fn answer_rises(job: Job, indices: [Int]) {
   claim indices.size <= job.trail.size
 }
 
-pub proof fn answer_is_within(job: Job, indices: [Int]) {
-  require job.is_exact, job.is_answer(indices), geometry.fits_a_map(job.trail), job.tolerance >= 0.0
+// Says that the model splits none of the stretches between these indices.
+pub spec fn is_unsplit(trail: [Point], indices: [Int], tolerance: F64) -> Bool {
+  every at in 1..indices.size {
+    (start, end) = (indices[at - 1], indices[at])
+    0 <= start < end < trail.size and model.split_point(trail, start, end, tolerance) == start
+  }
+}
+
+pub proof fn answer_is_unsplit(job: Job, indices: [Int]) {
+  require job.is_exact, job.is_answer(indices)
+  claim is_unsplit(job.trail, indices, job.tolerance)
+}
+
+pub proof fn unsplit_is_within(trail: [Point], indices: [Int], tolerance: F64) {
+  require geometry.fits_a_map(trail), tolerance >= 0.0, is_unsplit(trail, indices, tolerance)
   claim every at in 1..indices.size {
     (start, end) = (indices[at - 1], indices[at])
-    every index in start + 1..end {
-      job.trail[index].is_within(job.tolerance, job.trail[start], job.trail[end])
-    }
+    every index in start + 1..end { trail[index].is_within(tolerance, trail[start], trail[end]) }
   } by {
-    settled_is_within(job.trail, indices[at - 1], indices[at], job.tolerance)
+    settled_is_within(trail, indices[at - 1], indices[at], tolerance)
   }
 }
 
