@@ -23,6 +23,7 @@ fn main() {
 |-|-|
 | `simplify(trail, tolerance)` | The points that are kept, in order |
 | `kept_indices(trail, tolerance)` | Their indices, for carrying over times or heights |
+| Either of those, with `step_limit: n` | The same, with points added so that no neighbors are more than `n` steps apart. See below |
 | `fit(trail, tolerance, marks, budget)` | At most `budget` points, which include every marked one. See below |
 
 - Coordinates are flat, such as meters east and north, so project latitude and longitude first. The tolerance is in the same unit.
@@ -31,6 +32,25 @@ fn main() {
 - Every call fails with `:bad_tolerance` if the tolerance is negative or NaN. Otherwise it names the first bad point, with `:not_finite(index)` if it has a NaN or an infinite coordinate, and else with `:too_large(index)` if it has one over 1e12 in size.
 
 demo/main.stet slims a walk around a lake: `stet build demo/main.stet -o tmp/demo && tmp/demo`.
+
+## Keeping a point every so often
+A long straight climb slims to its two ends, which leaves nothing for a height profile. Give `simplify` or `kept_indices` a step limit:
+
+```stet
+import hiking/trails { Point }
+
+fn main() {
+  climb = List.filled_by(11, step => Point { x: 10.0 * F64(step), y: 0.0 })
+
+  // Prints [0, 2, 5, 7, 10]. Without the limit, it would be [0, 10].
+  Console.print("{trails.kept_indices(climb, 5.0, step_limit: 4)}")
+}
+```
+
+- The steps between two points are the difference of their indices, so they count even while the walker stands still.
+- A limit only adds points. Where two neighbors are more steps apart than the limit, the point halfway between them is kept, or the earlier of two, until none are.
+- **The tolerance still holds.** A halfway point moves the segments on either side, which can leave a dropped point beyond the tolerance. Such a stretch is slimmed again once the halving is done. So at 5 with a limit of 2, (0, 0), (10, -4), (20, 4), (30, 0), (40, 0) keeps point 1 as well as 0, 2 and 4.
+- A limit of 1 or less keeps every point, and a huge one is the same as none. `fit` takes no limit.
 
 ## Fitting a marked walk to a watch
 This watch holds four points, and the slim trail has to pass through the summit.
@@ -82,6 +102,8 @@ To time them: `stet build bench/library.stet -o tmp/bench && tmp/bench`.
 - A trail with a coordinate that's under 1e-30 in size, and not 0, is *rescaled* a stretch at a time, on one core. A walk of ten thousand points then takes 1 to 4 ms, and at least 16 bytes for each point.
 - Like any classic Douglas-Peucker, it takes quadratic time at worst. A perfect zigzag or staircase of ten thousand points takes 25 to 50 ms, and ten times as many would take a hundred times as long.
 
+A step limit's points are added on one core, and bench/limits.stet times that. At 5 m with a limit of 60, those thousand walks take 75 ms in all, and a walk of a million points under 10 ms. Such a call also needs memory for lists of the kept indices, at 8 bytes each.
+
 `fit` uses one core, and bench/fits.stet times it at a tolerance of 0. Those thousand walks take 0.35 s, each with 20 marks and a budget of 500. A walk of a million points takes 0.3 s, with 10,000 marks and a budget of 200,000. Rescaled, they take 1 s and 0.4 s. On a perfect zigzag or staircase, each point that's added can cost a search of its whole leg, which is about 1 ms for a leg of a million points.
 
 ## How it works
@@ -94,25 +116,27 @@ Every choice of a stretch's farthest point is made by the one formula in geometr
 | sections.stet | Cuts the trail at kept points into sections, for several cores |
 | rounds.stet | Slims one section, searching its longer stretches in rounds |
 | short.stet, batch.stet | Queue the stretches of up to 24 steps, and search eight at once, with two lanes each |
-| stepwise.stet, scale.stet | Slim a trail of under 128 points, or one with tiny coordinates, a stretch at a time |
+| stepwise.stet, scale.stet | Slim a trail of under 128 points, or one with tiny coordinates, a stretch at a time. stepwise.stet also adds a step limit's points |
 | fitting.stet | Queues each stretch's farthest point for `fit`, and keeps the farthest of them first |
 | distance.stet | Ranks distances from different segments, so that they don't vanish and a true tie stays one |
 | model.stet | Douglas-Peucker a point at a time, which claims compare the rest with. It isn't built |
 | proofs/ | Lemmas. The margin's are in margin.stet, which rests on geometry.stet, blends.stet and lengths.stet. range.stet shows that a block's bounds let no point over 1e12 through. fitting.stet, growth.stet and legs.stet are about `fit` |
 
 ## What's proved
-These hold for `simplify` and `kept_indices`, on every trail and tolerance:
+These hold for `simplify` and `kept_indices`, on every trail and tolerance, with any step limit or none:
 - No call panics, unless memory runs out, and every call ends. An app that says `must not panic` can be released with this package, which adds a few minutes to its first proof.
 - A call fails exactly if the tolerance is negative or NaN, or a coordinate isn't finite or is over 1e12 in size. It names a bad tolerance first, and otherwise the first bad point, as `:not_finite` if either coordinate isn't finite and else as `:too_large`.
 - The start and the finish survive, even on a loop.
 - The indices that are kept belong to the trail and strictly rise, so no point is invented, repeated or reordered.
 - `simplify` returns exactly the points at `kept_indices`.
+- With a step limit of 1 or more, no two neighbors are more steps apart than that. One of 1 or less keeps every point.
+- A step limit keeps every point that's kept without it, and adds none if no neighbors were too far apart.
 - A section's offsets fit in 16 bits, and a search's split lies inside its stretch.
 - The row search and the batch search find the point with the highest score, and the earliest of a tie.
 
 These are proved for a trail that *fits a map*. That means each coordinate is 0 or between 1e-30 and 1e10 in size, and any two positions are either the same or at least 1e-9 apart along an axis. These limits are the proofs' own, so a trail can be accepted and still be outside them.
 - Every dropped point is within the tolerance of the segment that replaces it. The claim measures a plain distance, and not the package's score. For rounding, it allows 1e-20, plus 1e-12 of how far the point and the segment's end are from the segment's start, added up along both axes.
-- The points that are kept are exactly those that model.stet keeps by measuring one by one, with ties going to the earlier point.
+- The points that are kept are exactly those that model.stet keeps by measuring one by one, with ties going to the earlier point. With a step limit, model.stet then halves each stretch until it's within the limit, and slims each piece by itself.
 - The long search finds that same point, so the outline's margin never lets rounding hide it.
 
 These hold for `fit`, on every input:
@@ -130,9 +154,9 @@ The proofs are about the source. They assume that the compiler's vector code and
 
 ## What's only tested
 - The rules that are proved for a trail that fits a map, on one that's accepted but doesn't. That includes one with a coordinate between 1e10 and 1e12, every trail that's rescaled, and telling which trails have to be. tests/exact.stet judges the tolerance in exact arithmetic, on coordinates of every size up to the limit, and allows less than 1e-14 of the stretch's size for rounding, which is never more than 0.015. outline.tests compares the long search with the row search from about 1e-27 to 1e12.
-- That the point with the highest score is the one that a textbook would keep. tests/plain.stet is a plain version that's written apart from model.stet. The package is compared with it on generated trails, and on full-size walks and odd trails with real vector instructions and threads.
+- That the point with the highest score is the one that a textbook would keep. tests/plain.stet is a plain version that's written apart from model.stet. The package is compared with it on generated trails, and on full-size walks and odd trails with real vector instructions and threads. Step limits are compared with it on generated trails and full-size walks.
 - That `fit`'s gap is true, and is within the tolerance exactly if that was met. tests/exact.stet judges it from both sides, on coordinates of every size.
 - That the greater distance wins between stretches, and that a tie is a true tie. On whole numbers, `fit` is compared with a plain version that ranks stretches in exact arithmetic. distance.tests tries ties on segments up to 1e7 long.
 - That made-up recordings, in meters on a map grid, fit a map.
-- A thousand made-up walks take under five seconds to slim or to fit, and so does fitting one of a million points.
-- That an app can use the proof that no call panics. slow/app_never_panics.sh releases one that slims, and one that fits. The gate doesn't run it, so run it after you change a proof.
+- A thousand made-up walks take under five seconds to slim, with a step limit or without, or to fit, and so does fitting one of a million points.
+- That an app can use the proof that no call panics. slow/app_never_panics.sh releases one that slims, one that gives a step limit, and one that fits. The gate doesn't run it, so run it after you change a proof.

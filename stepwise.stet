@@ -98,6 +98,7 @@ inline fn slim_stretch(
     invariant if is_whole { job.is_route(kept, 0, start) and job.is_left(start, ends) }
     decreases (trail.size - start, ends.last() else 0)
 
+    // Halfway along a single step is its start, so a limit under 1 works as 1 does.
     split = if end - start > step_limit {
       (start + end) / 2
     } else {
