@@ -1,0 +1,38 @@
+# Reviews
+
+## 2027-01-06, at 9fcaba4: no bug found
+Tried from an app that imports the package, in optimized builds:
+- The step limit ticket's six cases, which all give its answers.
+- 171,000 generated cases, a third each for no limit, a step limit and `fit`. The trails had from 0
+  to over 130,000 points, with sizes around each change of method. They had ties, loops, laps,
+  out-and-backs, stops, and coordinates from the smallest floats up to 1e12. Limits ran from the
+  least Int to the greatest, including those next to the trail's size. The tolerance and the gap were
+  judged in 128-bit floats. Trails that aren't rescaled were compared with a separate plain version,
+  and small whole-number fits with exact fractions. AVX-512 on one core and on four, and AVX2 on
+  three, gave the same answers.
+- 3,000 trails with bad points planted in them. Each refusal named the right point and reason.
+- Times for ten shapes of trail, at 10,000 and 86,400 points, changing one argument at a time.
+- An app that says `must not panic`, makes all three calls, and reads its limit, tolerance and budget
+  when it runs. It was released, and ran.
+
+### For the owner to decide
+README.md or NOTES.md names each of these gaps, so they aren't counted as bugs. The times are from a
+busy machine.
+
+1. **A step limit can add more than the ticket's halfway points.** At a tolerance of 5 and a limit of
+   2, (0, 0), (10, -4), (20, 4), (30, 0), (40, 0) keeps 0, 1, 2 and 4. SPEC.md's tolerance needs point
+   1, and both of the ticket's must-holds still hold. This is the open question in NOTES.md.
+2. **Quadratic time doesn't need a regular trail.** Rule 6 in NOTES.md excuses only a perfect zigzag
+   or staircase. But a resting receiver that flickers at random among (0, 0), (0, 1), (1, 0) and
+   (1, 1) is quadratic too. At a tolerance of 0.5, it took 30 ms for 10,000 points, 2 s for 86,400
+   and 26 s for 300,000. To repeat it, start at s = 1, and for each point set
+   s = s × 48271 mod 2147483647 and take (s mod 2, s / 2 mod 2). At a tolerance of 5, each took under
+   10 ms. Walks of 10,000 points in whole meters, with an hour's stop, averaged 1.3 ms at 0.5, so
+   rule 6 held for those. An app that slims strangers' uploads should limit their size, the more so
+   as one tiny coordinate slows the worst case: the 86,400 points (i, 10 × (i mod 2)) took 4 s at a
+   tolerance of 5, and 28 s with the first x changed to 1e-40.
+3. **"Modest whole numbers" can end by about 26,000,** which is 26 m on a grid of millimeters. In
+   (0, 0), (26148, 20596), (5350, 25745), (10701, 0), both middle points are exactly 25,745 from the
+   segment. At a tolerance of 25,744, `kept_indices` keeps the later one, and so does `fit` at a
+   tolerance of 0 with a budget of 3. The plain version's formula rounds the same way, and the
+   tolerance still holds.
