@@ -131,13 +131,11 @@ These hold for `simplify` and `kept_indices`, on every trail and tolerance, with
 - `simplify` returns exactly the points at `kept_indices`.
 - With a step limit of 1 or more, no two neighbors are more steps apart than that. One of 1 or less keeps every point.
 - A step limit keeps every point that's kept without it, and adds none if no neighbors were too far apart.
-- A section's offsets fit in 16 bits, and a search's split lies inside its stretch.
-- The row search and the batch search find the point with the highest score, and the earliest of a tie.
 
 These are proved for a trail that *fits a map*. That means each coordinate is 0 or between 1e-30 and 1e10 in size, and any two positions are either the same or at least 1e-9 apart along an axis. These limits are the proofs' own, so a trail can be accepted and still be outside them.
-- Every dropped point is within the tolerance of the segment that replaces it. The claim measures a plain distance, and not the package's score. For rounding, it allows 1e-20, plus 1e-12 of how far the point and the segment's end are from the segment's start, added up along both axes.
-- The points that are kept are exactly those that model.stet keeps by measuring one by one, with ties going to the earlier point. With a step limit, model.stet then halves each stretch until it's within the limit, and slims each piece by itself.
-- The long search finds that same point, so the outline's margin never lets rounding hide it.
+- Every dropped point is within the tolerance of the segment that replaces it. For rounding, the proof allows 1e-20, plus 1e-12 of how far the point and the segment's end are from the segment's start, added up along both axes.
+- The points that are kept are exactly those that measuring one by one keeps, as model.stet does, with ties going to the earlier point. Measuring several at once and skipping blocks never change the answer.
+- A step limit adds exactly the points that come of halving each stretch until it's within the limit, and then slimming each piece by itself.
 
 These hold for `fit`, on every input:
 - It ends, and doesn't panic unless memory runs out.
@@ -146,17 +144,19 @@ These hold for `fit`, on every input:
 - It never keeps more points than the budget. If it says that the tolerance wasn't met, the budget is full, and is less than the trail's size.
 
 These are proved for `fit` on a trail that fits a map:
-- Each point that's added is its stretch's farthest by model.stet. Of those, it's the one that distance.stet ranks highest, or the earliest of a tie. That this ranks true distances is only tested.
+- Each point that's added is the farthest in its stretch. Between stretches, the greatest distance that the package works out wins, or the earliest of a tie. That those distances are right is only tested.
 - A larger budget only adds points.
-- It says that the tolerance was met exactly if model.stet finds no dropped point beyond it. Every dropped point is then within the tolerance, with the same allowance for rounding, and each leg has exactly the points that model.stet keeps of that leg by itself.
+- It says that the tolerance was met exactly if measuring one by one finds no dropped point beyond it. Every dropped point is then within the tolerance, with the same allowance for rounding, and each leg has exactly the points that `kept_indices` keeps of that leg by itself.
+
+In these rules, "farthest" and "tie" go by distances as floats round them. Of two points that are exactly as far, rounding can favor the later, even with whole-number coordinates under 30,000.
 
 The proofs are about the source. They assume that the compiler's vector code and Stet's parallel loops give a plain loop's results.
 
 ## What's only tested
-- The rules that are proved for a trail that fits a map, on one that's accepted but doesn't. That includes one with a coordinate between 1e10 and 1e12, every trail that's rescaled, and telling which trails have to be. tests/exact.stet judges the tolerance in exact arithmetic, on coordinates of every size up to the limit, and allows less than 1e-14 of the stretch's size for rounding, which is never more than 0.015. outline.tests compares the long search with the row search from about 1e-27 to 1e12.
-- That the point with the highest score is the one that a textbook would keep. tests/plain.stet is a plain version that's written apart from model.stet. The package is compared with it on generated trails, and on full-size walks and odd trails with real vector instructions and threads. Step limits are compared with it on generated trails and full-size walks.
+- That the rules for a trail that fits a map, such as the tolerance, hold on other accepted trails too. Those have a coordinate over 1e10 in size, a tiny one that calls for rescaling, or two positions that differ by under 1e-9. Telling which trails need rescaling is only tested too. tests/exact.stet judges the tolerance in exact arithmetic, on coordinates of every size up to the limit, and allows less than 1e-14 of the stretch's size for rounding, which is never more than 0.015. outline.tests compares the search that skips blocks with the one that measures every point, on coordinates from about 1e-27 to 1e12.
+- That model.stet keeps the points that a textbook would. tests/plain.stet is a plain version that's written apart from model.stet. The package is compared with it on generated trails, and on full-size walks and odd trails with real vector instructions and threads. Step limits are compared with it on generated trails and full-size walks.
 - That `fit`'s gap is true, and is within the tolerance exactly if that was met. tests/exact.stet judges it from both sides, on coordinates of every size.
-- That the greater distance wins between stretches, and that a tie is a true tie. On whole numbers, `fit` is compared with a plain version that ranks stretches in exact arithmetic. distance.tests tries ties on segments up to 1e7 long.
+- That when `fit` chooses between stretches, the truly greater distance wins, and a tie is a true tie. On whole numbers, `fit` is compared with a plain version that ranks stretches in exact arithmetic. distance.tests tries ties on segments up to 1e7 long.
 - That made-up recordings, in meters on a map grid, fit a map.
 - A thousand made-up walks take under five seconds to slim, with a step limit or without, or to fit, and so does fitting one of a million points.
 - That an app can use the proof that no call panics. slow/app_never_panics.sh releases one that slims, one that gives a step limit, and one that fits. The gate doesn't run it, so run it after you change a proof.
