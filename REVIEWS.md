@@ -36,3 +36,37 @@ busy machine.
    segment. At a tolerance of 25,744, `kept_indices` keeps the later one, and so does `fit` at a
    tolerance of 0 with a budget of 3. The plain version's formula rounds the same way, and the
    tolerance still holds.
+
+## 2027-01-07, at 117540f: no bug found
+The code is the same as at the last review. Tried from apps that import the package:
+- The step limit ticket's six cases, README.md's three examples, the demo, and the order of `fit`'s
+  refusals.
+- 63,900 generated cases, a third each for no limit, a step limit and `fit`, on up to 131,074 points.
+  They had laps, loops, stops, equal spikes at the edges of blocks, jumps to 1e12, and the same trail
+  scaled down by as much as 2^900. All matched a plain version in C, with the tolerance and the gap
+  judged in 128-bit floats, and whole-number fits in exact fractions. AVX-512 and AVX2 agreed.
+- 200 walks slimmed at the same time, by `parallel.map` and by `tasks.map`, with bad and rescaled ones
+  among them. The answers were the same with 1, 2, 4 and 16 threads, in JavaScript, and in Wasm, which
+  has no tasks.
+- Apps that pass or store `simplify` as a function of two arguments. They run unchanged before and
+  after the step limit was added.
+- An app that says `must not panic`, slims inside `parallel.map`, and looks up heights by the kept
+  indices. It was released, and ran.
+- Times for twelve kinds of recording, such as track laps, lost fixes and a filter that settles at 0,
+  changing one argument at a time. No call took over 7 ms for 10,000 points, or 90 ms for 86,400.
+
+### For the owner to decide
+The three gaps above still stand, and I repeated each one's first example. README.md or NOTES.md names
+these two as well, so they aren't counted as bugs.
+
+1. **On a noisy straight climb, a step limit can add many times the ticket's points.** This bears on
+   the open question in NOTES.md, whose "under 1%" is for the benchmark's walks. Take 10,000 points.
+   Start at s = 1, and for each i from 0 set s = s × 48271 mod 2147483647 and take (i, s mod 9 - 4),
+   but with y = 0 at both ends. At a tolerance of 5 that keeps 2 points. A limit of 60 keeps 1,771,
+   where the ticket's halving gives 257, and a limit of 5,000 keeps 1,881, where it gives 3. With
+   s mod 5 - 2 for y, only the halfway points are added. The extra points keep SPEC.md's tolerance,
+   but an app can't tell the result's size from its limit.
+2. **A `fit` of a million points isn't always done in seconds.** Take (i, 10 × (i mod 2)), with the
+   first 10,000 points marked and a tolerance of 0. A budget of 11,001 took 1 s, and 15,001 took 4.3 s,
+   so 200,000 would take minutes. Rule 11 in NOTES.md is about recorded walks, and a made-up one took
+   0.2 s with those marks and a budget of 200,000.
