@@ -124,7 +124,7 @@ Every choice of a stretch's farthest point is made by the one formula in geometr
 
 ## What's proved
 These hold for `simplify` and `kept_indices`, on every trail and tolerance, with any step limit or none:
-- No call panics, unless memory runs out, and every call ends. An app that says `must not panic` can be released with this package, which adds a few minutes to its first proof.
+- No call panics, unless memory runs out, and every call ends.
 - A call fails exactly if the tolerance is negative or NaN, or a coordinate isn't finite or is over 1e12 in size. It names a bad tolerance first, and otherwise the first bad point, as `:not_finite` if either coordinate isn't finite and else as `:too_large`.
 - The start and the finish survive, even on a loop.
 - The indices that are kept belong to the trail and strictly rise, so no point is invented, repeated or reordered.
@@ -133,22 +133,22 @@ These hold for `simplify` and `kept_indices`, on every trail and tolerance, with
 - A step limit keeps every point that's kept without it, and adds none if no neighbors were too far apart.
 
 These are proved for a trail that *fits a map*. That means each coordinate is 0 or between 1e-30 and 1e10 in size, and any two positions are either the same or at least 1e-9 apart along an axis. These limits are the proofs' own, so a trail can be accepted and still be outside them.
-- Every dropped point is within the tolerance of the segment that replaces it. For rounding, the proof allows 1e-20, plus 1e-12 of how far the point and the segment's end are from the segment's start, added up along both axes.
-- The points that are kept are exactly those that measuring one by one keeps, as model.stet does, with ties going to the earlier point. Measuring several at once and skipping blocks never change the answer.
-- A step limit adds exactly the points that come of halving each stretch until it's within the limit, and then slimming each piece by itself.
+- Every dropped point is within the tolerance of the segment that replaces it. The proof allows a little for rounding: about 3 nanometers at most, if the point and the whole segment lie within a kilometer of the segment's start. `is_within` in geometry.stet has the exact allowance.
+- Without a step limit, the points that are kept are exactly those that measuring one by one keeps, with ties going to the earlier point. Measuring several at once and skipping blocks never change the answer.
+- A step limit halves each *stretch*, from one kept point to the next, until it's within the limit. It then slims each piece by itself, and adds no other point.
 
 These hold for `fit`, on every input:
 - It ends, and doesn't panic unless memory runs out.
 - It fails exactly if the other calls would, a mark isn't an index, or the budget is too small for the ends and marks. It names the first of those problems, with the right index, mark or count.
 - The start, the finish and every marked point survive. The indices strictly rise, and the points are the ones at them.
-- It never keeps more points than the budget. If it says that the tolerance wasn't met, the budget is full, and is less than the trail's size.
+- It never keeps more points than the budget. If it says that the tolerance wasn't met, the budget is full. With a budget as large as the trail, it always says that it was met.
 
 These are proved for `fit` on a trail that fits a map:
 - Each point that's added is the farthest in its stretch. Between stretches, the greatest distance that the package works out wins, or the earliest of a tie. That those distances are right is only tested.
 - A larger budget only adds points.
 - It says that the tolerance was met exactly if measuring one by one finds no dropped point beyond it. Every dropped point is then within the tolerance, with the same allowance for rounding, and each leg has exactly the points that `kept_indices` keeps of that leg by itself.
 
-In these rules, "farthest" and "tie" go by distances as floats round them. Of two points that are exactly as far, rounding can favor the later, even with whole-number coordinates under 30,000.
+In these rules, "measuring one by one", "farthest" and "tie" go by model.stet, which has a copy of the package's own formula for distance. That a dropped point is within the tolerance is proved apart from that formula. But that the formula picks the truly farthest point, and keeps none without need, is only tested. It also rounds: of two points that are exactly as far, it can favor the later, even with whole-number coordinates under 30,000.
 
 The proofs are about the source. They assume that the compiler's vector code and Stet's parallel loops give a plain loop's results.
 
@@ -159,4 +159,4 @@ The proofs are about the source. They assume that the compiler's vector code and
 - That when `fit` chooses between stretches, the truly greater distance wins, and a tie is a true tie. On whole numbers, `fit` is compared with a plain version that ranks stretches in exact arithmetic. distance.tests tries ties on segments up to 1e7 long.
 - That made-up recordings, in meters on a map grid, fit a map.
 - A thousand made-up walks take under five seconds to slim, with a step limit or without, or to fit, and so does fitting one of a million points.
-- That an app can use the proof that no call panics. slow/app_never_panics.sh releases one that slims, one that gives a step limit, and one that fits. The gate doesn't run it, so run it after you change a proof.
+- That an app that says `must not panic` can be released with this package, which can add a few minutes to its first proof. slow/app_never_panics.sh releases one that slims, one that gives a step limit, and one that fits. The gate doesn't run it, so run it after you change a proof.
