@@ -70,3 +70,42 @@ these two as well, so they aren't counted as bugs.
    first 10,000 points marked and a tolerance of 0. A budget of 11,001 took 1 s, and 15,001 took 4.3 s,
    so 200,000 would take minutes. Rule 11 in NOTES.md is about recorded walks, and a made-up one took
    0.2 s with those marks and a budget of 200,000.
+
+## 2027-01-07, at 9aecf86: no bug found
+The code is still the same. Tried from apps that import the package, and from C through such an app:
+- Two million trails aimed at the search that skips blocks, many of them outside what's proved. They
+  were lines, rings and all but closed loops, shaken by a few last digits, at sizes up to 1e12. Most
+  tolerances were within two last digits of one of the trail's own gaps. With a step limit or without,
+  all that aren't rescaled matched a plain version in C, with AVX-512 or AVX2. One in eight was also
+  judged in 128-bit floats. Many lay against unreadable memory, and none was read past its ends.
+- Half a million fits of those trails, half of them with one tiny coordinate. Each leg matched
+  `kept_indices`, and each gap was true. Half a million planted bad points were all named rightly.
+- A walk of 150 million points, built from 4,810 known corners. `kept_indices` found just those in
+  0.5 s, with 2 bytes of memory a point, and so did `fit`, in 6 s. A step limit matched the plain
+  version.
+- Calls in a canceled task, past a deadline, on four cores at once, in a `const`, after a fork, and
+  after a call that was stopped at its limit of time or memory. No answer changed. Memory stayed level
+  over 120,000 calls, with refusals among them.
+- Walks read from JSON, a slim trail fitted again, `--dev` and `--min` builds, and the package's own
+  release. Times for fifteen kinds of recording, such as pool lengths, mowing and 32-bit positions.
+
+Not tried: ARM, Mac and Windows, whose runtimes aren't installed here.
+
+### For the owner to decide
+README.md or NOTES.md names each of these, so they aren't counted as bugs.
+
+1. **One more point in `fit`'s budget can widen the gap many times over.** README.md's example only
+   goes from 10 to 12.5, but a walk that retraces itself has no such bound. At a tolerance of 5,
+   (0, 0), (1000, 0), (0, 6), (1000, 0) has a gap of 6 with a budget of 2, and of 1,000 with a budget
+   of 3. Walk 3 of `from_library` in tests/recordings.stet has gaps of 21.5, 72.6 and 16.9 m with
+   budgets of 99, 100 and 101. Of its first 200 walks, 30 are worse with 100 than with 99. The gaps are
+   true, but an app that fills its watch may get a far worse trail than one point fewer would give.
+2. **A step limit can turn a quick call into a quadratic one.** Make the last review's noisy straight
+   climb a million points long. At a tolerance of 5, it takes 3 ms with no limit and 19 ms with a limit
+   of 60, but 2.3 s with 100,000 and 12 s with 250,000. At 86,400 points, no limit that I tried took
+   over 0.12 s. This also bears on the open question in NOTES.md, since halving alone measures nothing.
+   At a tolerance of 1 with no limit, the million take 55 s, which is the first review's gap 2 again.
+3. **A fit's gap can't be given back as the tolerance.** It may be a last digit short. With a budget of
+   2, (0, 0), (20, 10), (10, 50) has a gap of 17.65045216243656. At that tolerance, `fit` says that it
+   wasn't met, and `kept_indices` keeps all three. The same happened to 43 of those 200 walks with a
+   budget of 100. An app that does this has to add a little to the gap.
