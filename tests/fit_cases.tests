@@ -1,6 +1,7 @@
 // Examples of fitting a trail to a budget, through the package's public names.
 
 import trails { FitProblem, Point }
+import ./recordings
 
 // The gap is rounded to four places.
 type Outcome = met(F64) | not_met(F64)
@@ -57,10 +58,41 @@ test "a tie between stretches goes to the earlier point" {
   expect fitted(trail, [2], 4, 6.0) == ([0, 2, 4], :met(6.0))
 }
 
-test "one more point can widen the gap" {
+test "a point that would widen the gap isn't kept, in any unit" {
+  trail = trail_of([(0, 0), (1000, 0), (0, 6), (1000, 0)])
+  expect fitted(trail, [], each(2, 3)) == ([0, 3], :not_met(6.0))
+  expect fitted(trail, [], 4) == ([0, 1, 2, 3], :met(0.0))
+
+  tiny = trail.map(point => Point { x: point.x * 1e-200, y: point.y * 1e-200 })
+  fit = trails.fit(tiny, 5.0 * 1e-200, [], 3)
+  expect fit.indices == [0, 3] and not fit.is_tolerance_met
+  expect (fit.gap - 6e-200).abs() < 1e-214
+}
+
+test "a mark is kept even if it widens the gap" {
   trail = trail_of([(0, 0), (10, -9), (20, 10), (100, 0)])
-  expect fitted(trail, [], 2) == ([0, 3], :not_met(10.0))
-  expect fitted(trail, [], 3) == ([0, 2, 3], :not_met(12.5220))
+  expect fitted(trail, [], each(2, 3)) == ([0, 3], :not_met(10.0))
+  expect fitted(trail, [2], 3) == ([0, 2, 3], :not_met(12.5220))
+}
+
+test "the narrowest gap on the way wins, or the most points among equal gaps" {
+  trail = trail_of([(0, 0), (50, 8), (100, 0), (1100, 0), (100, 0)])
+    + trail_of([(1100, 0), (100, 6), (1100, 0), (1150, 6), (1200, 0)])
+  expect fitted(trail, [2, 7], 4) == ([0, 2, 7, 9], :not_met(8.0))
+  expect fitted(trail, [2, 7], each(5, 6)) == ([0, 1, 2, 7, 9], :not_met(6.0))
+  expect fitted(trail, [2, 7], 7) == ([0, 1, 2, 3, 6, 7, 9], :not_met(6.0))
+  expect fitted(trail, [2, 7], each(8, 9)) == ([0, 1, 2, 3, 6, 7, 8, 9], :not_met(5.9999))
+  expect fitted(trail, [2, 7], 10) == ([0, 1, 2, 3, 4, 5, 6, 7, 8, 9], :met(0.0))
+}
+
+test "a recorded walk leaves its last point unspent, until the next one makes up for it" {
+  walk = recordings.from_library(3)
+  (indices, outcome) = fitted(walk, [], 99)
+  expect indices.size == 99 and outcome == :not_met(21.5357)
+  expect fitted(walk, [], 100) == (indices, outcome)
+
+  (more, better) = fitted(walk, [], 101)
+  expect more.size == 101 and better == :not_met(16.9097)
 }
 
 test "a loop's start and finish are two points" {
