@@ -24,18 +24,24 @@ fn scaled(trail: [Point], power: Int) -> List<Point> {
   trail.map(point => Point { x: point.x.ldexp(power), y: point.y.ldexp(power) })
 }
 
-// Checks a fit with `spare` points to spend, one with a point more, and one with enough.
+// Says that a gap is no wider than another, but for its last few digits.
+fn is_no_wider(gap: F64, other: F64) -> Bool {
+  gap <= (other * (1.0 + 1e-15)).nextafter(F64.infinity())
+}
+
+// Checks a fit with no points to spend, one with `spare`, one with a point more, and one with
+// enough.
 fn expect_rules(trail: [Point], tolerance: F64, marks: [Int], spare: Int) {
   needed = plain.ends_and_marks(trail.size, marks)
-  var kept = copy needed
-  for budget in [needed.size + spare, needed.size + spare + 1, Int.max_value()] {
+  var kept = copy needed, gap = F64.infinity()
+  for budget in [needed.size, needed.size + spare, needed.size + spare + 1, Int.max_value()] {
     fit = trails.fit(trail, tolerance, marks, budget)
     expect kept.all(index => fit.indices.has(index)) and fit.indices.size <= budget
-    kept = fit.indices
+    expect is_no_wider(fit.gap, gap)
+    (kept, gap) = (fit.indices, fit.gap)
     for at in 1..kept.size { expect kept[at - 1] < kept[at] }
     expect fit.points == kept.map(index => trail[index])
     expect fit.is_tolerance_met == (fit.gap <= tolerance)
-    expect fit.is_tolerance_met or kept.size == budget
     expect exact.is_gap(trail, kept, fit.gap)
   }
 
@@ -110,6 +116,21 @@ test "one extreme position doesn't spoil the other legs" (kind: walks.Kind, seed
   var trail = walks.made_up(kind, 60, seed)
   trail[25].y = each(1e-300, -1e12)
   expect_rules(trail, 1.0, [20, 30], spare % 16)
+}
+
+test "no budget gives a wider gap than the one before it, in any unit" (
+  kind: walks.Kind,
+  seed: Int,
+  picks: Picks,
+) {
+  trail = scaled(walks.made_up(kind, 40, seed), each(0, -700, -1074))
+  marks = marks_of(trail, picks)
+  var gap = F64.infinity()
+  for budget in plain.ends_and_marks(trail.size, marks).size..=trail.size {
+    fit = trails.fit(trail, 0.0, marks, budget)
+    expect is_no_wider(fit.gap, gap)
+    gap = fit.gap
+  }
 }
 
 test "the unit of measure doesn't change a fit" {

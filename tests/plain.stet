@@ -49,30 +49,36 @@ pub fn ends_and_marks(size: Size, marks: [Int]) -> List<Size> {
   indices.filter(index => index == 0 or index == size - 1 or marks.has(index))
 }
 
-// Returns the point that a fit keeps next, or none if the tolerance is met. It compares stretches
+// A dropped point, and the square of its distance from the segment that replaces it.
+pub data Dropped { index: Size, square: Square }
+
+// Returns the point that a fit takes next, or none if the tolerance is met. It compares stretches
 // with no rounding, so off a grid of whole numbers, the package may settle a tie differently.
-pub fn next_point(trail: [Point], kept: [Size], tolerance: F64) -> Size? {
-  var next: Size? = none, widest: Square? = none
+pub fn next_point(trail: [Point], kept: [Size], tolerance: F64) -> Dropped? {
+  var next: Dropped? = none
   for at in 1..kept.size {
     index = split_point(trail, kept[at - 1], kept[at], tolerance) else continue
     square = Square.of(trail[index], trail[kept[at - 1]], trail[kept[at]])
-    if widest is some(other) and not square.is_over(other) { continue }
-    next = index
-    widest = square
+    if next is some(other) and not square.is_over(other.square) { continue }
+    next = Dropped { index, square }
   }
 
   next
 }
 
+// Takes points until the tolerance is met. If the budget is full first, this returns the trail on
+// the way that had the narrowest gap, or the longest of several.
 pub fn fitted_indices(trail: [Point], tolerance: F64, marks: [Int], budget: Int) -> List<Size> {
-  var kept = ends_and_marks(trail.size, marks)
-  for _ in kept.size..budget {
-    next = next_point(trail, kept, tolerance) else break
-    kept.push(next)
+  var kept = ends_and_marks(trail.size, marks), way = List<(List<Size>, Square)>()
+  for _ in kept.size..=budget {
+    next = next_point(trail, kept, tolerance) else return kept
+    way.push((kept, next.square))
+    kept.push(next.index)
     kept.sort()
   }
 
-  kept
+  narrowest = way.last_where(((_, gap)) => way.all(((_, other)) => not gap.is_over(other)))
+  (narrowest else panic("the budget has to hold the ends and marks")).0
 }
 
 // Returns the stretch's farthest point, if that's beyond the tolerance.
