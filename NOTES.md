@@ -27,10 +27,10 @@ version of rule 3 follows rules 12 to 14 too.
 6. A thousand recorded walks of about ten thousand points each take seconds at most. A perfectly
    regular zigzag or staircase may take quadratic time, so long as README.md says so.
 7. When I fit a walk to a budget, my start, my finish and every point that I marked survive, and I
-   never get more points than my budget. A larger budget only adds points.
+   never get more points than my budget. A larger budget only adds points, and never widens the gap,
+   allowing for float rounding.
 8. The gap is true, allowing for float rounding: no dropped point is farther, and one is that far if
-   any was dropped. I'm told that the tolerance was met exactly when it was, and otherwise my budget
-   is full.
+   any was dropped. I'm told that the tolerance was met exactly when it was.
 9. With budget enough, I get exactly the points that `kept_indices` keeps on each leg between
    neighboring marks and ends.
 10. `fit` refuses what rule 5 does, in the same order and words. Next it refuses the first mark in my
@@ -58,4 +58,6 @@ version of rule 3 follows rules 12 to 14 too.
 - `fit` asks whether a point is beyond the tolerance just as the plain version does. If rounding
   would put the gap on the other side of the tolerance, the gap gives way: it's the tolerance itself
   if that was met, and just over it if not.
+- `fit` compares the gaps of the trails on its way with more digits than a float has. So of two gaps
+  that print alike, the narrower can still win with fewer points.
 - A negative mark is a bad mark, and a negative budget is too small, even for an empty trail.

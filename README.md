@@ -77,12 +77,13 @@ fn main() {
 | The result's field | What it holds |
 |-|-|
 | `indices`, `points` | The indices that are kept, in rising order, and their points |
-| `is_tolerance_met` | Whether every dropped point is within the tolerance. If not, the budget is full, which isn't a failure |
+| `is_tolerance_met` | Whether every dropped point is within the tolerance. If not, the budget was too small, which isn't a failure |
 | `gap` | How far the farthest dropped point is from the segment that replaces it, or 0 if none is dropped |
 
 - Marks are indices into the trail, or `[]` for none. They may come in any order, repeat, or name an end. The start, the finish and the marks are always kept, and each index counts once against the budget.
-- Then the farthest dropped point is kept, or the earliest of a tie, until none is beyond the tolerance or the budget is full. Spare budget isn't spent, and a huge budget costs nothing extra.
-- A larger budget only adds points, but **one more point can sometimes widen the gap,** since it moves the segments on either side. (0, 0), (10, -9), (20, 10), (100, 0) has a gap of 10 with two points, and 12.5 with three.
+- Then the farthest dropped point is taken, or the earliest of a tie, until none is beyond the tolerance or the budget is full. Spare budget isn't spent, and a huge budget costs nothing extra.
+- One more point moves the segments on either side, which can leave others farther off. So of all the trails on that way, beginning with just the ends and marks, you get the one with the narrowest gap, or with the most points among equal gaps. **A fit that misses its tolerance may leave budget unspent.** At 5 with a budget of 3, (0, 0), (1000, 0), (0, 6), (1000, 0) keeps two points with a gap of 6, since the third would make it 1,000.
+- A larger budget only adds points, and never widens the gap, allowing for float rounding.
 - With budget enough, it keeps what `kept_indices` keeps of each *leg*, which runs from one mark or end to the next.
 - It fails with a `FitProblem`, which has the three cases of the other calls' `Problem`. After those come `:bad_mark(mark)`, for the first mark that isn't an index of the trail, and last `:small_budget(needed)`, if the ends and marks don't fit.
 
@@ -117,7 +118,7 @@ Every choice of a stretch's farthest point is made by the one formula in geometr
 | rounds.stet | Slims one section, searching its longer stretches in rounds |
 | short.stet, batch.stet | Queue the stretches of up to 24 steps, and search eight at once, with two lanes each |
 | stepwise.stet, scale.stet | Slim a trail of under 128 points, or one with tiny coordinates, a stretch at a time. stepwise.stet also adds a step limit's points |
-| fitting.stet | Queues each stretch's farthest point for `fit`, and keeps the farthest of them first |
+| fitting.stet | Queues each stretch's farthest point for `fit`, takes the farthest of them first, and goes back to the narrowest trail |
 | distance.stet | Ranks distances from different segments, so that they don't vanish and a true tie stays one |
 | model.stet | Douglas-Peucker a point at a time, which claims compare the rest with. It isn't built |
 | proofs/ | Lemmas. The margin's are in margin.stet, which rests on geometry.stet, blends.stet and lengths.stet. range.stet shows that a block's bounds let no point over 1e12 through. fitting.stet, growth.stet and legs.stet are about `fit` |
@@ -141,7 +142,7 @@ These hold for `fit`, on every input:
 - It ends, and doesn't panic unless memory runs out.
 - It fails exactly if the other calls would, a mark isn't an index, or the budget is too small for the ends and marks. It names the first of those problems, with the right index, mark or count.
 - The start, the finish and every marked point survive. The indices strictly rise, and the points are the ones at them.
-- It never keeps more points than the budget. If it says that the tolerance wasn't met, the budget is full. With a budget as large as the trail, it always says that it was met.
+- It never keeps more points than the budget. With a budget as large as the trail, it always says that it was met.
 
 These are proved for `fit` on a trail that fits a map:
 - Each point that's added is the farthest in its stretch. Between stretches, the greatest distance that the package works out wins, or the earliest of a tie. That those distances are right is only tested.

@@ -1,7 +1,8 @@
 // Fits a trail to a budget. Where the other calls finish their stretches in any order, this always
-// splits the one whose point is farthest, so that it can stop at any count.
+// splits the one whose point is farthest, so that it can stop at any count. A split moves the
+// segments on either side, which can widen the gap, so it then goes back to the narrowest trail.
 
-part proofs/fitting, proofs/growth, proofs/legs
+part proofs/fitting, proofs/growth, proofs/legs, proofs/narrowest
 
 import ./distance { Distance }
 import ./geometry { Point }
@@ -15,7 +16,7 @@ pub data Fit {
   indices: List<Size>,
   points: List<Point>,
 
-  // Whether every dropped point is within the tolerance. If not, the budget is full.
+  // Whether every dropped point is within the tolerance.
   is_tolerance_met: Bool,
 
   // How far the farthest dropped point is from the segment that replaces it, or 0 if there's none.
@@ -35,11 +36,6 @@ pub spec fn needed(size: Int, marks: [Int]) -> [Bool] {
   range_list(0, size).map(index => index == 0 or index == size - 1 or marks.has(index))
 }
 
-// Says of each point whether it's kept at this budget.
-pub spec fn kept_at(trail: [Point], tolerance: F64, marks: [Int], budget: Int) -> [Bool] {
-  grown(trail, needed(trail.size, marks), tolerance, budget - needed_count(trail.size, marks))
-}
-
 // Says of each point of a trail whether it's an end or is marked.
 pub fn ends_and_marks(size: Size, marks: [Int]) -> List<Bool> {
   proved require every mark in marks { 0 <= mark < size }
@@ -50,7 +46,8 @@ pub fn ends_and_marks(size: Size, marks: [Int]) -> List<Bool> {
   is_kept
 }
 
-// Keeps up to `spare` more points, the farthest first, until none is beyond the tolerance.
+// Takes up to `spare` more points, the farthest first, until none is beyond the tolerance. Returns
+// the trail on that way with the narrowest gap, or the last of several.
 pub fn Walk.fit(self, tolerance: F64, take is_kept: List<Bool>, spare: Int) -> Fit {
   spec given = old is_kept
 
@@ -62,13 +59,13 @@ pub fn Walk.fit(self, tolerance: F64, take is_kept: List<Bool>, spare: Int) -> F
   }
 
   claim result.indices.size <= kept_count(given) + spare
-  claim result.is_tolerance_met or result.indices.size == kept_count(given) + spare
-  claim result.is_tolerance_met or result.indices.size < @trail.size
+  claim result.is_tolerance_met or kept_count(given) + spare < @trail.size
   claim if @is_ordinary {
     result.is_tolerance_met == is_unsplit(@trail, result.indices, tolerance)
   }
 
-  claim if @is_ordinary {
+  claim if @is_ordinary { is_best_fit(@trail, given, tolerance, spare, result.indices) }
+  claim if @is_ordinary and result.is_tolerance_met {
     are_indices_of(result.indices, grown(@trail, given, tolerance, spare))
   }
 
@@ -82,6 +79,9 @@ pub fn Walk.fit(self, tolerance: F64, take is_kept: List<Bool>, spare: Int) -> F
     order_is_ignored(self, queue.items(), found, is_kept, tolerance)
   }
 
+  // `worst` is the farthest stray of the narrowest trail so far, and `surplus` has the points that
+  // were taken after that trail.
+  var worst: Stray? = queue.peek(), surplus = List<Size>()
   for spent in 0..spare {
     invariant @is_queue(queue.items(), is_kept, tolerance)
     invariant kept_count(is_kept) == kept_count(given) + spent and is_part_of(given, is_kept)
@@ -95,10 +95,16 @@ pub fn Walk.fit(self, tolerance: F64, take is_kept: List<Bool>, spare: Int) -> F
       steps_only_add(@trail, given, tolerance, spent, spare)
     }
 
-    if queue.is_empty() { break }
+    next = queue.peek() else break
+    surplus.push(next.index)
     @keep_next(tolerance, edit is_kept, edit queue)
+    if is_no_farther(queue.peek(), worst) {
+      worst = queue.peek()
+      surplus.clear()
+    }
   }
 
+  for index in surplus { is_kept[index] = false }
   indices = indices_of(is_kept)
   proof if @is_ordinary {
     empty_queue_is_unsplit(self, queue.items(), indices, is_kept, tolerance)
@@ -106,18 +112,13 @@ pub fn Walk.fit(self, tolerance: F64, take is_kept: List<Bool>, spare: Int) -> F
 
   // Scores decide what's beyond the tolerance, as in the other calls. A distance rounds
   // differently, and mustn't contradict them by its last digit.
-  gap = if queue.peek() is some(stray) {
+  gap = if worst is some(stray) {
     max(stray.distance.to_float(), tolerance.nextafter(F64.infinity()))
   } else {
     min(@widest_gap(indices), tolerance.abs())
   }
 
-  Fit {
-    indices,
-    points: indices.map(index => @trail[index]),
-    is_tolerance_met: queue.is_empty(),
-    gap,
-  }
+  Fit { indices, points: indices.map(index => @trail[index]), is_tolerance_met: worst is none, gap }
 }
 
 // Keeps the queue's first point, and queues the strays on either side of it.
@@ -165,6 +166,12 @@ fn comes_first(a: Stray, b: Stray) -> Bool {
   } else {
     a.distance.rank() > b.distance.rank()
   }
+}
+
+// Compares the farthest strays of two trails. A trail that has none meets the tolerance.
+fn is_no_farther(found: Stray?, other: Stray?) -> Bool {
+  a = found else return true
+  other is some(b) and a.distance.rank() <= b.distance.rank()
 }
 
 // Returns none if the whole stretch is within the tolerance.

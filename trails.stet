@@ -154,9 +154,10 @@ pub proof fn step_limit_only_adds(trail: [Point], tolerance: F64, step_limit: In
 }
 
 // Slims a trail to at most `budget` points. It keeps the start, the finish and the point at each
-// index in `marks`. Then it keeps whichever dropped point is farthest from the segment that
-// replaces it, until none is beyond `tolerance` or the budget is full. A full budget isn't a
-// failure.
+// index in `marks`. Then it takes whichever dropped point is farthest from the segment that
+// replaces it, until none is beyond `tolerance` or the budget is full. Of the trails on that way,
+// it returns the one with the narrowest gap, or with the most points among equal gaps. So it may
+// miss the tolerance and still leave budget unspent. Missing the tolerance isn't a failure.
 pub fn fit(trail: [Point], tolerance: F64, marks: [Int], budget: Int) -> Fit fails FitProblem {
   claim fails
     == not (is_acceptable(trail, tolerance)
@@ -181,14 +182,12 @@ pub fn fit(trail: [Point], tolerance: F64, marks: [Int], budget: Int) -> Fit fai
       }
   }
 
-  // The budget is never overspent, and it's full unless the tolerance was met.
-  claim if succeeds {
-    result.indices.size <= budget and (result.is_tolerance_met or result.indices.size == budget)
-  }
+  claim if succeeds { result.indices.size <= budget }
 
-  // The other points are kept one at a time, the farthest first.
+  // The other points are taken one at a time, the farthest first, and the narrowest trail wins.
   claim if succeeds and geometry.fits_a_map(trail) {
-    fitting.are_indices_of(result.indices, fitting.kept_at(trail, tolerance, marks, budget))
+    spare = budget - fitting.needed_count(trail.size, marks)
+    fitting.is_best_fit(trail, fitting.needed(trail.size, marks), tolerance, spare, result.indices)
   }
 
   // The tolerance is met exactly if measuring one by one finds no dropped point beyond it.

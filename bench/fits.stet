@@ -57,15 +57,16 @@ fn time_to_fit(walk: [Point], power: Int, marks: [Int], budget: Size) -> Duratio
   fit = trails.fit(scaled, 0.0, marks, budget)
   time = Clock.monotonic() - started
 
-  // A long walk is noisy enough to fill its budget.
-  expected = if walk.size > budget {
-    budget
+  // A long walk is too noisy to meet the tolerance, but the second half of its budget still helps.
+  is_right = if walk.size > budget {
+    half = trails.fit(scaled, 0.0, marks, budget / 2)
+    not fit.is_tolerance_met and budget / 2 < fit.points.size <= budget and fit.gap <= half.gap
   } else {
-    plain.fitted_indices(walk, 0.0, marks, budget).size
+    fit.indices == plain.fitted_indices(walk, 0.0, marks, budget)
   }
 
-  if fit.points.size != expected {
-    panic("a fit kept {fit.points.size} points, and not {expected}")
+  if not is_right {
+    panic("a fit kept {fit.points.size} points, with a gap of {fit.gap}")
   }
 
   time

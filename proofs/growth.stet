@@ -1,5 +1,5 @@
-// Which point a fit keeps next, said without the queue, and why the queue gives that one. The
-// budget only says how many such steps are taken, so a larger one only adds points.
+// Which point a fit takes next, said without the queue, and why the queue gives that one. The
+// budget only says how many such steps are taken.
 //
 // These words lead to ordinary code, so they mustn't be used in a `proved require`. See model.stet.
 
