@@ -101,6 +101,28 @@ test "a loop's start and finish are two points" {
   expect fitted(trail, [], 2) == ([0, 4], :not_met(50.0))
   expect fitted(trail, [], 3) == ([0, 2, 4], :not_met(24.0))
   expect fitted(trail, [], 4) == ([0, 1, 2, 4], :not_met(24.0))
+
+  expect trails.fit(trail, 5.0, [], 4).gap == 24.0
+  again = trails.fit(trail, 24.0, [], 4)
+  expect again.indices == [0, 2, 4] and again.is_tolerance_met and again.gap == 24.0
+}
+
+test "a gap can be given back as the tolerance, whether or not the first was met" {
+  trail = trail_of([(0, 0), (20, 10), (10, 50)])
+  expect fitted(trail, [], 2) == ([0, 2], :not_met(17.6505))
+
+  gap = trails.fit(trail, each(5.0, 20.0), [], 2).gap
+  expect fitted(trail, [], each(2, 3), gap) == ([0, 2], :met(17.6505))
+  expect trails.kept_indices(trail, gap) == [0, 2]
+}
+
+test "each of the library's first 200 walks meets its own gap" {
+  for number in 0..200 {
+    walk = recordings.from_library(number)
+    gap = trails.fit(walk, 5.0, [], 100).gap
+    expect trails.fit(walk, gap, [], 100).is_tolerance_met
+    expect trails.kept_indices(walk, gap).size <= 100
+  }
 }
 
 test "a long trail's budget goes to the leg with the farthest points" {
