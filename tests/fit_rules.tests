@@ -43,15 +43,28 @@ fn expect_rules(trail: [Point], tolerance: F64, marks: [Int], spare: Int) {
     expect fit.points == kept.map(index => trail[index])
     expect fit.is_tolerance_met == (fit.gap <= tolerance)
     expect exact.is_gap(trail, kept, fit.gap)
+    expect_gap_is_met(trail, marks, budget, fit)
   }
 
-  var by_legs = copy needed.first_items(1)
+  expect kept == slimmed_by_legs(trail, marks, tolerance)
+}
+
+// Gives a fit's gap back as the tolerance, both to fit and to slim.
+fn expect_gap_is_met(trail: [Point], marks: [Int], budget: Int, fit: Fit) {
+  again = trails.fit(trail, fit.gap, marks, budget)
+  expect again.is_tolerance_met and again.indices.all(index => fit.indices.has(index))
+  expect again.indices == slimmed_by_legs(trail, marks, fit.gap)
+}
+
+fn slimmed_by_legs(trail: [Point], marks: [Int], tolerance: F64) -> List<Size> {
+  needed = plain.ends_and_marks(trail.size, marks)
+  var kept = copy needed.first_items(1)
   for at in 1..needed.size {
     leg = trails.kept_indices(trail[needed[at - 1]..needed[at] + 1], tolerance)
-    for offset in leg[1..] { by_legs.push(needed[at - 1] + offset) }
+    for offset in leg[1..] { kept.push(needed[at - 1] + offset) }
   }
 
-  expect kept == by_legs
+  kept
 }
 
 fn expect_plain(trail: [Point], tolerance: F64, marks: [Int], spare: Int) {
@@ -118,7 +131,7 @@ test "one extreme position doesn't spoil the other legs" (kind: walks.Kind, seed
   expect_rules(trail, 1.0, [20, 30], spare % 16)
 }
 
-test "no budget gives a wider gap than the one before it, in any unit" (
+test "each budget's gap is no wider than the last, and can be met, in any unit" (
   kind: walks.Kind,
   seed: Int,
   picks: Picks,
@@ -129,8 +142,22 @@ test "no budget gives a wider gap than the one before it, in any unit" (
   for budget in plain.ends_and_marks(trail.size, marks).size..=trail.size {
     fit = trails.fit(trail, 0.0, marks, budget)
     expect is_no_wider(fit.gap, gap)
+    expect_gap_is_met(trail, marks, budget, fit)
     gap = fit.gap
   }
+}
+
+// Tenths aren't exact, so many stretches stray within a last digit of each other, in either order.
+test "stretches that are all but tied are fitted by the rules" (
+  cells: List<(Cell, Cell)>,
+  picks: Picks,
+  tenths: u8,
+  spare: u8,
+) {
+  grid = cells.map(((x, y)) => Point { x: F64(x) * 0.1, y: F64(y) * 0.1 })
+  power = each(0, -700)
+  tolerance = (F64(tenths % 4) * 0.1).ldexp(power)
+  expect_rules(scaled(grid, power), tolerance, marks_of(grid, picks), Int(spare) % (grid.size + 1))
 }
 
 test "the unit of measure doesn't change a fit" {
