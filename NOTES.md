@@ -30,7 +30,9 @@ version of rule 3 follows rules 12 to 14 too.
    never get more points than my budget. A larger budget only adds points, and never widens the gap,
    allowing for float rounding.
 8. The gap is true, allowing for float rounding: no dropped point is farther, and one is that far if
-   any was dropped. I'm told that the tolerance was met exactly when it was.
+   any was dropped. I'm told that the tolerance was met exactly when it was, and the gap is within
+   the tolerance just then. If I fit the same trail, marks and budget again with the gap as my
+   tolerance, it's met, and keeps no point that the first fit dropped.
 9. With budget enough, I get exactly the points that `kept_indices` keeps on each leg between
    neighboring marks and ends.
 10. `fit` refuses what rule 5 does, in the same order and words. Next it refuses the first mark in my
@@ -55,9 +57,9 @@ version of rule 3 follows rules 12 to 14 too.
   drops points that lie on the segment.
 - The plain version compares squared distances times the segment's squared length. That needs no
   division, so on a grid of modest whole numbers a tie is a true tie.
-- `fit` asks whether a point is beyond the tolerance just as the plain version does. If rounding
-  would put the gap on the other side of the tolerance, the gap gives way: it's the tolerance itself
-  if that was met, and just over it if not.
+- `fit` asks whether a point is beyond the tolerance just as the plain version does. Where rounding
+  makes the gap disagree, the gap gives way. It's raised by a few last digits until the kept points
+  meet it, and it's lowered to a tolerance that was met, or raised just over one that wasn't.
 - `fit` compares the gaps of the trails on its way with more digits than a float has. So of two gaps
   that print alike, the narrower can still win with fewer points.
 - A negative mark is a bad mark, and a negative budget is too small, even for an empty trail.

@@ -84,6 +84,7 @@ fn main() {
 - Then the farthest dropped point is taken, or the earliest of a tie, until none is beyond the tolerance or the budget is full. Spare budget isn't spent, and a huge budget costs nothing extra.
 - One more point moves the segments on either side, which can leave others farther off. So of all the trails on that way, beginning with just the ends and marks, you get the one with the narrowest gap, or with the most points among equal gaps. **A fit that misses its tolerance may leave budget unspent.** At 5 with a budget of 3, (0, 0), (1000, 0), (0, 6), (1000, 0) keeps two points with a gap of 6, since the third would make it 1,000.
 - A larger budget only adds points, and never widens the gap, allowing for float rounding.
+- The gap can be stored as the walk's tolerance. With the same marks and budget it's then met, and no point is kept that the first fit dropped. Without marks, `simplify` keeps no such point either.
 - With budget enough, it keeps what `kept_indices` keeps of each *leg*, which runs from one mark or end to the next.
 - It fails with a `FitProblem`, which has the three cases of the other calls' `Problem`. After those come `:bad_mark(mark)`, for the first mark that isn't an index of the trail, and last `:small_budget(needed)`, if the ends and marks don't fit.
 

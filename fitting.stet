@@ -20,6 +20,7 @@ pub data Fit {
   is_tolerance_met: Bool,
 
   // How far the farthest dropped point is from the segment that replaces it, or 0 if there's none.
+  // These points meet it as a tolerance.
   gap: F64,
 }
 
@@ -113,9 +114,9 @@ pub fn Walk.fit(self, tolerance: F64, take is_kept: List<Bool>, spare: Int) -> F
   // Scores decide what's beyond the tolerance, as in the other calls. A distance rounds
   // differently, and mustn't contradict them by its last digit.
   gap = if worst is some(stray) {
-    max(stray.distance.to_float(), tolerance.nextafter(F64.infinity()))
+    @raised_until_met(max(stray.distance.to_float(), tolerance.nextafter(F64.infinity())), indices)
   } else {
-    min(@widest_gap(indices), tolerance.abs())
+    min(@raised_until_met(@widest_gap(indices), indices), tolerance.abs())
   }
 
   Fit { indices, points: indices.map(index => @trail[index]), is_tolerance_met: worst is none, gap }
@@ -211,6 +212,21 @@ fn Walk.widest_gap(self, indices: [Size]) -> F64 {
   var widest = 0.0
   for stray in @strays(indices, 0.0) { widest = max(widest, stray.distance.to_float()) }
   widest
+}
+
+// Raises a gap by last digits, until a search at that tolerance splits none of these stretches. A
+// few are enough, but any stretch may need them, since one can be all but tied with the farthest.
+fn Walk.raised_until_met(self, gap: F64, indices: [Size]) -> F64 {
+  proved require rise_below(indices, @trail.size)
+
+  var raised = gap
+  for at in 1..indices.size {
+    while @stray(indices[at - 1], indices[at], raised) is not none {
+      raised = raised.nextafter(F64.infinity())
+    }
+  }
+
+  raised
 }
 
 fn indices_of(is_kept: [Bool]) -> List<Size> {
