@@ -69,6 +69,10 @@ fn time_to_fit(walk: [Point], power: Int, marks: [Int], budget: Size) -> Duratio
     panic("a fit kept {fit.points.size} points, with a gap of {fit.gap}")
   }
 
+  if not trails.fit(scaled, fit.gap, marks, budget).is_tolerance_met {
+    panic("a fit didn't meet its own gap of {fit.gap}")
+  }
+
   time
 }
 
