@@ -122,7 +122,7 @@ Every choice of a stretch's farthest point is made by the one formula in geometr
 | fitting.stet | Queues each stretch's farthest point for `fit`, takes the farthest of them first, and goes back to the narrowest trail |
 | distance.stet | Ranks distances from different segments, so that they don't vanish and a true tie stays one |
 | model.stet | Douglas-Peucker a point at a time, which claims compare the rest with. It isn't built |
-| proofs/ | Lemmas. The margin's are in margin.stet, which rests on geometry.stet, blends.stet and lengths.stet. range.stet shows that a block's bounds let no point over 1e12 through. fitting.stet, growth.stet and legs.stet are about `fit` |
+| proofs/ | Lemmas. The margin's are in margin.stet, which rests on geometry.stet, blends.stet and lengths.stet. range.stet shows that a block's bounds let no point over 1e12 through. fitting.stet, growth.stet, narrowest.stet and legs.stet are about `fit` |
 
 ## What's proved
 These hold for `simplify` and `kept_indices`, on every trail and tolerance, with any step limit or none:
@@ -146,7 +146,8 @@ These hold for `fit`, on every input:
 - It never keeps more points than the budget. With a budget as large as the trail, it always says that it was met.
 
 These are proved for `fit` on a trail that fits a map:
-- Each point that's added is the farthest in its stretch. Between stretches, the greatest distance that the package works out wins, or the earliest of a tie. That those distances are right is only tested.
+- Each point that's taken is the farthest in its stretch. Between stretches, the greatest distance that the package works out wins, or the earliest of a tie. That those distances are right is only tested.
+- Of the trails on that way, the one that's returned is the narrowest by those distances, or has the most points among equals. One that meets the tolerance always wins.
 - A larger budget only adds points.
 - It says that the tolerance was met exactly if measuring one by one finds no dropped point beyond it. Every dropped point is then within the tolerance, with the same allowance for rounding, and each leg has exactly the points that `kept_indices` keeps of that leg by itself.
 

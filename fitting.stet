@@ -83,6 +83,8 @@ pub fn Walk.fit(self, tolerance: F64, take is_kept: List<Bool>, spare: Int) -> F
   // `worst` is the farthest stray of the narrowest trail so far, and `surplus` has the points that
   // were taken after that trail.
   var worst: Stray? = queue.peek(), surplus = List<Size>()
+  spec var best = is_kept, best_queue = queue.items(), best_steps = 0
+  proof if @is_ordinary { start_is_narrowest(@trail, given, tolerance) }
   for spent in 0..spare {
     invariant @is_queue(queue.items(), is_kept, tolerance)
     invariant kept_count(is_kept) == kept_count(given) + spent and is_part_of(given, is_kept)
@@ -91,24 +93,52 @@ pub fn Walk.fit(self, tolerance: F64, take is_kept: List<Bool>, spare: Int) -> F
     invariant is_in_order(@trail, queue.items())
     invariant if @is_ordinary { is_kept == grown(@trail, given, tolerance, spent) }
 
+    // `best` is the narrowest trail so far, and `best_queue` was its queue.
+    invariant is_rest_of(best, is_kept, surplus) and is_part_of(given, best)
+    invariant kept_count(best) == kept_count(given) + best_steps and 0 <= best_steps <= spent
+    invariant @is_queue(best_queue, best, tolerance) and is_in_order(@trail, best_queue)
+    invariant identical(worst, best_queue.first())
+    invariant (best_queue.size == 0) == (queue.size == 0)
+    invariant if queue.size == 0 { best_steps == spent }
+    invariant if @is_ordinary {
+      best == grown(@trail, given, tolerance, best_steps)
+        and is_narrowest(@trail, given, tolerance, spent, best)
+    }
+
     proof if @is_ordinary {
       first_is_next(self, queue.items(), is_kept, tolerance)
+      last_stays_narrowest(@trail, given, tolerance, spent, spare)
       steps_only_add(@trail, given, tolerance, spent, spare)
     }
 
     next = queue.peek() else break
     surplus.push(next.index)
     @keep_next(tolerance, edit is_kept, edit queue)
+    proof if @is_ordinary {
+      firsts_compare_gaps(self, tolerance, queue.items(), is_kept, best_queue, best)
+      narrower_one_wins(@trail, given, tolerance, spent, best)
+    }
+
     if is_no_farther(queue.peek(), worst) {
       worst = queue.peek()
       surplus.clear()
+      spec best = is_kept
+      spec best_queue = queue.items()
+      spec best_steps = spent + 1
     }
   }
 
-  for index in surplus { is_kept[index] = false }
+  proof if queue.size > 0 { dropped_point_counts(is_kept, queue.items()[0].index) }
+  for at, index in surplus {
+    invariant is_rest_of(best, is_kept, surplus[at..])
+
+    is_kept[index] = false
+  }
+
+  prove is_kept == best
   indices = indices_of(is_kept)
   proof if @is_ordinary {
-    empty_queue_is_unsplit(self, queue.items(), indices, is_kept, tolerance)
+    empty_queue_is_unsplit(self, best_queue, indices, is_kept, tolerance)
   }
 
   // Scores decide what's beyond the tolerance, as in the other calls. A distance rounds
@@ -221,7 +251,9 @@ fn Walk.raised_until_met(self, gap: F64, indices: [Size]) -> F64 {
 
   var raised = gap
   for at in 1..indices.size {
-    while @stray(indices[at - 1], indices[at], raised) is not none {
+    while raised < F64.infinity() and @stray(indices[at - 1], indices[at], raised) is not none {
+      decreases u64.max_value() - raised.ordered_bits()
+
       raised = raised.nextafter(F64.infinity())
     }
   }

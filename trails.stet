@@ -262,13 +262,16 @@ pub proof fn larger_budget_only_adds(
   }
 
   count = fitting.needed_count(trail.size, marks)
-  if count <= less {
-    fitting.steps_only_add(
+  if fit(trail, tolerance, marks, less) returns small
+      and fit(trail, tolerance, marks, more) returns large {
+    fitting.later_best_only_adds(
       trail,
       fitting.needed(trail.size, marks),
       tolerance,
       less - count,
       more - count,
+      small.indices,
+      large.indices,
     )
   }
 }

@@ -138,3 +138,8 @@ proof fn empty_queue_is_unsplit(
     are_indices_of(indices, is_kept)
   claim (strays.size == 0) == is_unsplit(walk.trail, indices, tolerance)
 }
+
+proof fn dropped_point_counts(is_kept: [Bool], index: Int) {
+  require 0 <= index < is_kept.size, not is_kept[index]
+  claim kept_count(is_kept) < is_kept.size
+}

@@ -56,6 +56,22 @@ spec fn is_in_order(trail: [Point], strays: [Stray]) -> Bool {
 
 proof fn strays_have_an_order(strays: [Stray]) { claim is_strict_weak_order(strays, comes_first) }
 
+proof fn first_is_farthest(walk: Walk, strays: [Stray], is_kept: [Bool], tolerance: F64) {
+  spec trail = walk.trail
+
+  require walk.is_ordinary, walk.is_queue(strays, is_kept, tolerance), is_in_order(trail, strays)
+
+  claim strays.size == 0 or is_candidate(trail, is_kept, tolerance, strays[0])
+  claim every other: Stray {
+    if is_candidate(trail, is_kept, tolerance, other) {
+      strays.size > 0 and leads(strays[0], other)
+    }
+  }
+
+  strays_have_an_order(strays)
+  heap_root_is_minimum(strays, comes_first)
+}
+
 proof fn first_is_next(walk: Walk, strays: [Stray], is_kept: [Bool], tolerance: F64) {
   spec trail = walk.trail
 
@@ -64,19 +80,12 @@ proof fn first_is_next(walk: Walk, strays: [Stray], is_kept: [Bool], tolerance: 
   claim stepped(trail, is_kept, tolerance)
     == if strays.size == 0 { is_kept } else { is_kept.with_item_at(strays[0].index, true) }
 
-  strays_have_an_order(strays)
-  heap_root_is_minimum(strays, comes_first)
-  prove every other: Stray {
-    if is_candidate(trail, is_kept, tolerance, other) {
-      strays.size > 0 and leads(strays[0], other)
-    }
-  }
-
+  first_is_farthest(walk, strays, is_kept, tolerance)
   if strays.size > 0 { prove is_next(trail, is_kept, tolerance, strays[0].index) }
 }
 
 // Later steps only add points, and add none once a step has added none.
-pub proof fn steps_only_add(trail: [Point], given: [Bool], tolerance: F64, fewer: Int, more: Int) {
+proof fn steps_only_add(trail: [Point], given: [Bool], tolerance: F64, fewer: Int, more: Int) {
   spec (earlier, later) =
     (grown(trail, given, tolerance, fewer), grown(trail, given, tolerance, more))
 

@@ -1,4 +1,4 @@
-// Which of the trails on its way a fit returns.
+// Which of the trails on its way a fit returns, and why a larger budget then only adds points.
 //
 // These words lead to ordinary code, so they mustn't be used in a `proved require`. See model.stet.
 
@@ -26,6 +26,8 @@ spec fn is_narrowest(
   spare: Int,
   best: [Bool],
 ) -> Bool {
+  opaque
+
   every steps in 0..=spare {
     rival = grown(trail, given, tolerance, steps)
     is_as_narrow(trail, tolerance, best, rival)
@@ -35,6 +37,8 @@ spec fn is_narrowest(
 
 // Says that for each stretch that's beyond the tolerance, the rival has one that strays as far.
 spec fn is_as_narrow(trail: [Point], tolerance: F64, is_kept: [Bool], rival: [Bool]) -> Bool {
+  opaque
+
   every stray: Stray {
     if is_candidate(trail, is_kept, tolerance, stray) {
       any other: Stray {
@@ -42,5 +46,123 @@ spec fn is_as_narrow(trail: [Point], tolerance: F64, is_kept: [Bool], rival: [Bo
           and stray.distance.rank() <= other.distance.rank()
       }
     }
+  }
+}
+
+// Says that dropping the surplus from the kept points leaves `best`.
+spec fn is_rest_of(best: [Bool], is_kept: [Bool], surplus: [Int]) -> Bool {
+  best.size == is_kept.size
+    and (every index in surplus { 0 <= index < best.size and not best[index] })
+    and every index in 0..best.size { best[index] == is_kept[index] or lists(surplus, index) }
+}
+
+proof fn firsts_compare_gaps(
+  walk: Walk,
+  tolerance: F64,
+  strays: [Stray],
+  is_kept: [Bool],
+  rival_strays: [Stray],
+  rival: [Bool],
+) {
+  spec trail = walk.trail
+
+  require walk.is_ordinary, walk.is_queue(strays, is_kept, tolerance), is_in_order(trail, strays)
+  require walk.is_queue(rival_strays, rival, tolerance), is_in_order(trail, rival_strays)
+
+  claim is_as_narrow(trail, tolerance, is_kept, rival)
+    == is_no_farther(strays.first(), rival_strays.first())
+  claim is_as_narrow(trail, tolerance, is_kept, rival)
+    or is_as_narrow(trail, tolerance, rival, is_kept)
+
+  first_is_farthest(walk, strays, is_kept, tolerance)
+  first_is_farthest(walk, rival_strays, rival, tolerance)
+}
+
+proof fn narrowness_carries_over(trail: [Point], tolerance: F64, a: [Bool], b: [Bool], c: [Bool]) {
+  claim is_as_narrow(trail, tolerance, a, a)
+  claim if is_as_narrow(trail, tolerance, a, b) and is_as_narrow(trail, tolerance, b, c) {
+    is_as_narrow(trail, tolerance, a, c)
+  }
+}
+
+proof fn start_is_narrowest(trail: [Point], given: [Bool], tolerance: F64) {
+  claim is_narrowest(trail, given, tolerance, 0, given)
+
+  narrowness_carries_over(trail, tolerance, given, given, given)
+}
+
+proof fn narrower_one_wins(
+  trail: [Point],
+  given: [Bool],
+  tolerance: F64,
+  spent: Int,
+  best: [Bool],
+) {
+  spec next = grown(trail, given, tolerance, spent + 1)
+  spec wins = is_as_narrow(trail, tolerance, next, best)
+
+  require spent >= 0, is_narrowest(trail, given, tolerance, spent, best)
+  require wins or is_as_narrow(trail, tolerance, best, next)
+
+  claim is_narrowest(trail, given, tolerance, spent + 1, if wins { next } else { best })
+
+  prove every steps in 0..=spent + 1 {
+    rival = grown(trail, given, tolerance, steps)
+    is_part_of(rival, next) and (not wins or is_as_narrow(trail, tolerance, next, rival))
+  } by {
+    steps_only_add(trail, given, tolerance, steps, spent + 1)
+    narrowness_carries_over(trail, tolerance, next, best, grown(trail, given, tolerance, steps))
+  }
+}
+
+// Once the tolerance is met, more budget brings no new rivals.
+proof fn last_stays_narrowest(
+  trail: [Point],
+  given: [Bool],
+  tolerance: F64,
+  spent: Int,
+  spare: Int,
+) {
+  spec last = grown(trail, given, tolerance, spent)
+
+  require 0 <= spent <= spare
+
+  claim if stepped(trail, last, tolerance) == last
+      and is_narrowest(trail, given, tolerance, spent, last) {
+    is_narrowest(trail, given, tolerance, spare, last)
+  }
+
+  if stepped(trail, last, tolerance) == last {
+    prove every steps in spent..=spare { grown(trail, given, tolerance, steps) == last } by {
+      steps_only_add(trail, given, tolerance, spent, steps)
+    }
+  }
+}
+
+pub proof fn later_best_only_adds(
+  trail: [Point],
+  given: [Bool],
+  tolerance: F64,
+  fewer: Int,
+  more: Int,
+  small: [Int],
+  large: [Int],
+) {
+  require fewer <= more
+  require is_best_fit(trail, given, tolerance, fewer, small)
+  require is_best_fit(trail, given, tolerance, more, large)
+
+  claim every index in small { lists(large, index) }
+
+  prove every a in 0..=fewer {
+    every b in 0..=more {
+      (first, second) = (grown(trail, given, tolerance, a), grown(trail, given, tolerance, b))
+      if is_narrowest(trail, given, tolerance, fewer, first)
+          and is_narrowest(trail, given, tolerance, more, second) {
+        is_part_of(first, second)
+      }
+    }
+  } by {
+    if a <= b { steps_only_add(trail, given, tolerance, a, b) }
   }
 }
