@@ -122,7 +122,7 @@ Every choice of a stretch's farthest point is made by the one formula in geometr
 | fitting.stet | Queues each stretch's farthest point for `fit`, takes the farthest of them first, and goes back to the narrowest trail |
 | distance.stet | Ranks distances from different segments, so that they don't vanish and a true tie stays one |
 | model.stet | Douglas-Peucker a point at a time, which claims compare the rest with. It isn't built |
-| proofs/ | Lemmas. The margin's are in margin.stet, which rests on geometry.stet, blends.stet and lengths.stet. range.stet shows that a block's bounds let no point over 1e12 through. fitting.stet, growth.stet, narrowest.stet and legs.stet are about `fit` |
+| proofs/ | Lemmas. The margin's are in margin.stet, which rests on geometry.stet, blends.stet and lengths.stet. range.stet shows that a block's bounds let no point over 1e12 through. fitting.stet, growth.stet, narrowest.stet, legs.stet and refit.stet are about `fit` |
 
 ## What's proved
 These hold for `simplify` and `kept_indices`, on every trail and tolerance, with any step limit or none:
@@ -150,6 +150,9 @@ These are proved for `fit` on a trail that fits a map:
 - Of the trails on that way, the one that's returned is the narrowest by those distances, or has the most points among equals. One that meets the tolerance always wins.
 - A larger budget only adds points.
 - It says that the tolerance was met exactly if measuring one by one finds no dropped point beyond it. Every dropped point is then within the tolerance, with the same allowance for rounding, and each leg has exactly the points that `kept_indices` keeps of that leg by itself.
+- It only misses the tolerance after it has taken points up to the whole budget.
+- No dropped point is farther than the gap, with that allowance for rounding. The gap is within the tolerance exactly if that was met.
+- Fitting the same trail, marks and budget with the gap as the tolerance meets it, and keeps no point that the first fit dropped.
 
 In these rules, "measuring one by one", "farthest" and "tie" go by model.stet, which has a copy of the package's own formula for distance. That a dropped point is within the tolerance is proved apart from that formula. But that the formula picks the truly farthest point, and keeps none without need, is only tested. It also rounds: of two points that are exactly as far, it can favor the later, even with whole-number coordinates under 30,000.
 
@@ -158,7 +161,7 @@ The proofs are about the source. They assume that the compiler's vector code and
 ## What's only tested
 - That the rules for a trail that fits a map, such as the tolerance, hold on other accepted trails too. Those have a coordinate over 1e10 in size, a tiny one that calls for rescaling, or two positions that differ by under 1e-9. Telling which trails need rescaling is only tested too. tests/exact.stet judges the tolerance in exact arithmetic, on coordinates of every size up to the limit, and allows less than 1e-14 of the stretch's size for rounding, which is never more than 0.015. outline.tests compares the search that skips blocks with the one that measures every point, on coordinates from about 1e-27 to 1e12.
 - That model.stet keeps the points that a textbook would. tests/plain.stet is a plain version that's written apart from model.stet. The package is compared with it on generated trails, and on full-size walks and odd trails with real vector instructions and threads. Step limits are compared with it on generated trails and full-size walks.
-- That `fit`'s gap is true, and is within the tolerance exactly if that was met. tests/exact.stet judges it from both sides, on coordinates of every size.
+- That some dropped point is as far as `fit`'s gap, and that a larger budget never gives a wider one, but for its last few digits. tests/exact.stet judges the gap from both sides, on coordinates of every size, and each of those gaps is given back as the tolerance.
 - That when `fit` chooses between stretches, the truly greater distance wins, and a tie is a true tie. On whole numbers, `fit` is compared with a plain version that ranks stretches in exact arithmetic. distance.tests tries ties on segments up to 1e7 long.
 - That made-up recordings, in meters on a map grid, fit a map.
 - A thousand made-up walks take under five seconds to slim, with a step limit or without, or to fit, and so does fitting one of a million points.

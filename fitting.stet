@@ -2,7 +2,7 @@
 // splits the one whose point is farthest, so that it can stop at any count. A split moves the
 // segments on either side, which can widen the gap, so it then goes back to the narrowest trail.
 
-part proofs/fitting, proofs/growth, proofs/legs, proofs/narrowest
+part proofs/fitting, proofs/growth, proofs/legs, proofs/narrowest, proofs/refit
 
 import ./distance { Distance }
 import ./geometry { Point }
@@ -70,6 +70,16 @@ pub fn Walk.fit(self, tolerance: F64, take is_kept: List<Bool>, spare: Int) -> F
     are_indices_of(result.indices, grown(@trail, given, tolerance, spare))
   }
 
+  claim if @is_ordinary and not result.is_tolerance_met {
+    runs_out(@trail, given, tolerance, spare)
+  }
+
+  claim if @is_on_map() and tolerance >= 0.0 {
+    result.gap >= 0.0
+      and is_unsplit(@trail, result.indices, result.gap)
+      and result.is_tolerance_met == (result.gap <= tolerance)
+  }
+
   leg_ends = indices_of(is_kept)
   strays = @strays(leg_ends, tolerance)
   spec found = strays
@@ -128,7 +138,11 @@ pub fn Walk.fit(self, tolerance: F64, take is_kept: List<Bool>, spare: Int) -> F
     }
   }
 
-  proof if queue.size > 0 { dropped_point_counts(is_kept, queue.items()[0].index) }
+  proof if queue.size > 0 {
+    dropped_point_counts(is_kept, queue.items()[0].index)
+    if @is_ordinary { first_is_farthest(self, queue.items(), is_kept, tolerance) }
+  }
+
   for at, index in surplus {
     invariant is_rest_of(best, is_kept, surplus[at..])
 
@@ -141,14 +155,7 @@ pub fn Walk.fit(self, tolerance: F64, take is_kept: List<Bool>, spare: Int) -> F
     empty_queue_is_unsplit(self, best_queue, indices, is_kept, tolerance)
   }
 
-  // Scores decide what's beyond the tolerance, as in the other calls. A distance rounds
-  // differently, and mustn't contradict them by its last digit.
-  gap = if worst is some(stray) {
-    @raised_until_met(max(stray.distance.to_float(), tolerance.nextafter(F64.infinity())), indices)
-  } else {
-    min(@raised_until_met(@widest_gap(indices), indices), tolerance.abs())
-  }
-
+  gap = @gap(indices, worst, tolerance)
   Fit { indices, points: indices.map(index => @trail[index]), is_tolerance_met: worst is none, gap }
 }
 
@@ -235,12 +242,44 @@ fn Walk.strays(self, indices: [Size], tolerance: F64) -> List<Stray> {
   strays
 }
 
+// Returns the gap that these indices leave, given their farthest stray, if they have one. Scores
+// decide what's beyond a tolerance, as in the other calls. A distance rounds differently, and
+// mustn't contradict them by its last digit.
+fn Walk.gap(self, indices: [Size], worst: Stray?, tolerance: F64) -> F64 {
+  spec agrees = if worst is some(stray) {
+    @has_stray(stray, tolerance)
+  } else {
+    is_unsplit(@trail, indices, tolerance)
+  }
+
+  proved require rise_below(indices, @trail.size)
+  claim if @is_on_map() and tolerance >= 0.0 and agrees {
+    result >= 0.0
+      and is_unsplit(@trail, indices, result)
+      and (worst is none) == (result <= tolerance)
+  }
+
+  if worst is some(stray) {
+    proof if @is_on_map() and agrees { infinity_splits_nothing(@trail, stray.start, stray.end) }
+    least = tolerance.nextafter(F64.infinity())
+    @raised_until_met(least.max_ignoring_nan(stray.distance.to_float()), indices)
+  } else {
+    proof if @is_on_map() and tolerance >= 0.0 and agrees {
+      all_stay_unsplit(@trail, indices, tolerance, tolerance.abs())
+    }
+
+    min(@raised_until_met(@widest_gap(indices), indices), tolerance.abs())
+  }
+}
+
 // A search doesn't name a point that's within its tolerance, so this searches again with none.
 fn Walk.widest_gap(self, indices: [Size]) -> F64 {
   proved require rise_below(indices, @trail.size)
+  claim result >= 0.0
 
+  // No distance is NaN, but the prover can't follow how one is worked out.
   var widest = 0.0
-  for stray in @strays(indices, 0.0) { widest = max(widest, stray.distance.to_float()) }
+  for stray in @strays(indices, 0.0) { widest = widest.max_ignoring_nan(stray.distance.to_float()) }
   widest
 }
 
@@ -248,13 +287,25 @@ fn Walk.widest_gap(self, indices: [Size]) -> F64 {
 // few are enough, but any stretch may need them, since one can be all but tied with the farthest.
 fn Walk.raised_until_met(self, gap: F64, indices: [Size]) -> F64 {
   proved require rise_below(indices, @trail.size)
+  claim if gap >= 0.0 { result >= gap }
+  claim if @is_on_map() and gap >= 0.0 { is_unsplit(@trail, indices, result) }
 
   var raised = gap
   for at in 1..indices.size {
+    invariant if gap >= 0.0 { raised >= gap }
+    invariant if @is_on_map() and gap >= 0.0 { is_unsplit(@trail, indices.first_items(at), raised) }
+
+    spec before = raised
     while raised < F64.infinity() and @stray(indices[at - 1], indices[at], raised) is not none {
+      invariant if gap >= 0.0 { raised >= before }
       decreases u64.max_value() - raised.ordered_bits()
 
       raised = raised.nextafter(F64.infinity())
+    }
+
+    proof if @is_on_map() and gap >= 0.0 {
+      all_stay_unsplit(@trail, indices.first_items(at), before, raised)
+      infinity_splits_nothing(@trail, indices[at - 1], indices[at])
     }
   }
 

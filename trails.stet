@@ -190,6 +190,29 @@ pub fn fit(trail: [Point], tolerance: F64, marks: [Int], budget: Int) -> Fit fai
     fitting.is_best_fit(trail, fitting.needed(trail.size, marks), tolerance, spare, result.indices)
   }
 
+  // It only misses the tolerance after it has tried the whole budget.
+  claim if succeeds and geometry.fits_a_map(trail) and not result.is_tolerance_met {
+    spare = budget - fitting.needed_count(trail.size, marks)
+    fitting.runs_out(trail, fitting.needed(trail.size, marks), tolerance, spare)
+  }
+
+  // The gap is a tolerance that these points meet, and it agrees with the verdict.
+  claim if succeeds and geometry.fits_a_map(trail) {
+    result.gap >= 0.0
+      and progress.is_unsplit(trail, result.indices, result.gap)
+      and result.is_tolerance_met == (result.gap <= tolerance)
+  }
+
+  // No dropped point is farther than the gap.
+  claim if succeeds and geometry.fits_a_map(trail) {
+    every at in 1..result.indices.size {
+      (start, end) = (result.indices[at - 1], result.indices[at])
+      every index in start + 1..end { trail[index].is_within(result.gap, trail[start], trail[end]) }
+    }
+  } by {
+    progress.unsplit_is_within(trail, result.indices, result.gap)
+  }
+
   // The tolerance is met exactly if measuring one by one finds no dropped point beyond it.
   claim if succeeds and geometry.fits_a_map(trail) {
     result.is_tolerance_met == every at in 1..result.indices.size {
@@ -272,6 +295,30 @@ pub proof fn larger_budget_only_adds(
       more - count,
       small.indices,
       large.indices,
+    )
+  }
+}
+
+pub proof fn gap_works_as_tolerance(trail: [Point], tolerance: F64, marks: [Int], budget: Int) {
+  require geometry.fits_a_map(trail)
+  claim if fit(trail, tolerance, marks, budget) returns first {
+    fit(trail, first.gap, marks, budget) returns again
+      and again.is_tolerance_met
+      and every index in again.indices {
+        any other in first.indices { other == index }
+      }
+  }
+
+  if fit(trail, tolerance, marks, budget) returns first
+      and fit(trail, first.gap, marks, budget) returns again {
+    fitting.refit_adds_nothing(
+      trail,
+      fitting.needed(trail.size, marks),
+      tolerance,
+      budget - fitting.needed_count(trail.size, marks),
+      first.indices,
+      first.gap,
+      again.indices,
     )
   }
 }
