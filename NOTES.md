@@ -1,13 +1,5 @@
 # Notes
 
-## Open question
-**Should a step limit keep a point that its halfway points leave beyond the tolerance?** The ticket
-for step limits only asks for halfway points. But they move the segments, which can break rule 2. At
-a tolerance of 5 and a limit of 2, (0, 0), (10, -4), (20, 4), (30, 0), (40, 0) would keep 0, 2 and 4,
-and leave point 1 at 5.9 from its segment. The ticket doesn't name rule 2, so that rule stands, and
-point 1 is kept too (rule 14). It's common: at 5 m with a limit of 60, 713 of the thousand walks in
-bench/limits.stet need such points, which are under 1% of all that are kept.
-
 ## Rules that must always hold
 Rules 2 and 3 are about `simplify` and `kept_indices`. For `fit`, rules 8 and 9 take their place, and
 rule 10 adds to the refusals of rule 5. With a step limit, which `fit` doesn't take, the plain
@@ -45,7 +37,8 @@ version of rule 3 follows rules 12 to 14 too.
 13. A step limit only adds points. If no neighbors were too far apart without it, it adds none.
 14. Between neighbors that are too far apart, the point halfway by index is kept, or the earlier of
     two, until none are. Only then is each new stretch slimmed by itself, for rule 2. So where the
-    halfway points leave every dropped point within the tolerance, they're all that's added.
+    halfway points leave every dropped point within the tolerance, they're all that's added. On a
+    noisy straight stretch, rule 2 can add far more than those.
 15. A thousand recorded walks of about ten thousand points, at 5 m with a step limit of 60, take
     seconds at most.
 

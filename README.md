@@ -50,6 +50,7 @@ fn main() {
 - The steps between two points are the difference of their indices, so they count even while the walker stands still.
 - A limit only adds points. Where two neighbors are more steps apart than the limit, the point halfway between them is kept, or the earlier of two, until none are.
 - **The tolerance still holds.** A halfway point moves the segments on either side, which can leave a dropped point beyond the tolerance. Such a stretch is slimmed again once the halving is done. So at 5 with a limit of 2, (0, 0), (10, -4), (20, 4), (30, 0), (40, 0) keeps point 1 as well as 0, 2 and 4.
+- **On a noisy straight stretch, that can add far more than the halfway points,** so the limit doesn't tell you the result's size. At 5, a climb of 10,000 points that wobbles by up to 4 on either side keeps 2 with no limit, and 1,881 with a limit of 5,000.
 - A limit of 1 or less keeps every point, and a huge one is the same as none. `fit` takes no limit.
 
 ## Fitting a marked walk to a watch

@@ -87,6 +87,16 @@ test "a point that only strays partway through the halving isn't kept" {
   expect kept(trail, 2) == [0, 2, 4, 6, 8]
 }
 
+test "a noisy straight climb needs far more than its halfway point" {
+  var climb = List<Point>(), noise = 1
+  for step in 0..10_000 {
+    noise = noise * 48_271 % 2_147_483_647
+    climb.push(Point { x: F64(step), y: if step is 0 | 9_999 { 0.0 } else { F64(noise % 9 - 4) } })
+  }
+
+  expect kept(climb, Int.max_value()).size == 2 and kept(climb, 5_000).size == 1_881
+}
+
 type Slimmer { slim: fn([Point], F64) -> List<Point> fails Problem }
 
 fn count_kept(slim: fn([Point], F64) -> List<Size> fails Problem) -> Size {
