@@ -16,8 +16,10 @@ version of rule 3 follows rules 12 to 14 too.
    finite or has a coordinate over 1e12 in size. I'm told of a bad tolerance first, and otherwise of
    the first such position. No input makes a call panic or hang, so an app that says
    `must not panic` can be released with this.
-6. A thousand recorded walks of about ten thousand points each take seconds at most. A perfectly
-   regular zigzag or staircase may take quadratic time, so long as README.md says so.
+6. A thousand recorded walks of about ten thousand points each take seconds at most. Some trails
+   may take quadratic time, so long as README.md names them: a regular zigzag or staircase, a resting
+   receiver that flickers by more than the tolerance, and a long noisy stretch with a huge step limit.
+   A tiny coordinate makes them slower still, so an app should limit the size of strangers' uploads.
 7. When I fit a walk to a budget, my start, my finish and every point that I marked survive, and I
    never get more points than my budget. A larger budget only adds points, and never widens the gap,
    allowing for float rounding.

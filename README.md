@@ -103,11 +103,15 @@ To time them: `stet build bench/library.stet -o tmp/bench && tmp/bench`.
 - Besides its result, a call on a long trail needs about 4 bytes for each point. A program that imports the package gets Stet's threaded runtime, which adds about 1 MB to its file. It also adds about 5% to the memory of that benchmark, which is 185 MB with its walks.
 - A trail of 50 points takes 0.1 to 1.6 microseconds.
 - A trail with a coordinate that's under 1e-30 in size, and not 0, is *rescaled* a stretch at a time, on one core. A walk of ten thousand points then takes 1 to 4 ms, and at least 16 bytes for each point.
-- Like any classic Douglas-Peucker, it takes quadratic time at worst. A perfect zigzag or staircase of ten thousand points takes 25 to 50 ms, and ten times as many would take a hundred times as long.
+- Like any classic Douglas-Peucker, it takes quadratic time at worst, so ten times the points can take a hundred times as long. That doesn't need a regular trail. **An app that takes strangers' uploads should limit their size.**
+  - A perfect zigzag or staircase of ten thousand points takes 25 to 50 ms.
+  - A resting receiver that flickers by more than the tolerance takes about 2 s for a day's 86,400 points, if it jumps among the corners of a 1 m square and the tolerance is 0.5.
+  - A huge step limit on a long noisy stretch can do it too. A straight climb of a million points takes 3 ms with no limit, and about 12 s with a limit of 250,000.
+  - One tiny coordinate makes it slower still, since the trail is then rescaled. A zigzag of 86,400 points goes from about 3 s to 28 s.
 
 A step limit's points are added on one core, and bench/limits.stet times that. At 5 m with a limit of 60, those thousand walks take 75 ms in all, and a walk of a million points under 10 ms. Such a call also needs memory for lists of the kept indices, at 8 bytes each.
 
-`fit` uses one core, and bench/fits.stet times it at a tolerance of 0. Those thousand walks take 0.35 s, each with 20 marks and a budget of 500. A walk of a million points takes 0.3 s, with 10,000 marks and a budget of 200,000. Rescaled, they take 1 s and 0.4 s. On a perfect zigzag or staircase, each point that's added can cost a search of its whole leg, which is about 1 ms for a leg of a million points.
+`fit` uses one core, and bench/fits.stet times it at a tolerance of 0. Those thousand walks take 0.35 s, each with 20 marks and a budget of 500. A walk of a million points takes 0.3 s, with 10,000 marks and a budget of 200,000. Rescaled, they take 1 s and 0.4 s. Where the time is quadratic, as on a perfect zigzag, each point that's taken can cost a search of its whole leg, which is about 1 ms for a leg of a million points.
 
 ## How it works
 Every choice of a stretch's farthest point is made by the one formula in geometry.stet, which scale.stet works out in stages for a rescaled trail. `fit` chooses between stretches by distance.stet. The rest only decides what to measure, and when.
