@@ -29,6 +29,7 @@ fn main() {
 - Coordinates are flat, such as meters east and north, so project latitude and longitude first. The tolerance is in the same unit.
 - Distance is to the segment, and not the line through it, so the far end of an out-and-back walk survives.
 - A coordinate can be up to 1e12 in size, of either sign, and as small as you like. So a huge number that means "no fix", such as -3.4e38, is refused. The tolerance has no upper limit.
+- Of two points that are exactly as far, the earlier is kept, but **rounding can break a tie.** A trail of whole numbers is sure of true ties if it spans up to 9,741 along each axis, wherever it lies. One that spans about 26,000 isn't: at a tolerance of 25,744, (0, 0), (26148, 20596), (5350, 25745), (10701, 0) keeps the later of its two middle points.
 - Every call fails with `:bad_tolerance` if the tolerance is negative or NaN. Otherwise it names the first bad point, with `:not_finite(index)` if it has a NaN or an infinite coordinate, and else with `:too_large(index)` if it has one over 1e12 in size.
 
 demo/main.stet slims a walk around a lake: `stet build demo/main.stet -o tmp/demo && tmp/demo`.
@@ -159,7 +160,7 @@ These are proved for `fit` on a trail that fits a map:
 - No dropped point is farther than the gap, with that allowance for rounding. The gap is within the tolerance exactly if that was met.
 - Fitting the same trail, marks and budget with the gap as the tolerance meets it, and keeps no point that the first fit dropped.
 
-In these rules, "measuring one by one", "farthest" and "tie" go by model.stet, which has a copy of the package's own formula for distance. That a dropped point is within the tolerance is proved apart from that formula. But that the formula picks the truly farthest point, and keeps none without need, is only tested. It also rounds: of two points that are exactly as far, it can favor the later, even with whole-number coordinates under 30,000.
+In these rules, "measuring one by one", "farthest" and "tie" go by model.stet, which has a copy of the package's own formula for distance. That a dropped point is within the tolerance is proved apart from that formula. But that the formula picks the truly farthest point, and keeps none without need, is only tested. It also rounds: of two points that are exactly as far, it can favor the later, unless the trail is of whole numbers and spans up to 9,741 along each axis.
 
 The proofs are about the source. They assume that the compiler's vector code and Stet's parallel loops give a plain loop's results.
 
@@ -168,6 +169,7 @@ The proofs are about the source. They assume that the compiler's vector code and
 - That model.stet keeps the points that a textbook would. tests/plain.stet is a plain version that's written apart from model.stet. The package is compared with it on generated trails, and on full-size walks and odd trails with real vector instructions and threads. Step limits are compared with it on generated trails and full-size walks.
 - That some dropped point is as far as `fit`'s gap, and that a larger budget never gives a wider one, but for its last few digits. tests/exact.stet judges the gap from both sides, on coordinates of every size, and each of those gaps is given back as the tolerance.
 - That when `fit` chooses between stretches, the truly greater distance wins, and a tie is a true tie. On whole numbers, `fit` is compared with a plain version that ranks stretches in exact arithmetic. distance.tests tries ties on segments up to 1e7 long.
+- That the formula is exact on whole numbers that span up to 9,741. geometry.stet says why, and geometry.tests tries it.
 - That made-up recordings, in meters on a map grid, fit a map.
 - A thousand made-up walks take under five seconds to slim, with a step limit or without, or to fit, and so does fitting one of a million points.
 - That an app that says `must not panic` can be released with this package, which can add a few minutes to its first proof. slow/app_never_panics.sh releases one that slims, one that gives a step limit, and one that fits. The gate doesn't run it, so run it after you change a proof.

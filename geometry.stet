@@ -1,8 +1,12 @@
 // Points, and how far they are from a segment.
 //
 // A point's *score* is its squared distance times a weight that's the same for the whole segment.
-// Scores sort as distances do, and need no division or square root, so they're quick to work out,
-// and exact on a grid of modest whole numbers.
+// Scores sort as distances do, and need no division or square root, so they're quick to work out.
+//
+// They're exact on whole numbers that span up to 9,741 along each axis, since no score is over the
+// span's fourth power, which is then under 2^53. Beside the segment, a score is the square of twice
+// a triangle's area. Past an end, it's the product of two squared lengths that meet at a right
+// angle or wider, so those add up to no more than the diagonal's square.
 
 part proofs/geometry, proofs/tolerance
 

@@ -40,6 +40,12 @@ test "a tie goes to the earlier point, even on a slope" {
   expect kept_indices(trail_of([(0, 0), (7, 13), (14, 16), (21, 9)]), 5.0) == [0, 1, 3]
 }
 
+// Both middle points are exactly 25,745 from the segment.
+test "rounding can break a tie on a wide enough grid" {
+  trail = trail_of([(0, 0), (26_148, 20_596), (5_350, 25_745), (10_701, 0)])
+  expect kept_indices(trail, 25_744.0) == [0, 2, 3]
+}
+
 // The calls' claims are only checked on this file's tests, so this takes them through every method.
 test "a long trail keeps its ends, and the points at its indices" {
   wobble = each(0, 3)
