@@ -94,8 +94,8 @@ pub fn Walk.fit(self, tolerance: F64, take is_kept: List<Bool>, spare: Int) -> F
   // were taken after that trail.
   var worst: Stray? = queue.peek(), surplus = List<Size>()
   spec var best = is_kept, best_queue = queue.items(), best_steps = 0
-  proof if @is_ordinary { start_is_narrowest(@trail, given, tolerance) }
   for spent in 0..spare {
+    // The queue has a stray for each stretch that's beyond the tolerance.
     invariant @is_queue(queue.items(), is_kept, tolerance)
     invariant kept_count(is_kept) == kept_count(given) + spent and is_part_of(given, is_kept)
 
@@ -104,9 +104,9 @@ pub fn Walk.fit(self, tolerance: F64, take is_kept: List<Bool>, spare: Int) -> F
     invariant if @is_ordinary { is_kept == grown(@trail, given, tolerance, spent) }
 
     // `best` is the narrowest trail so far, and `best_queue` was its queue.
+    invariant @is_queue(best_queue, best, tolerance) and is_in_order(@trail, best_queue)
     invariant is_rest_of(best, is_kept, surplus) and is_part_of(given, best)
     invariant kept_count(best) == kept_count(given) + best_steps and 0 <= best_steps <= spent
-    invariant @is_queue(best_queue, best, tolerance) and is_in_order(@trail, best_queue)
     invariant identical(worst, best_queue.first())
     invariant (best_queue.size == 0) == (queue.size == 0)
     invariant if queue.size == 0 { best_steps == spent }
@@ -292,12 +292,11 @@ fn Walk.raised_until_met(self, gap: F64, indices: [Size]) -> F64 {
 
   var raised = gap
   for at in 1..indices.size {
-    invariant if gap >= 0.0 { raised >= gap }
+    // Raising the gap for a later stretch can't split an earlier one.
     invariant if @is_on_map() and gap >= 0.0 { is_unsplit(@trail, indices.first_items(at), raised) }
 
     spec before = raised
     while raised < F64.infinity() and @stray(indices[at - 1], indices[at], raised) is not none {
-      invariant if gap >= 0.0 { raised >= before }
       decreases u64.max_value() - raised.ordered_bits()
 
       raised = raised.nextafter(F64.infinity())

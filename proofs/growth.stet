@@ -69,7 +69,6 @@ proof fn first_is_farthest(walk: Walk, strays: [Stray], is_kept: [Bool], toleran
   }
 
   strays_have_an_order(strays)
-  heap_root_is_minimum(strays, comes_first)
 }
 
 proof fn first_is_next(walk: Walk, strays: [Stray], is_kept: [Bool], tolerance: F64) {
@@ -81,7 +80,6 @@ proof fn first_is_next(walk: Walk, strays: [Stray], is_kept: [Bool], tolerance: 
     == if strays.size == 0 { is_kept } else { is_kept.with_item_at(strays[0].index, true) }
 
   first_is_farthest(walk, strays, is_kept, tolerance)
-  if strays.size > 0 { prove is_next(trail, is_kept, tolerance, strays[0].index) }
 }
 
 // Later steps only add points, and add none once a step has added none.

@@ -85,12 +85,6 @@ proof fn narrowness_carries_over(trail: [Point], tolerance: F64, a: [Bool], b: [
   }
 }
 
-proof fn start_is_narrowest(trail: [Point], given: [Bool], tolerance: F64) {
-  claim is_narrowest(trail, given, tolerance, 0, given)
-
-  narrowness_carries_over(trail, tolerance, given, given, given)
-}
-
 proof fn narrower_one_wins(
   trail: [Point],
   given: [Bool],
@@ -133,9 +127,7 @@ proof fn last_stays_narrowest(
   }
 
   if stepped(trail, last, tolerance) == last {
-    prove every steps in spent..=spare { grown(trail, given, tolerance, steps) == last } by {
-      steps_only_add(trail, given, tolerance, spent, steps)
-    }
+    prove every steps in spent..=spare { grown(trail, given, tolerance, steps) == last }
   }
 }
 

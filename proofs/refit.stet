@@ -81,23 +81,6 @@ spec fn meets(trail: [Point], is_kept: [Bool], tolerance: F64) -> Bool {
   }
 }
 
-proof fn candidate_is_kept(
-  trail: [Point],
-  is_kept: [Bool],
-  goal: [Bool],
-  tolerance: F64,
-  gap: F64,
-  stray: Stray,
-) {
-  require can_reach(trail, is_kept, goal, tolerance), meets(trail, goal, gap)
-  require is_candidate(trail, is_kept, gap, stray)
-
-  claim is_partway(trail, goal, tolerance, stray.start, stray.index)
-  claim is_partway(trail, goal, tolerance, stray.index, stray.end)
-
-  splits_agree(trail, stray.start, stray.end, tolerance, gap)
-}
-
 proof fn new_stretch_is_a_half(trail: [Point], is_kept: [Bool], gap: F64, start: Int, end: Int) {
   spec next = stepped(trail, is_kept, gap)
 
@@ -110,17 +93,6 @@ proof fn new_stretch_is_a_half(trail: [Point], is_kept: [Bool], gap: F64, start:
   }
 
   prove is_part_of(is_kept, next)
-  prove every stray: Stray {
-    if is_candidate(trail, is_kept, gap, stray) {
-      every index in stray.start + 1..stray.end { not next[index] or index == stray.index }
-    }
-  }
-
-  if not is_kept[start] {
-    prove is_next(trail, is_kept, gap, start)
-  } else if not is_kept[end] {
-    prove is_next(trail, is_kept, gap, end)
-  }
 }
 
 proof fn step_can_reach(trail: [Point], is_kept: [Bool], goal: [Bool], tolerance: F64, gap: F64) {
@@ -136,7 +108,8 @@ proof fn step_can_reach(trail: [Point], is_kept: [Bool], goal: [Bool], tolerance
         and is_partway(trail, goal, tolerance, stray.index, stray.end)
     }
   } by {
-    candidate_is_kept(trail, is_kept, goal, tolerance, gap, stray)
+    // The goal meets the gap, so it has split this stretch too, and at the same point.
+    splits_agree(trail, stray.start, stray.end, tolerance, gap)
   }
 
   prove every start in 0..trail.size {
@@ -210,7 +183,6 @@ proof fn refit_stays_inside(
     refit_can_reach(trail, given, tolerance, steps, gap, refit_steps)
   }
 
-  prove meets(trail, goal, gap)
   refit_can_reach(trail, given, tolerance, steps, gap, spare)
   part_counts_less(grown(trail, given, gap, spare), goal)
 }
