@@ -51,8 +51,8 @@ version of rule 3 follows rules 12 to 14 too.
 - A point exactly at the tolerance is dropped, unless rounding tips it over. A tolerance of 0 still
   drops points that lie on the segment.
 - The plain version compares squared distances times the segment's squared length. That needs no
-  division, so a tie is a true tie on a trail of whole numbers that spans up to 9,741 along each axis.
-  On any other trail, rounding may break a tie.
+  division, so a tie is a true tie on a trail of whole numbers that spans up to 9,741 along each
+  axis. On any other trail, rounding may break a tie.
 - `fit` asks whether a point is beyond the tolerance just as the plain version does. Where rounding
   makes the gap disagree, the gap gives way. It's raised by a few last digits until the kept points
   meet it, and it's lowered to a tolerance that was met, or raised just over one that wasn't.

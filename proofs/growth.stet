@@ -83,7 +83,7 @@ proof fn first_is_next(walk: Walk, strays: [Stray], is_kept: [Bool], tolerance: 
 }
 
 // Later steps only add points, and add none once a step has added none.
-proof fn steps_only_add(trail: [Point], given: [Bool], tolerance: F64, fewer: Int, more: Int) {
+pub proof fn steps_only_add(trail: [Point], given: [Bool], tolerance: F64, fewer: Int, more: Int) {
   spec (earlier, later) =
     (grown(trail, given, tolerance, fewer), grown(trail, given, tolerance, more))
 
