@@ -1,10 +1,4 @@
-// Returns a straight trail along the x axis, except that each of `peaks` is 5 away from it.
-fn with_peaks(size: Size, peaks: [Size]) -> List<Point> {
-  List.filled_by(size, index => Point {
-    x: F64(index),
-    y: if peaks.has(index) { 5.0 } else { 0.0 },
-  })
-}
+import ./tests/shapes { with_peaks }
 
 test "the earlier of two equal peaks wins, and only in its own stretch" {
   span = each(2..=9)

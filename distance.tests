@@ -1,4 +1,5 @@
 import ./scale
+import ./tests/shapes { scaled }
 
 type Step = Int where -1_000 <= it <= 1_000
 type Stride = Int where 1 <= it <= 5_000
@@ -10,9 +11,8 @@ fn measure(point: Point, end: Point) -> Distance { scale.distance_of(point, at(0
 
 test "a distance is to the segment's side, or to its nearer end, in any unit" {
   power = each(0, 1, 35, -300, -701, -1074)
-  points = [each(at(4, 5), at(13, -4), at(-3, 4)), at(10, 0)]
-  scaled = points.map(point => Point { x: point.x.ldexp(power), y: point.y.ldexp(power) })
-  expect measure(scaled[0], scaled[1]).to_float() == F64(5.0).ldexp(power)
+  points = scaled([each(at(4, 5), at(13, -4), at(-3, 4)), at(10, 0)], power)
+  expect measure(points[0], points[1]).to_float() == F64(5.0).ldexp(power)
 }
 
 test "a loop's distance is to its start" { expect measure(at(30, 40), at(0, 0)).to_float() == 50.0 }

@@ -1,7 +1,7 @@
 // Whole-number trails that span no more than this along each axis have true ties.
 const exact_span = 9_741
 
-type Cell = Int where 0 <= it <= exact_span
+type ExactCell = Int where 0 <= it <= exact_span
 
 // Compares a score with the squared distance times the weight, as whole numbers give it.
 fn expect_exact(cells: [(Int, Int); 3], origin: F64) {
@@ -22,9 +22,9 @@ fn expect_exact(cells: [(Int, Int); 3], origin: F64) {
 }
 
 test "a score is exact on a small enough grid, wherever that is" (
-  start: (Cell, Cell),
-  end: (Cell, Cell),
-  point: (Cell, Cell),
+  start: (ExactCell, ExactCell),
+  end: (ExactCell, ExactCell),
+  point: (ExactCell, ExactCell),
 ) {
   expect_exact([start, end, point], each(0.0, -1e12))
 }

@@ -1,6 +1,4 @@
-fn trail_of(pairs: [(Int, Int)]) -> List<Point> {
-  pairs.map(((x, y)) => Point { x: F64(x), y: F64(y) })
-}
+import ./tests/shapes { trail_of }
 
 test "a corner is kept, and the wobbles on either side are dropped" {
   trail = trail_of([(0, 0), (50, 1), (100, 0), (99, 40), (100, 80)])
@@ -49,9 +47,10 @@ test "rounding can break a tie on a wide enough grid" {
 // The calls' claims are only checked on this file's tests, so this takes them through every method.
 test "a long trail keeps its ends, and the points at its indices" {
   wobble = each(0, 3)
-  trail = trail_of(List.filled_by(each(300, 2_100), index => {
-    (index, (index % 700 - 350).abs() * Int(index < 1_000) + index * index % 7 * wobble)
-  }))
+  trail = List.filled_by(each(300, 2_100), index => Point {
+    x: F64(index),
+    y: F64((index % 700 - 350).abs() * Int(index < 1_000) + index * index % 7 * wobble),
+  })
 
   kept = kept_indices(trail, 1.0)
   expect kept.first() == 0 and kept.last() == trail.size - 1
@@ -67,7 +66,7 @@ test "a step limit adds points to a trail of any length or scale" {
 }
 
 test "very small coordinates are measured as closely as any" {
-  trail = [(0.0, 0.0), (1e-40, 3e-40), (2e-40, 0.0)].map(((x, y)) => Point { x, y })
+  trail = trail_of([(0, 0), (1e-40, 3e-40), (2e-40, 0)])
   expect kept_indices(trail, 1e-40) == [0, 1, 2] and simplify(trail, 1e-40) == trail
   expect kept_indices(trail, 4e-40) == [0, 2] and simplify(trail, 4e-40) == [trail[0], trail[2]]
 }

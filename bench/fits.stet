@@ -5,6 +5,7 @@ import random
 import trails { Point }
 import /tests/plain
 import /tests/recordings
+import /tests/shapes
 
 const walk_count = 1000
 const compared_count = 20
@@ -52,7 +53,7 @@ fn long_walk_is_quick(name: Str, walk: [Point], power: Int, marks: [Int]) -> Boo
 
 // The walk is scaled by 2^power first.
 fn time_to_fit(walk: [Point], power: Int, marks: [Int], budget: Size) -> Duration {
-  scaled = walk.map(point => Point { x: point.x.ldexp(power), y: point.y.ldexp(power) })
+  scaled = shapes.scaled(walk, power)
   started = Clock.monotonic()
   fit = trails.fit(scaled, 0.0, marks, budget)
   time = Clock.monotonic() - started

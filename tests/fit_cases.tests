@@ -2,15 +2,12 @@
 
 import trails { FitProblem, Point }
 import ./recordings
+import ./shapes { trail_of }
 
 // The gap is rounded to four places.
 type Outcome = met(F64) | not_met(F64)
 
 const corner = trail_of([(0, 0), (50, 1), (100, 0), (100, 80)])
-
-fn trail_of(pairs: [(Int, Int)]) -> List<Point> {
-  pairs.map(((x, y)) => Point { x: F64(x), y: F64(y) })
-}
 
 fn fitted(
   trail: [Point],

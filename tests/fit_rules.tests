@@ -4,24 +4,15 @@ import trails { Fit, Point }
 import ./exact
 import ./oddities
 import ./plain
+import ./shapes { AnyCoordinate, Cell, on_grid, scaled }
 import ./walks
 
 type WalkSize = Int where 1 <= it <= 150
 type OddSize = Int where 1 <= it <= 400
-type Cell = Int where -3 <= it <= 3
 type Picks = List<u16> where it.size <= 6
-
-// A coordinate of any size, from those that round to 0 up to nearly the limit.
-data AnyCoordinate { digits: i8, power: Int } where -1085 <= power <= 32
-
-fn AnyCoordinate.value(self) -> F64 { F64(@digits).ldexp(@power) }
 
 fn marks_of(trail: [Point], picks: [u16]) -> List<Int> {
   if trail.is_empty() { [] } else { picks.map(pick => Int(pick) % trail.size) }
-}
-
-fn scaled(trail: [Point], power: Int) -> List<Point> {
-  trail.map(point => Point { x: point.x.ldexp(power), y: point.y.ldexp(power) })
 }
 
 // Says that a gap is no wider than another, but for its last few digits.
@@ -87,7 +78,7 @@ test "scribbles on a tiny grid are fitted by the rules" (
   halves: u8,
   spare: u8,
 ) {
-  trail = cells.map(((x, y)) => Point { x: F64(x), y: F64(y) })
+  trail = on_grid(cells)
   (tolerance, marks) = (F64(halves % 8) / 2.0, marks_of(trail, picks))
   expect_plain(trail, tolerance, marks, Int(spare) % (trail.size + 1))
   expect_rules(trail, tolerance, marks, Int(spare) % (trail.size + 1))
@@ -124,7 +115,7 @@ test "coordinates of any size are fitted by the rules" (
   expect_rules(trail, tolerance.value().abs(), marks_of(trail, picks), spare % 8)
 }
 
-// The old calls only rescale the leg that has the tiny coordinate, where `fit` rescales them all.
+// `fit` rescales every leg, but slimming them one by one only rescales the tiny coordinate's.
 test "one extreme position doesn't spoil the other legs" (kind: walks.Kind, seed: Int, spare: u8) {
   var trail = walks.made_up(kind, 60, seed)
   trail[25].y = each(1e-300, -1e12)

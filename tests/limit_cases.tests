@@ -1,12 +1,9 @@
 // Examples of slimming with a step limit, through the package's public names.
 
 import trails { Point, Problem }
+import ./shapes { trail_of }
 
 const straight = List.filled_by(11, index => Point { x: F64(10 * index), y: 0.0 })
-
-fn trail_of(pairs: [(Int, Int)]) -> List<Point> {
-  pairs.map(((x, y)) => Point { x: F64(x), y: F64(y) })
-}
 
 fn kept(trail: [Point], step_limit: Int, tolerance: F64 = 5.0) -> List<Size> {
   indices = trails.kept_indices(trail, tolerance, step_limit)

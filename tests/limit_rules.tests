@@ -5,11 +5,11 @@ import ./exact
 import ./oddities
 import ./plain
 import ./recordings
+import ./shapes { Cell, on_grid, scaled }
 import ./walks
 
 type WalkSize = Int where 0 <= it <= 300
 type Limit = Int where -1 <= it <= 40
-type Cell = Int where -3 <= it <= 3
 
 fn expect_rules(trail: [Point], tolerance: F64, step_limit: Int) {
   kept = trails.kept_indices(trail, tolerance, step_limit)
@@ -31,7 +31,7 @@ test "made-up walks keep a limit's rules" (
 }
 
 test "scribbles on a tiny grid keep a limit's rules" (cells: List<(Cell, Cell)>, halves: u8) {
-  trail = cells.map(((x, y)) => Point { x: F64(x), y: F64(y) })
+  trail = on_grid(cells)
   for step_limit in 2..=5 { expect_rules(trail, F64(halves % 12) / 2.0, step_limit) }
 }
 
@@ -62,7 +62,7 @@ test "a limit adds points exactly if it's under the longest stretch" (
 test "the unit of measure doesn't change what a limit keeps" {
   trail = walks.made_up(each(walks.Kind.all), 300, 2)
   power = each(-1000, -280, 17)
-  scaled = trail.map(point => Point { x: point.x.ldexp(power), y: point.y.ldexp(power) })
   expected = plain.limited_indices(trail, 2.0, 12)
-  expect trails.kept_indices(scaled, F64(2.0).ldexp(power), step_limit: 12) == expected
+  expect trails.kept_indices(scaled(trail, power), F64(2.0).ldexp(power), step_limit: 12)
+    == expected
 }

@@ -1,6 +1,7 @@
 // Checks which trails are refused, and which point is named, through the package's public names.
 
 import trails { Point, Problem }
+import ./shapes { trail_of }
 import ./walks
 
 type TrailSize = Int where 1 <= it <= 2_500
@@ -22,8 +23,6 @@ fn expect_kept(trail: [Point], tolerance: F64, indices: [Size]) {
   expect trails.kept_indices(trail, tolerance) == indices
   expect trails.simplify(trail, tolerance) == indices.map(index => trail[index])
 }
-
-fn trail_of(pairs: [(F64, F64)]) -> List<Point> { pairs.map(((x, y)) => Point { x, y }) }
 
 test "a coordinate of exactly 1e12 is accepted, and the next float isn't" {
   var trail =

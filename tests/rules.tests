@@ -5,11 +5,11 @@ import ./exact
 import ./oddities
 import ./plain
 import ./recordings
+import ./shapes { AnyCoordinate, Cell, on_grid, scaled, trail_of }
 import ./walks
 
 type WalkSize = Int where 0 <= it <= 200
 type OddSize = Int where 0 <= it <= 2_500
-type Cell = Int where -3 <= it <= 3
 
 fn expect_safe(trail: [Point], tolerance: F64) {
   kept = trails.kept_indices(trail, tolerance)
@@ -45,7 +45,7 @@ test "made-up walks keep the rules" (kind: walks.Kind, size: WalkSize, seed: Int
 }
 
 test "scribbles on a tiny grid keep the rules" (cells: List<(Cell, Cell)>, halves: u8) {
-  trail = cells.map(((x, y)) => Point { x: F64(x), y: F64(y) })
+  trail = on_grid(cells)
   tolerance = F64(halves % 8) / 2.0
   expect_plain(trail, tolerance)
   expect_safe(trail, tolerance)
@@ -104,8 +104,8 @@ test "a position that isn't finite is refused, whichever section it's in" {
 test "the unit of measure doesn't change what's kept" {
   trail = walks.made_up(each(walks.Kind.all), 150, 2)
   power = each(-1000, -540, -280, -120, 17)
-  scaled = trail.map(point => Point { x: point.x.ldexp(power), y: point.y.ldexp(power) })
-  expect trails.kept_indices(scaled, F64(2.0).ldexp(power)) == plain.kept_indices(trail, 2.0)
+  expect trails.kept_indices(scaled(trail, power), F64(2.0).ldexp(power))
+    == plain.kept_indices(trail, 2.0)
 }
 
 test "one extreme position doesn't spoil the rest of the walk" {
@@ -148,7 +148,7 @@ test "a loop that all but closes is measured as a loop" {
 }
 
 test "a loop that all but closes keeps the same one of two far points as the plain version" {
-  trail = [(0.0, 0.0), (5.0, 0.0), (3.0, 4.0), (1e-125, 3e-126)].map(((x, y)) => Point { x, y })
+  trail = trail_of([(0, 0), (5, 0), (3, 4), (1e-125, 3e-126)])
   expect_plain(trail, 4.5)
 }
 
@@ -167,8 +167,7 @@ test "a ring keeps the plain version's points, however near or far its finish is
 // The tiny coordinate has the trail rescaled. The middle point is exactly at the tolerance, so any
 // change in rounding shows.
 test "a rescaled trail that crosses the whole map keeps the plain version's points" {
-  pairs = [(-1e12, 1e-40), (9e11 + 2.0, 9e11), (9e11, 9e11)]
-  expect_plain(pairs.map(((x, y)) => Point { x, y }), 2.0)
+  expect_plain(trail_of([(-1e12, 1e-40), (9e11 + 2.0, 9e11), (9e11, 9e11)]), 2.0)
 }
 
 // Scribbles are full of ties. Here they lie anywhere in the range, with jumps between them.
@@ -193,11 +192,6 @@ test "scribbles all over the map keep the rules, rescaled or not" (
 data AnyFloat { digits: i8, power: Int } where -1085 <= power <= 1016
 
 fn AnyFloat.value(self) -> F64 { F64(@digits).ldexp(@power) }
-
-// The same, up to the limit on coordinates.
-data AnyCoordinate { digits: i8, power: Int } where -1085 <= power <= 33
-
-fn AnyCoordinate.value(self) -> F64 { F64(@digits).ldexp(@power).clamp(-1e12, 1e12) }
 
 test "coordinates of any size are safe" (
   pairs: List<(AnyCoordinate, AnyCoordinate)>,
