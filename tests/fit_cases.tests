@@ -4,7 +4,7 @@ import trails { FitProblem, Point }
 import ./recordings
 import ./shapes { trail_of }
 
-// The gap is rounded to four places.
+// The gap is rounded to four places, but a whole one has to be exact.
 type Outcome = met(F64) | not_met(F64)
 
 const corner = trail_of([(0, 0), (50, 1), (100, 0), (100, 80)])
@@ -18,6 +18,7 @@ fn fitted(
   fit = trails.fit(trail, tolerance, marks, budget)
   expect fit.points == fit.indices.map(index => trail[index])
   gap = fit.gap.round_to(4)
+  if gap == gap.round() { expect fit.gap == gap }
   (fit.indices, if fit.is_tolerance_met { :met(gap) } else { :not_met(gap) })
 }
 
@@ -131,6 +132,73 @@ test "a long trail's budget goes to the leg with the farthest points" {
     == ([0, 1_999, 2_000, 2_001, 5_000, 6_999, 7_000, 7_001, 9_999], :met(0.0))
 }
 
+test "a tolerance of negative zero works as 0" {
+  straight = trail_of([(0, 0), (5, 0), (10, 0)])
+  expect trails.kept_indices(straight, -0.0) == [0, 2]
+  expect fitted(straight, [], 3, -0.0) == ([0, 2], :met(0.0))
+  expect trails.fit(straight, -0.0, [], 3).gap.bits() == 0
+
+  bent = trail_of([(0, 0), (5, 1), (10, 0)])
+  expect trails.kept_indices(bent, -0.0) == [0, 1, 2]
+  expect fitted(bent, [], 2, -0.0) == ([0, 2], :not_met(1.0))
+}
+
+test "points come back bit for bit" {
+  trail = trail_of([(-0.0, 0), (5, 8), (10, -0.0)])
+  points = each(
+    trails.simplify(trail, 5.0),
+    trails.simplify(trail, 5.0, step_limit: 1),
+    trails.fit(trail, 5.0, [], 3).points,
+  )
+
+  expect points == trail
+  expect points[0].x.bits() == 1 << 63 and points[2].y.bits() == 1 << 63
+  expect points[0].y.bits() == 0
+}
+
+test "an out-and-back walk is measured from the segment's end" {
+  trail = trail_of([(0, 0), (40, 0), (100, 0), (60, 0), (20, 0)])
+  expect fitted(trail, [], 2) == ([0, 4], :not_met(80.0))
+  expect fitted(trail, [], 3) == ([0, 2, 4], :met(0.0))
+  expect fitted(trail, [1], 3) == ([0, 1, 4], :not_met(60.0))
+  expect fitted(trail, [1], 4) == ([0, 1, 2, 4], :met(0.0))
+}
+
+test "a mark survives while the walker stands still" {
+  still = List.filled(6, Point { x: 7.0, y: 7.0 })
+  expect fitted(still, [3], 9, 0.0) == ([0, 3, 5], :met(0.0))
+
+  tolerance = each(0.0, 5.0)
+  expect fitted(still, [4, 3, 2, 1], 6, tolerance) == ([0, 1, 2, 3, 4, 5], :met(0.0))
+  expect fitted(still, [4, 3, 2, 1], 5, tolerance) fails :small_budget(6)
+}
+
+test "a fit can span the whole range of coordinates" {
+  trail = trail_of([(-1e12, 0), (0, 1e12), (1e12, 0)])
+  expect fitted(trail, [], 2) == ([0, 2], :not_met(1e12))
+  expect fitted(trail, [], 3, 1e12) == ([0, 2], :met(1e12))
+  expect trails.kept_indices(trail, 1e12) == [0, 2]
+}
+
+test "every call serves a long trail with a tiny coordinate" {
+  var trail = List.filled_by(10_000, index => Point { x: F64(index), y: 0.0 })
+  trail[0].y = 1e-40
+  trail[7_000].y = 40.0
+
+  slim = trails.kept_indices(trail, 5.0)
+  expect slim == [0, 6_999, 7_000, 7_001, 9_999]
+  expect trails.simplify(trail, 5.0) == slim.map(index => trail[index])
+
+  limited = trails.kept_indices(trail, 5.0, step_limit: 2_000)
+  expect limited == [0, 1_749, 3_499, 5_249, 6_999, 7_000, 7_001, 8_500, 9_999]
+  expect trails.simplify(trail, 5.0, step_limit: 2_000) == limited.map(index => trail[index])
+
+  expect fitted(trail, [], 3) == ([0, 7_000, 9_999], :not_met(39.9936))
+  fit = trails.fit(trail, 5.0, [], 5)
+  expect fit.indices == slim and fit.points == slim.map(index => trail[index])
+  expect fit.is_tolerance_met and (fit.gap * 1e41).round_to(4) == 9.9986
+}
+
 test "a bad tolerance is named first, then a point, then a mark, and last the budget" {
   expect fitted(corner, [3, 1, 1, 0], 2) fails :small_budget(3)
   expect fitted(corner, [1, 9, 4], 0) fails :bad_mark(9)
@@ -139,6 +207,7 @@ test "a bad tolerance is named first, then a point, then a mark, and last the bu
   trail[3].y = 2e12
   expect fitted(trail, [1, 9, 4], 0) fails :too_large(3)
   expect fitted(trail, [1, 9, 4], 0, each(-1.0, F64.nan())) fails :bad_tolerance
+  expect fitted([], [0], -1, F64.nan()) fails :bad_tolerance
 }
 
 test "a negative mark or budget is refused" {

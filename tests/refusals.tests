@@ -46,6 +46,12 @@ test "the first bad point is named, whichever way it's bad" {
   expect problem_of(trail_of([(0.0, 0.0), (F64.nan(), 0.0), (2e12, 0.0)]), 5.0) == :not_finite(1)
 }
 
+test "a tiny coordinate isn't a bad one" {
+  trail = trail_of([(0.0, 1e-40), (1.0, 0.0), (2e12, 0.0), (F64.nan(), 0.0)])
+  expect problem_of(trail, 5.0) == :too_large(2)
+  expect trails.fit(trail, 5.0, [9], 0) fails :too_large(2)
+}
+
 test "a point that's bad in both ways isn't finite" {
   expect problem_of(trail_of([(0.0, 0.0), (2e12, F64.infinity())]), 5.0) == :not_finite(1)
 }
