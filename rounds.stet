@@ -6,7 +6,7 @@ part proofs/rounds
 
 import ./geometry { Point }
 import ./proofs/ledger { Ledger }
-import ./marks { Mark }
+import ./slot { Slot }
 import ./outline { Outline }
 import ./proofs/progress { Job }
 import ./search
@@ -89,10 +89,10 @@ pub fn kept_offsets(
     spec longest -= 1
   }
 
-  proof short.links_can_be_cut(work.queues, work.marks)
-  work.queues.finish(section, edit work.marks[..last - start], tolerance, edit work.book)
-  proof ledger.finished_marks_are_a_route(work.book, work.marks, work.marks.size)
-  marks.kept_offsets(take work.marks)
+  proof short.slots_can_be_cut(work.queues, work.slots)
+  work.queues.finish(section, edit work.slots[..last - start], tolerance, edit work.book)
+  proof ledger.finished_slots_are_a_route(work.book, work.slots, work.slots.size)
+  slot.kept_offsets(take work.slots)
 }
 
 // Says that the section is a run of the job's stretches, and that its offsets fit in 16 bits.
@@ -100,7 +100,7 @@ pub spec fn is_section(job: Job, start: Int, ends: [Int]) -> Bool {
   ends.size == 0
     or (job.has_stretch(start, ends[0])
       and (every at in 1..ends.size { job.has_stretch(ends[at - 1], ends[at]) })
-      and ends[ends.size - 1] - start <= marks.max_size)
+      and ends[ends.size - 1] - start <= slot.max_size)
 }
 
 // `offset` is how far along the stretch it's split, or 0 if it isn't.
@@ -108,7 +108,7 @@ data Stretch { start: u16 = 0, span: u16 = 0, offset: u16 = 0 }
 
 // The first `waiting_count` of `waiting` are the next round's stretches.
 type Work {
-  marks: List<Mark>,
+  slots: List<Slot>,
   queues: short.Queues,
   waiting: List<Stretch>,
   waiting_count: Size,
@@ -117,12 +117,12 @@ type Work {
 
 // A round's stretches don't overlap, which limits their number.
 fn Work.new(steps: Size, job: ProofOnly<Job>, start: Size) -> Work {
-  proved require steps <= marks.max_size
+  proved require steps <= slot.max_size
   claim result.is_of(job, start, steps) and result.book.covered == 0
   claim result.is_in_step() and result.has_lined_up(0, steps)
 
   Work {
-    marks: marks.all_dropped(steps),
+    slots: slot.all_dropped(steps),
     queues: short.Queues.new(steps),
     waiting: List.filled(steps / (short.max_span + 1) + 1, Stretch {}),
     waiting_count: 0,
@@ -174,7 +174,7 @@ inline fn Work.add(edit self, start: Int, span: Int, longest: ProofOnly<Int>) {
   spec steps = old @book.spans.size
 
   proved require @is_of(@book.job, @book.origin, steps),
-    @queues.is_linked(@marks),
+    @queues.is_linked(@slots),
     @has_lined_up(start, longest)
   proved require 0 <= start < steps,
     0 <= span <= longest,
@@ -183,15 +183,15 @@ inline fn Work.add(edit self, start: Int, span: Int, longest: ProofOnly<Int>) {
   proved require @book.open[start] == ledger.open_span(span),
     every inner in start + 1..start + span { @book.open[inner] == 0 and @queues.queued[inner] == 0 }
   claim identical(@book, old @book) and @is_of(@book.job, @book.origin, steps)
-  claim @queues.is_linked(@marks) and @has_lined_up(start + span, longest)
+  claim @queues.is_linked(@slots) and @has_lined_up(start + span, longest)
   claim @queues.queued == (old @queues.queued).with_item_at(
     start,
     if span <= short.max_span { @book.open[start] } else { 0 },
   )
-  claim @marks == (old @marks).with_item_at(start, @marks[start]) and @marks[start] != marks.dropped
+  claim @slots == (old @slots).with_item_at(start, @slots[start]) and @slots[start] != slot.dropped
 
   is_short = span <= short.max_span
-  @queues.add(edit @marks, start, span * Int(is_short))
+  @queues.add(edit @slots, start, span * Int(is_short))
   @waiting[@waiting_count] = Stretch { start: u16(start), span: u16(span) }
   @waiting_count += Int(not is_short)
 }

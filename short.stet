@@ -10,7 +10,7 @@ part proofs/short
 import ./batch
 import ./geometry { Point }
 import ./proofs/ledger { Ledger }
-import ./marks { Mark }
+import ./slot { Slot }
 import ./model
 import ./rows { lanes }
 
@@ -20,10 +20,10 @@ pub const max_span = 24
 type Span = Int where 2 <= it <= max_span
 
 // For each span, a linked list of the stretches that wait to be searched. A stretch is known by its
-// start, whose mark is the link, so queuing a stretch also keeps that point. `marks.kept` ends a
+// start, whose slot has the link, so queuing a stretch also keeps that point. `slot.kept` ends a
 // list. Spans 0 and 1 have nothing to search, and their lists are never read.
 pub type Queues {
-  firsts: [Mark; max_span + 1],
+  firsts: [Slot; max_span + 1],
   lists: ProofOnly<List<List<Int>>>,
   pub readonly queued: ProofOnly<List<Int>>,
 }
@@ -31,26 +31,26 @@ pub type Queues {
 // Returns empty queues for a section of this many steps.
 pub fn Queues.new(steps: Size) -> Queues {
   claim result.queued.size == steps and every span in result.queued { span == 0 }
-  claim every links: List<Mark> {
-    if steps <= links.size <= marks.max_size { result.is_linked(links) }
+  claim every slots: List<Slot> {
+    if steps <= slots.size <= slot.max_size { result.is_linked(slots) }
   }
 
   Queues {
-    firsts: [marks.kept; max_span + 1],
+    firsts: [slot.kept; max_span + 1],
     lists: proof_only(range_list(0, max_span + 1).map(_ => List<Int>())),
     queued: proof_only(range_list(0, steps).map(_ => 0)),
   }
 }
 
-pub inline fn Queues.add(edit self, edit links: [Mark], start: Int, span: Int) {
-  proved require @is_linked(links), 0 <= start < @queued.size, @queued[start] == 0
+pub inline fn Queues.add(edit self, edit slots: [Slot], start: Int, span: Int) {
+  proved require @is_linked(slots), 0 <= start < @queued.size, @queued[start] == 0
   proved require 0 <= span <= max_span, start + span <= @queued.size
-  claim @is_linked(links) and @queued == (old @queued).with_item_at(start, ledger.open_span(span))
-  claim links == (old links).with_item_at(start, links[start]) and links[start] != marks.dropped
+  claim @is_linked(slots) and @queued == (old @queued).with_item_at(start, ledger.open_span(span))
+  claim slots == (old slots).with_item_at(start, slots[start]) and slots[start] != slot.dropped
   claim every longer in span + 1..=max_span { @waiting(longer) == (old self).waiting(longer) }
 
-  links[start] = @firsts[span]
-  @firsts[span] = Mark(start)
+  slots[start] = @firsts[span]
+  @firsts[span] = Slot(start)
   @lists = proof_only(@lists.with_item_at(span, [start] + @lists[span]))
   @queued = proof_only(@queued.with_item_at(start, ledger.open_span(span)))
 }
@@ -63,36 +63,36 @@ pub inline fn rest(span: Int, offset: Int) -> Int {
   (span - offset) * Int(offset != 0)
 }
 
-// Marks the points that are kept in the queued stretches. `links` leaves out the section's last
+// Keeps the points that the queued stretches need. `slots` leaves out the section's last
 // point, which starts the next section.
 pub fn Queues.finish(
   edit self,
   section: [Point],
-  edit links: [Mark],
+  edit slots: [Slot],
   tolerance: F64,
   edit book: ProofOnly<Ledger>,
 ) {
-  require section.size == links.size + 1, links.size < marks.kept
-  proved require @is_in_step(links, book), book.open == @queued, book.is_of(section, tolerance)
-  claim book.is_finished() and book.matches(links) and book.is_like(old book)
+  require section.size == slots.size + 1, slots.size < slot.kept
+  proved require @is_in_step(slots, book), book.open == @queued, book.is_of(section, tolerance)
+  claim book.is_finished() and book.matches(slots) and book.is_like(old book)
   claim terminates
 
   var found = Found {}
   for span in reverse 2..max_span + 1 {
-    while @firsts[span] != marks.kept {
-      invariant @is_in_step(links, book) and book.open == @queued and book.is_like(old book)
+    while @firsts[span] != slot.kept {
+      invariant @is_in_step(slots, book) and book.open == @queued and book.is_like(old book)
       invariant every longer in span + 1..max_span + 1 { @waiting(longer) == 0 }
       decreases @waiting(span)
 
-      count = @search_next(section, links, span, tolerance, edit found)
+      count = @search_next(section, slots, span, tolerance, edit found)
       spec left = @waiting(span)
       for at in 0..count {
-        invariant @is_in_step(links, book) and book.is_like(old book) and @waiting(span) == left
+        invariant @is_in_step(slots, book) and book.is_like(old book) and @waiting(span) == left
         invariant every later in at..count {
           book.open[found.starts[later]] == span and @queued[found.starts[later]] == 0
         }
 
-        invariant every start in 0..links.size {
+        invariant every start in 0..slots.size {
           book.open[start] == @queued[start]
             or any later in at..count { found.starts[later] == start }
         }
@@ -100,7 +100,7 @@ pub fn Queues.finish(
         (start, offset) = (Int(found.starts[at]), Int(found.offsets[at]))
         proof split_is_the_models(book, section, tolerance, start, span)
         proof ledger.open_stretch_is_clear(book, start)
-        @split(edit links, start, span, offset, edit book)
+        @split(edit slots, start, span, offset, edit book)
       }
     }
   }
@@ -110,14 +110,14 @@ pub fn Queues.finish(
 inline fn Queues.search_next(
   edit self,
   section: [Point],
-  links: [Mark],
+  slots: [Slot],
   span: Span,
   tolerance: F64,
   edit found: Found,
 ) -> Size {
-  proved require @is_linked(links), @firsts[span] != marks.kept
-  proved require section.size == links.size + 1, links.size == @queued.size
-  claim 0 < result <= max_found and @is_linked(links) and @queued.size == links.size
+  proved require @is_linked(slots), @firsts[span] != slot.kept
+  proved require section.size == slots.size + 1, slots.size == @queued.size
+  claim 0 < result <= max_found and @is_linked(slots) and @queued.size == slots.size
   claim @waiting(span) < (old self).waiting(span)
   claim every longer in span + 1..=max_span { @waiting(longer) == (old self).waiting(longer) }
   claim every at in 0..result {
@@ -127,12 +127,12 @@ inline fn Queues.search_next(
       and every earlier in 0..at { found.starts[earlier] != found.starts[at] }
   }
 
-  claim every start in 0..links.size {
+  claim every start in 0..slots.size {
     @queued[start] == old @queued[start] or any at in 0..result { found.starts[at] == start }
   }
 
   count =
-    found.search(section, links, edit @firsts[span], span, tolerance, proof_only(@lists[span]))
+    found.search(section, slots, edit @firsts[span], span, tolerance, proof_only(@lists[span]))
   @queued = proof_only(without(@queued, @lists[span][..count]))
   @lists = proof_only(@lists.with_item_at(span, @lists[span][count..]))
   count
@@ -141,7 +141,7 @@ inline fn Queues.search_next(
 // Queues the parts of a stretch that has been searched.
 inline fn Queues.split(
   edit self,
-  edit links: [Mark],
+  edit slots: [Slot],
   start: Int,
   span: Span,
   offset: Int,
@@ -149,12 +149,12 @@ inline fn Queues.split(
 ) {
   spec first = old book.origin + start
 
-  proved require @is_in_step(links, book), links.size == @queued.size
-  proved require 0 <= start < links.size, book.open[start] == span, @queued[start] == 0
+  proved require @is_in_step(slots, book), slots.size == @queued.size
+  proved require 0 <= start < slots.size, book.open[start] == span, @queued[start] == 0
   proved require book.job.splits_at(first, first + span, first + offset)
-  claim @is_in_step(links, book) and book.is_like(old book)
+  claim @is_in_step(slots, book) and book.is_like(old book)
   claim every longer in span..=max_span { @waiting(longer) == (old self).waiting(longer) }
-  claim every at in 0..links.size {
+  claim every at in 0..slots.size {
     if at == start or at == start + offset {
       book.open[at] == @queued[at]
     } else {
@@ -165,10 +165,10 @@ inline fn Queues.split(
   proof ledger.splitting_keeps_valid(book, start, offset)
   book = proof_only(book.split(start, offset))
   if span == 2 {
-    links[start + offset] = marks.kept
+    slots[start + offset] = slot.kept
   } else {
-    @add(edit links, start, offset)
-    @add(edit links, start + offset, rest(span, offset))
+    @add(edit slots, start, offset)
+    @add(edit slots, start + offset, rest(span, offset))
   }
 }
 
@@ -181,15 +181,15 @@ type Found { starts: [u16; max_found] = [0; max_found], offsets: [u8; max_found]
 simd fn Found.search(
   edit self,
   section: [Point],
-  links: [Mark],
-  edit first: Mark,
+  slots: [Slot],
+  edit first: Slot,
   span: Span,
   tolerance: F64,
   list: ProofOnly<List<Int>>,
 ) -> Size {
-  require section.size == links.size + 1
-  proved require is_chain(links, first, list), links.size <= marks.max_size
-  proved require every start in list { start + span <= links.size }
+  require section.size == slots.size + 1
+  proved require is_chain(slots, first, list), slots.size <= slot.max_size
+  proved require every start in list { start + span <= slots.size }
   claim result <= min(list.size, max_found) and (result > 0 or list.size == 0)
   claim first == link_to(list, result)
   claim every at in 0..result {
@@ -199,7 +199,7 @@ simd fn Found.search(
   claim terminates
 
   // The end of a list is past every start.
-  last_start = links.size - span
+  last_start = slots.size - span
   var next = Int(first), count: Size = 0
   while count + lanes <= max_found and next <= last_start {
     invariant count <= min(list.size, max_found) and next == link_to(list, count)
@@ -221,7 +221,7 @@ simd fn Found.search(
       invariant every taken in 0..count { @starts[taken] == list[taken] }
 
       if next <= last_start {
-        (start, next) = (next, links[next])
+        (start, next) = (next, slots[next])
         count += 1
       }
 
@@ -233,6 +233,6 @@ simd fn Found.search(
     for lane in 0..lanes { @offsets[at + lane] = u8(offsets[lane]) }
   }
 
-  first = Mark(next)
+  first = Slot(next)
   count
 }

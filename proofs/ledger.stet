@@ -1,7 +1,7 @@
 // What the proofs know about a section while it's being slimmed. None of this is built.
 
 import ../geometry { Point }
-import ../marks { Mark }
+import ../slot { Slot }
 import ./progress { Job }
 
 // A section's points are counted from `origin`, and its last one is left out. Its stretches so far
@@ -63,10 +63,10 @@ pub spec fn Ledger.is_like(self, other: Ledger) -> Bool {
     and @spans.size == other.spans.size
 }
 
-// Says that the marks keep just the points that start a stretch.
-pub spec fn Ledger.matches(self, links: [Mark]) -> Bool {
-  links.size >= @spans.size and every at in 0..links.size {
-    (links[at] != marks.dropped) == (at < @spans.size and @spans[at] > 0)
+// Says that the slots keep just the points that start a stretch.
+pub spec fn Ledger.matches(self, slots: [Slot]) -> Bool {
+  slots.size >= @spans.size and every at in 0..slots.size {
+    (slots[at] != slot.dropped) == (at < @spans.size and @spans[at] > 0)
   }
 }
 
@@ -119,16 +119,16 @@ pub proof fn splitting_keeps_valid(ledger: Ledger, start: Int, offset: Int) {
   claim start + offset < ledger.spans.size and ledger.split(start, offset).is_valid()
 }
 
-// Says that no stretch is left to search, in the section that has these marks.
+// Says that no stretch is left to search, in the section that has these slots.
 pub spec fn Ledger.is_finished(self) -> Bool {
   @is_valid() and @covered == @spans.size and every span in @open { span == 0 }
 }
 
-pub proof fn finished_marks_are_a_route(ledger: Ledger, links: [Mark], stop: Int) {
+pub proof fn finished_slots_are_a_route(ledger: Ledger, slots: [Slot], stop: Int) {
   spec size = ledger.spans.size
-  spec offsets = marks.kept_before(links, stop)
+  spec offsets = slot.kept_before(slots, stop)
 
-  require ledger.is_finished(), ledger.matches(links), size > 0, 0 < stop <= links.size
+  require ledger.is_finished(), ledger.matches(slots), size > 0, 0 < stop <= slots.size
 
   claim offsets.size > 0 and offsets[0] == 0
   claim every at in 1..offsets.size {
@@ -144,5 +144,5 @@ pub proof fn finished_marks_are_a_route(ledger: Ledger, links: [Mark], stop: Int
     ledger.job.is_settled(ledger.origin + offsets[offsets.size - 1], ledger.origin + size)
   }
 
-  if stop > 1 { finished_marks_are_a_route(ledger, links, stop - 1) }
+  if stop > 1 { finished_slots_are_a_route(ledger, slots, stop - 1) }
 }

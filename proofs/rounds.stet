@@ -8,12 +8,12 @@ spec fn Work.is_of(self, job: Job, start: Int, steps: Int) -> Bool {
     and @book.spans.size == steps
     and @book.open.size == steps
     and @queues.queued.size == steps
-    and steps <= @marks.size <= marks.max_size
-    and @marks.size % 64 == 0
+    and steps <= @slots.size <= slot.max_size
+    and @slots.size % 64 == 0
     and @waiting.size == steps / (short.max_span + 1) + 1
 }
 
-spec fn Work.is_in_step(self) -> Bool { @queues.is_in_step(@marks, @book) }
+spec fn Work.is_in_step(self) -> Bool { @queues.is_in_step(@slots, @book) }
 
 // Says that the next round has just the open stretches before `stop` that aren't queued. They're in
 // order, and none is longer than `longest`.

@@ -41,8 +41,8 @@ pub proof fn part_is_in_place(parts: [Part], number: Int) {
 
   claim indices_of(parts[..number + 1]).size == base + parts[number].offsets.size
   claim base + parts[number].offsets.size <= indices_of(parts).size
-  claim every slot, offset in parts[number].offsets {
-    indices_of(parts)[base + slot] == parts[number].start + offset
+  claim every at, offset in parts[number].offsets {
+    indices_of(parts)[base + at] == parts[number].start + offset
   }
 
   if number + 1 < parts.size { part_is_in_place(parts[..parts.size - 1], number) }

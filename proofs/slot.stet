@@ -1,6 +1,6 @@
-// Why reading marks a byte at a time lists the points that are kept.
+// Why reading slots a byte at a time lists the points that are kept.
 
-part of marks
+part of slot
 
 // How many of the byte's lowest `count` bits are set.
 fn set_below(byte: u8, count: Int) -> Int {
@@ -29,12 +29,12 @@ proof fn set_bit_is_listed(byte: u8, bit: Int) {
   prove set_bits_are_right
 }
 
-proof fn byte_lists_kept(marks: [Mark], first: Int, byte: u8, bits: Int) {
-  spec earlier = kept_before(marks, first)
-  spec now = kept_before(marks, first + bits)
+proof fn byte_lists_kept(slots: [Slot], first: Int, byte: u8, bits: Int) {
+  spec earlier = kept_before(slots, first)
+  spec now = kept_before(slots, first + bits)
 
-  require 0 <= first <= marks.size - 8, 0 <= bits <= 8
-  require every bit in 0..8 { has_bit(byte, bit) == (marks[first + bit] != dropped) }
+  require 0 <= first <= slots.size - 8, 0 <= bits <= 8
+  require every bit in 0..8 { has_bit(byte, bit) == (slots[first + bit] != dropped) }
 
   claim 0 <= set_below(byte, bits) <= bits
   claim now.size == earlier.size + set_below(byte, bits)
@@ -44,7 +44,7 @@ proof fn byte_lists_kept(marks: [Mark], first: Int, byte: u8, bits: Int) {
   }
 
   if bits > 0 {
-    byte_lists_kept(marks, first, byte, bits - 1)
+    byte_lists_kept(slots, first, byte, bits - 1)
     set_bit_is_listed(byte, bits - 1)
   }
 }
