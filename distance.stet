@@ -13,10 +13,10 @@ pub type Distance { exponent: Int, fraction: F64, rest: F64 }
 
 pub const zero = Distance { exponent: Int.min_value(), fraction: 0.0, rest: 0.0 }
 
-// Returns the gap's length, over the weight's square root, times 2^power. The gap's longer side has
-// to be 0 or near 1, so that its square can't vanish.
-pub fn Distance.new(gap: Point, weight: F64, power: i16) -> Distance {
-  (square, lost) = squared_length(gap)
+// Returns the length of a residual, as scale.stet defines it, over the weight's square root, times
+// 2^power. Its longer side has to be 0 or near 1, so that its square can't vanish.
+pub fn Distance.new(residual: Point, weight: F64, power: i16) -> Distance {
+  (square, lost) = squared_length(residual)
   if square == 0.0 { return zero }
 
   // A quotient's remainder fits in a float, and `mul_add` finds it with no rounding.
@@ -41,8 +41,13 @@ pub fn Distance.rank(self) -> (Int, u64, u64) {
 pub fn Distance.to_float(self) -> F64 { @fraction.ldexp(@exponent % 2).sqrt().ldexp(@exponent / 2) }
 
 // Returns the squared length as a float, and what that lost to rounding.
-fn squared_length(gap: Point) -> (F64, F64) {
-  (long, short) = if gap.x.abs() > gap.y.abs() { (gap.x, gap.y) } else { (gap.y, gap.x) }
+fn squared_length(residual: Point) -> (F64, F64) {
+  (long, short) = if residual.x.abs() > residual.y.abs() {
+    (residual.x, residual.y)
+  } else {
+    (residual.y, residual.x)
+  }
+
   (large, small) = (long * long, short * short)
   sum = large + small
   (sum, small - (sum - large) + long.mul_add(long, -large) + short.mul_add(short, -small))

@@ -43,15 +43,16 @@ pub fn split_point(stretch: [Point], tolerance: F64) -> Int {
   direction = direction_of(span)
   reach = dot(zoom.of(span), direction)
 
-  // The gaps get their own scale too, since they may all be far shorter than the stretch.
-  var gaps = offsets.map(point => gap_of(zoom.of(point), direction, reach))
-  gap_zoom = Zoom.to_fit(gaps, 0)
-  for edit gap in gaps { gap = gap_zoom.of(gap) }
+  // The residuals get their own scale too, since they may all be far shorter than the stretch.
+  var residuals = offsets.map(point => residual_of(zoom.of(point), direction, reach))
+  residual_zoom = Zoom.to_fit(residuals, 0)
+  for edit residual in residuals { residual = residual_zoom.of(residual) }
 
-  // Both ends have no gap, so the gaps make a loop, whose farthest point is the longest gap.
-  farthest = search.split_point(gaps, 0, gaps.size - 1, 0.0)
-  limit = tolerance.ldexp(zoom.power + gap_zoom.power)
-  is_beyond = dot(gaps[farthest], gaps[farthest]) > limit * dot(direction, direction) * limit
+  // Both ends' residuals are 0, so the residuals make a loop, whose farthest point is the longest.
+  farthest = search.split_point(residuals, 0, residuals.size - 1, 0.0)
+  limit = tolerance.ldexp(zoom.power + residual_zoom.power)
+  is_beyond =
+    dot(residuals[farthest], residuals[farthest]) > limit * dot(direction, direction) * limit
   if is_beyond { farthest } else { 0 }
 }
 
@@ -61,9 +62,13 @@ pub fn distance_of(point: Point, start: Point, end: Point) -> Distance {
   (offset, span) = (minus(point, start), minus(end, start))
   zoom = Zoom.to_fit([offset, span], rescaled_exponent)
   direction = direction_of(span)
-  gap = gap_of(zoom.of(offset), direction, dot(zoom.of(span), direction))
-  gap_zoom = Zoom.to_fit([gap], 0)
-  Distance.new(gap_zoom.of(gap), dot(direction, direction), i16(-zoom.power - gap_zoom.power))
+  residual = residual_of(zoom.of(offset), direction, dot(zoom.of(span), direction))
+  residual_zoom = Zoom.to_fit([residual], 0)
+  Distance.new(
+    residual_zoom.of(residual),
+    dot(direction, direction),
+    i16(-zoom.power - residual_zoom.power),
+  )
 }
 
 // The direction gets its own scale, since the segment may be far shorter than the stretch.
@@ -72,9 +77,9 @@ fn direction_of(span: Point) -> Point {
   Zoom.to_fit([heading], rescaled_exponent).of(heading)
 }
 
-// How far a point is past either end of the segment, and to its side, times the direction's length.
-// The segment ends where the dot product with the direction is `reach`.
-fn gap_of(point: Point, direction: Point, reach: F64) -> Point {
+// A point's *residual* is how far it is past either end of the segment, and to its side, times the
+// direction's length. The segment ends where the dot product with the direction is `reach`.
+fn residual_of(point: Point, direction: Point, reach: F64) -> Point {
   along = dot(point, direction)
   nearest = if along < reach { higher(along, 0.0) } else { reach }
   Point { x: along - nearest, y: point.x * direction.y - point.y * direction.x }

@@ -69,7 +69,7 @@ spec fn Segment.across(self, x: F64, y: F64) -> F64 { x * @dy - y * @dx }
 spec fn Segment.along(self, x: F64, y: F64) -> F64 { x * @dx + y * @dy }
 
 // A point's score is the squared length of this vector.
-spec fn Segment.gap(self, point: Point) -> Vector {
+spec fn Segment.residual(self, point: Point) -> Vector {
   (x, y) = (point.x - @start.x, point.y - @start.y)
   Vector {
     x: @across(x, y).abs(),
@@ -82,7 +82,7 @@ pub proof fn score_is_a_number(segment: Segment, point: Point) {
   require segment.is_on_map(), point.is_on_map()
   claim 0.0 <= segment.score(point) <= 1e43,
     lengths.is_root(segment.score(point).sqrt(), segment.score(point))
-  claim segment.gap(point).is_valid()
+  claim segment.residual(point).is_valid()
 
   (x, y) = (point.x - segment.start.x, point.y - segment.start.y)
   (across, along) = (segment.across(x, y), segment.along(x, y))
@@ -140,7 +140,7 @@ pub proof fn point_is_little_farther(segment: Segment, xs: Blend, ys: Blend, str
   size = 2.1 * xs.size + 1.01 * (1.001 * offset + 1e-33)
   larger = 1.01 * (size * (1.001 * length + 1e-33)) + 1e-28
   sizes_are_in_range(xs.size, offset, length)
-  gaps_blend(segment, xs, ys, 1.001 * offset + 1e-33, 1.001 * length + 1e-33, size, larger)
+  residuals_blend(segment, xs, ys, 1.001 * offset + 1e-33, 1.001 * length + 1e-33, size, larger)
 
   score_is_a_number(segment, point)
   score_is_a_number(segment, from)
@@ -149,9 +149,9 @@ pub proof fn point_is_little_farther(segment: Segment, xs: Blend, ys: Blend, str
   sides_are_under(stray, xs.rest, ys.rest)
   turned_is_product(segment, xs.rest, ys.rest, stray)
   lengths.blend_is_no_longer(
-    segment.gap(point),
-    segment.gap(from),
-    segment.gap(to),
+    segment.residual(point),
+    segment.residual(from),
+    segment.residual(to),
     rest,
     xs.share,
     1.1e-13 * larger,
@@ -159,7 +159,7 @@ pub proof fn point_is_little_farther(segment: Segment, xs: Blend, ys: Blend, str
   )
 
   turned_is_product(segment, x, y, offset)
-  turned_is_under_gap(
+  turned_is_under_residual(
     segment.across(x, y),
     segment.along(x, y),
     segment.reach,
@@ -225,7 +225,7 @@ proof fn larger_is_bounded(extent: F64, offset: F64, length: F64) {
   claim 0.0 <= extent * length <= 1e23, 0.0 <= offset * length <= 1e23
 }
 
-proof fn gaps_blend(
+proof fn residuals_blend(
   segment: Segment,
   xs: Blend,
   ys: Blend,
@@ -234,9 +234,9 @@ proof fn gaps_blend(
   size: F64,
   larger: F64,
 ) {
-  spec point = segment.gap(Point { x: xs.whole, y: ys.whole })
-  spec from = segment.gap(Point { x: xs.from, y: ys.from })
-  spec to = segment.gap(Point { x: xs.to, y: ys.to })
+  spec point = segment.residual(Point { x: xs.whole, y: ys.whole })
+  spec from = segment.residual(Point { x: xs.from, y: ys.from })
+  spec to = segment.residual(Point { x: xs.to, y: ys.to })
   spec rest = turned(segment, xs.rest, ys.rest)
 
   require segment.is_on_map(),
@@ -294,7 +294,7 @@ proof fn turned_is_product(segment: Segment, x: F64, y: F64, length: F64) {
 }
 
 // A point is no farther from a segment's start than its distance and the segment's length allow.
-proof fn turned_is_under_gap(across: F64, along: F64, reach: F64, turned: F64, root: F64) {
+proof fn turned_is_under_residual(across: F64, along: F64, reach: F64, turned: F64, root: F64) {
   spec beyond = blends.beyond(along, reach)
 
   require 0.0 <= reach <= 1e21, across.abs() <= 1e23, along.abs() <= 1e23

@@ -81,20 +81,34 @@ proof fn loop_is_within(
 
   score_is_a_number(segment, point)
   root_is_under_limit(segment.score(point), segment.weight, tolerance)
-  loop_gap_is_offset(x, y, dx, dy, segment.dx, segment.dy, segment.reach)
-  (gap_x, gap_y) = (x - 0.0 * dx, y - 0.0 * dy)
-  sides_make_a_vector(gap_x, gap_y)
-  gap = segment.gap(point)
+  loop_residual_is_offset(x, y, dx, dy, segment.dx, segment.dy, segment.reach)
+  (residual_x, residual_y) = (x - 0.0 * dx, y - 0.0 * dy)
+  sides_make_a_vector(residual_x, residual_y)
+  residual = segment.residual(point)
   near_vector_is_no_longer(
-    Vector { x: gap_y.abs(), y: gap_x.abs(), length: length_of(gap_x, gap_y) },
-    gap,
+    Vector { x: residual_y.abs(), y: residual_x.abs(), length: length_of(residual_x, residual_y) },
+    residual,
     1e-14 * size + 1e-50,
   )
   prove 0.9999999999999 <= segment.weight.sqrt() <= 1.0 + 1e-15
-  loop_errors_add_up(length_of(gap_x, gap_y), gap.length, segment.weight.sqrt(), size, tolerance)
+  loop_errors_add_up(
+    length_of(residual_x, residual_y),
+    residual.length,
+    segment.weight.sqrt(),
+    size,
+    tolerance,
+  )
 }
 
-proof fn loop_gap_is_offset(x: F64, y: F64, dx: F64, dy: F64, one: F64, zero: F64, reach: F64) {
+proof fn loop_residual_is_offset(
+  x: F64,
+  y: F64,
+  dx: F64,
+  dy: F64,
+  one: F64,
+  zero: F64,
+  reach: F64,
+) {
   require x.abs() <= 1e11,
     y.abs() <= 1e11,
     dx == 0.0,
@@ -108,16 +122,16 @@ proof fn loop_gap_is_offset(x: F64, y: F64, dx: F64, dy: F64, one: F64, zero: F6
     <= blends.beyond(x * one + y * zero, reach).abs() + 5e-15 * x.abs() + 1e-55
 }
 
-proof fn loop_errors_add_up(gap: F64, root: F64, length: F64, size: F64, tolerance: F64) {
-  require 0.0 <= gap <= 3e23,
+proof fn loop_errors_add_up(residual: F64, root: F64, length: F64, size: F64, tolerance: F64) {
+  require 0.0 <= residual <= 3e23,
     0.0 <= root <= 3e23,
     0.0 <= length <= 1.0 + 1e-15,
     0.0 <= size <= 1e11,
     0.0 <= tolerance <= 1e11
-  require gap <= (root + 2.3 * (1e-14 * size + 1e-50)) * (1.0 + 4e-14) + 1e-32,
+  require residual <= (root + 2.3 * (1e-14 * size + 1e-50)) * (1.0 + 4e-14) + 1e-32,
     root <= tolerance * length * (1.0 + 2e-14) + 1e-23 * length
-  require gap <= 2.1 * size + 1e-32
-  claim gap <= tolerance + (1e-12 * size + 1e-20)
+  require residual <= 2.1 * size + 1e-32
+  claim residual <= tolerance + (1e-12 * size + 1e-20)
 }
 
 proof fn root_is_under_limit(score: F64, weight: F64, tolerance: F64) {
@@ -205,11 +219,11 @@ proof fn foot_is_within(segment: Segment, point: Point, size: F64, tolerance: F6
   prove x.abs() <= 2.1e10 and y.abs() <= 2.1e10
   prove segment.along(x, y).abs() <= 1e21
   share_finds_nearest(nearest(segment.along(x, y), segment.weight), segment.weight)
-  (gap_x, gap_y) = (x - share * segment.dx, y - share * segment.dy)
-  gap_is_bounded(x, segment.dx, share, size)
-  gap_is_bounded(y, segment.dy, share, size)
-  sides_make_a_vector(gap_x, gap_y)
-  length_is_bounded(length_of(gap_x, gap_y), gap_x, gap_y, size)
+  (residual_x, residual_y) = (x - share * segment.dx, y - share * segment.dy)
+  residual_is_bounded(x, segment.dx, share, size)
+  residual_is_bounded(y, segment.dy, share, size)
+  sides_make_a_vector(residual_x, residual_y)
+  length_is_bounded(length_of(residual_x, residual_y), residual_x, residual_y, size)
   lengths.sqrt_is_root(segment.weight)
   length = segment.weight.sqrt()
   sides_are_under(length, segment.dx, segment.dy)
@@ -217,25 +231,29 @@ proof fn foot_is_within(segment: Segment, point: Point, size: F64, tolerance: F6
   prove 9e-10 <= length <= 2.1 * size + 1e-32
   products_are_under(x, y, segment.dx, segment.dy, size, length)
   bound = 1.01 * (size * length) + 1e-40
-  gap_turns(x, y, segment.dx, segment.dy, share, bound)
-  prove segment.along(gap_x, gap_y).abs() <= 1e22
-    and segment.across(gap_x, gap_y).abs() <= 1e22
+  residual_turns(x, y, segment.dx, segment.dy, share, bound)
+  prove segment.along(residual_x, residual_y).abs() <= 1e22
+    and segment.across(residual_x, residual_y).abs() <= 1e22
     and segment.across(x, y).abs() <= 1e22
-  turned_gap_is_the_gap(
-    segment.across(gap_x, gap_y),
+  turned_residual_is_the_residual(
+    segment.across(residual_x, residual_y),
     segment.across(x, y),
-    segment.along(gap_x, gap_y),
+    segment.along(residual_x, residual_y),
     segment.along(x, y),
     share * segment.weight,
     segment.weight,
     bound,
   )
-  turned_is_product(segment, gap_x, gap_y, length_of(gap_x, gap_y))
-  near_vector_is_no_longer(turned(segment, gap_x, gap_y), segment.gap(point), 4e-14 * bound)
+  turned_is_product(segment, residual_x, residual_y, length_of(residual_x, residual_y))
+  near_vector_is_no_longer(
+    turned(segment, residual_x, residual_y),
+    segment.residual(point),
+    4e-14 * bound,
+  )
   root_is_under_limit(segment.score(point), segment.weight, tolerance)
   foot_errors_add_up(
-    length_of(gap_x, gap_y),
-    turned(segment, gap_x, gap_y).length,
+    length_of(residual_x, residual_y),
+    turned(segment, residual_x, residual_y).length,
     segment.score(point).sqrt(),
     length,
     segment.weight,
@@ -259,7 +277,7 @@ proof fn share_finds_nearest(near: F64, weight: F64) {
     blends.is_near(share * weight, near, 2e-15 * weight)
 }
 
-proof fn gap_is_bounded(x: F64, dx: F64, share: F64, size: F64) {
+proof fn residual_is_bounded(x: F64, dx: F64, share: F64, size: F64) {
   require x.abs() <= 2.1e10,
     dx.abs() <= 2.1e10,
     x.abs() <= size,
@@ -313,8 +331,8 @@ proof fn product_is_under(a: F64, b: F64, big_a: F64, big_b: F64) {
 }
 
 // Moving a point along the segment only changes how far along it is.
-proof fn gap_turns(x: F64, y: F64, dx: F64, dy: F64, share: F64, bound: F64) {
-  spec (gap_x, gap_y) = (x - share * dx, y - share * dy)
+proof fn residual_turns(x: F64, y: F64, dx: F64, dy: F64, share: F64, bound: F64) {
+  spec (residual_x, residual_y) = (x - share * dx, y - share * dy)
 
   require x.abs() <= 2.1e10,
     y.abs() <= 2.1e10,
@@ -326,24 +344,24 @@ proof fn gap_turns(x: F64, y: F64, dx: F64, dy: F64, share: F64, bound: F64) {
   claim (x * dy - y * dx).abs() <= 2.01 * bound,
     (x * dx + y * dy).abs() <= 2.01 * bound,
     dx * dx + dy * dy <= 2.01 * bound
-  claim blends.is_near(gap_x * dy - gap_y * dx, x * dy - y * dx, 1.6e-14 * bound)
+  claim blends.is_near(residual_x * dy - residual_y * dx, x * dy - y * dx, 1.6e-14 * bound)
   claim blends.is_near(
-    gap_x * dx + gap_y * dy,
+    residual_x * dx + residual_y * dy,
     x * dx + y * dy - share * (dx * dx + dy * dy),
     1.6e-14 * bound,
   )
 
-  gap_scales(x, dx, dy, share, bound)
-  gap_scales(y, dy, dx, share, bound)
-  gap_scales(x, dx, dx, share, bound)
-  gap_scales(y, dy, dy, share, bound)
+  residual_scales(x, dx, dy, share, bound)
+  residual_scales(y, dy, dx, share, bound)
+  residual_scales(x, dx, dx, share, bound)
+  residual_scales(y, dy, dy, share, bound)
   shares_add_up(dx * dx, dy * dy, share, bound)
-  differences_cancel(gap_x * dy, x * dy, gap_y * dx, y * dx, share * (dx * dy), bound)
+  differences_cancel(residual_x * dy, x * dy, residual_y * dx, y * dx, share * (dx * dy), bound)
   differences_add_up(
-    gap_x * dx,
+    residual_x * dx,
     x * dx,
     share * (dx * dx),
-    gap_y * dy,
+    residual_y * dy,
     y * dy,
     share * (dy * dy),
     share * (dx * dx + dy * dy),
@@ -360,7 +378,7 @@ spec fn is_difference(a: F64, b: F64, c: F64, bound: F64) -> Bool {
     and blends.is_near(a, b - c, 3e-15 * bound)
 }
 
-proof fn gap_scales(x: F64, dx: F64, factor: F64, share: F64, bound: F64) {
+proof fn residual_scales(x: F64, dx: F64, factor: F64, share: F64, bound: F64) {
   require x.abs() <= 2.1e10, dx.abs() <= 2.1e10, factor.abs() <= 2.1e10, 0.0 <= share <= 1.0
   require (x * factor).abs() <= bound, (dx * factor).abs() <= bound, 1e-40 <= bound <= 4e21
   claim is_difference((x - share * dx) * factor, x * factor, share * (dx * factor), bound) by {
@@ -387,7 +405,7 @@ proof fn differences_add_up(a: F64, b: F64, c: F64, p: F64, q: F64, r: F64, sum:
   claim blends.is_near(a + p, b + q - sum, 1.6e-14 * bound)
 }
 
-proof fn turned_gap_is_the_gap(
+proof fn turned_residual_is_the_residual(
   new_across: F64,
   across: F64,
   new_along: F64,
@@ -411,7 +429,7 @@ proof fn turned_gap_is_the_gap(
 }
 
 proof fn foot_errors_add_up(
-  gap: F64,
+  residual: F64,
   turned: F64,
   root: F64,
   length: F64,
@@ -419,18 +437,18 @@ proof fn foot_errors_add_up(
   size: F64,
   tolerance: F64,
 ) {
-  require 0.0 <= gap <= 1e12,
+  require 0.0 <= residual <= 1e12,
     0.0 <= turned <= 3e23,
     0.0 <= root <= 3e23,
     9e-10 <= length <= 3e10,
     lengths.is_root(length, weight)
   require 0.0 <= size <= 1e11,
     0.0 <= tolerance <= 1e11,
-    gap <= 5.0 * size + 1e-32,
+    residual <= 5.0 * size + 1e-32,
     length <= 2.1 * size + 1e-32
-  require gap * length <= turned * (1.0 + 2e-14) + 1e-23 * weight + 1e-33
+  require residual * length <= turned * (1.0 + 2e-14) + 1e-23 * weight + 1e-33
   require turned
     <= (root + 2.3 * (4e-14 * (1.01 * (size * length) + 1e-40))) * (1.0 + 4e-14) + 1e-32
   require root <= tolerance * length * (1.0 + 2e-14) + 1e-23 * length
-  claim gap <= tolerance + (1e-12 * size + 1e-20)
+  claim residual <= tolerance + (1e-12 * size + 1e-20)
 }

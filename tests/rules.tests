@@ -141,8 +141,8 @@ test "a trail can span the whole range of coordinates" {
 }
 
 test "a loop that all but closes is measured as a loop" {
-  gap = each(1e-100, 1e-161, 1e-220, 1e-222, F64.from_bits(1))
-  trail = [Point { x: 0.0, y: 0.0 }, Point { x: 3.0, y: 4.0 }, Point { x: gap, y: 0.0 }]
+  opening = each(1e-100, 1e-161, 1e-220, 1e-222, F64.from_bits(1))
+  trail = [Point { x: 0.0, y: 0.0 }, Point { x: 3.0, y: 4.0 }, Point { x: opening, y: 0.0 }]
   expect trails.kept_indices(trail, 4.999) == [0, 1, 2]
   expect trails.kept_indices(trail, 5.001) == [0, 2]
 }
@@ -152,15 +152,15 @@ test "a loop that all but closes keeps the same one of two far points as the pla
   expect_plain(trail, 4.5)
 }
 
-// Every point is equally far from the start, so any change in rounding shows. With a gap under
+// Every point is equally far from the start, so any change in rounding shows. With an opening under
 // 2^-480, the plain version's own squares would begin to vanish.
 test "a ring keeps the plain version's points, however near or far its finish is" (
   angles: [u8; 6],
   finish: (Cell, Cell),
 ) {
-  gap = F64(0.7).ldexp(each(-480, -410, -390, -200, -50, 0, 20))
+  opening = F64(0.7).ldexp(each(-480, -410, -390, -200, -50, 0, 20))
   ring = angles.map(angle => Point { x: 5.0 * F64(angle).cos(), y: 5.0 * F64(angle).sin() })
-  last = Point { x: F64(finish.0) * gap, y: F64(finish.1) * gap }
+  last = Point { x: F64(finish.0) * opening, y: F64(finish.1) * opening }
   expect_plain([Point { x: 0.0, y: 0.0 }] + ring + [last], 4.5)
 }
 
