@@ -1,7 +1,9 @@
 // Lets the search of a long stretch skip most of its points.
 //
 // Every 16th point of the trail is a *knot*, and the points from one knot up to the next are a
-// *block*. A block's *slack* is at least how far its points stray from the chord between its knots.
+// *block*. A point's *sway* is its distance from where it would be if its block had been walked at
+// a steady pace along the chord between its knots. A block's *slack* is at least its widest sway.
+//
 // A chord is farthest from a segment at one of its ends, so no point of a block is farther than its
 // farther knot plus its slack. A search measures the knots, and then only the blocks that could
 // hold the farthest point. Those are measured as usual, so the answer is the same.
@@ -106,41 +108,41 @@ inline fn Group.of(points: [Point]) -> Group {
   claim if succeeds { result.is_made_from(points, 0) }
 
   // `higher` can lose a NaN, but `total` doesn't.
-  var strays = [[0.0; lanes]; lanes], total = [0.0; lanes]
+  var sways = [[0.0; lanes]; lanes], total = [0.0; lanes]
   for number in 0..lanes {
     invariant if total.all(sum => sum.is_finite()) {
       every done in 0..number {
-        (every square in strays[done] { not square.is_nan() }) and every step in 0..block {
-          squared_stray(points, done * block, step) <= strays[done][step % 4 * 2 + step / 4 % 2]
+        (every square in sways[done] { not square.is_nan() }) and every step in 0..block {
+          squared_sway(points, done * block, step) <= sways[done][step % 4 * 2 + step / 4 % 2]
         }
       }
     }
 
     invariant if is_on_map(points) {
       every done in 0..number {
-        (every square in strays[done] { 0.0 <= square <= 2e21 }) and every step in 0..block {
-          squared_stray(points, done * block, step) <= strays[done][step % 4 * 2 + step / 4 % 2]
+        (every square in sways[done] { 0.0 <= square <= 2e21 }) and every step in 0..block {
+          squared_sway(points, done * block, step) <= sways[done][step % 4 * 2 + step / 4 % 2]
         }
       }
     }
 
-    spec (earlier, old_strays) = (total, strays)
-    proof if is_on_map(points) { strays_are_numbers(points, number * block) }
+    spec (earlier, old_sways) = (total, sways)
+    proof if is_on_map(points) { sways_are_numbers(points, number * block) }
     for at in 0..block by 4 { points.prefetch(lookahead + number * block + at) }
-    [near, far] = squared_strays(points, number * block)
+    [near, far] = squared_sways(points, number * block)
     for lane in 0..lanes {
-      strays[number][lane] = higher(near[lane], far[lane])
+      sways[number][lane] = higher(near[lane], far[lane])
       total[lane] += near[lane] + far[lane]
     }
 
     prove every lane in 0..lanes {
-      identical(strays[number][lane], higher(near[lane], far[lane]))
+      identical(sways[number][lane], higher(near[lane], far[lane]))
     }
 
-    prove every done in 0..number { identical(strays[done], old_strays[done]) }
+    prove every done in 0..number { identical(sways[done], old_sways[done]) }
     prove every lane in 0..lanes {
-      identical(near[lane], squared_stray(points, number * block, lane % 2 * 4 + lane / 2))
-        and identical(far[lane], squared_stray(points, number * block, 8 + lane % 2 * 4 + lane / 2))
+      identical(near[lane], squared_sway(points, number * block, lane % 2 * 4 + lane / 2))
+        and identical(far[lane], squared_sway(points, number * block, 8 + lane % 2 * 4 + lane / 2))
     }
 
     prove every lane in 0..lanes {
@@ -150,7 +152,7 @@ inline fn Group.of(points: [Point]) -> Group {
     }
   }
 
-  widest = highest_of_each(strays)
+  widest = highest_of_each(sways)
   prove if is_on_map(points) {
     every lane in 0..lanes { is_widest(widest[lane], points, lane * block) }
   }
@@ -174,8 +176,8 @@ inline fn Group.of(points: [Point]) -> Group {
     (from, to) = (points[lane * block], points[lane * block + block])
     (x, y) = (from.x.abs(), from.y.abs())
     chord = (to.x - from.x).abs() + (to.y - from.y).abs()
-    stray = widest[lane].sqrt()
-    (xs[lane], ys[lane], slacks[lane]) = (from.x, from.y, stray + margin * (stray + chord + x + y))
+    sway = widest[lane].sqrt()
+    (xs[lane], ys[lane], slacks[lane]) = (from.x, from.y, sway + margin * (sway + chord + x + y))
 
     // A block that's clear of both axes, and isn't huge, has only ordinary coordinates.
     radius = chord + slacks[lane]
@@ -208,13 +210,12 @@ inline fn Group.of(points: [Point]) -> Group {
   Group { xs, ys, slacks }
 }
 
-// Returns the squared distances of a block's points, in no special order, from where they'd be if
-// it had been walked along its chord at a steady pace. The other rows here hold four points as they
-// lie in memory, with x and y in turn, which saves shuffling them.
-inline fn squared_strays(points: [Point], knot: Size) -> [Row; 2] {
+// Returns the squared sways of a block's points, in no special order. The other rows here hold four
+// points as they lie in memory, with x and y in turn, which saves shuffling them.
+inline fn squared_sways(points: [Point], knot: Size) -> [Row; 2] {
   proved require knot + block < points.size
   claim every step in 0..block {
-    identical(result[step / 8][step % 4 * 2 + step / 4 % 2], squared_stray(points, knot, step))
+    identical(result[step / 8][step % 4 * 2 + step / 4 % 2], squared_sway(points, knot, step))
   }
 
   var steady = [0.0; lanes], advance = [0.0; lanes]
@@ -236,8 +237,8 @@ inline fn squared_strays(points: [Point], knot: Size) -> [Row; 2] {
     }
 
     for lane in 0..lanes {
-      stray = coordinate(points[knot + row * 4 + lane / 2], lane) - steady[lane]
-      squares[row][lane] = stray * stray
+      sway = coordinate(points[knot + row * 4 + lane / 2], lane) - steady[lane]
+      squares[row][lane] = sway * sway
       steady[lane] += advance[lane]
     }
   }

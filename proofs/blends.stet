@@ -1,5 +1,5 @@
 // Follows a point that's near a chord through the steps that work out its score. At each step, its
-// number is a blend of the chord's ends' numbers, plus the number for how far it strays. None of
+// number is a blend of the chord's ends' numbers, plus the number for how far it sways. None of
 // this is built.
 //
 // The prover can follow rounding through a product, or through a chain of inequalities, but seldom

@@ -104,9 +104,9 @@ proof fn sides_make_a_vector(x: F64, y: F64) {
   lengths.length_is_like_its_sides(square.sqrt(), x, y)
 }
 
-// `xs` and `ys` blend the chord's ends' coordinates into the point's, and `stray` is the length of
+// `xs` and `ys` blend the chord's ends' coordinates into the point's, and `sway` is the length of
 // what's left over.
-pub proof fn point_is_little_farther(segment: Segment, xs: Blend, ys: Blend, stray: F64) {
+pub proof fn point_is_little_farther(segment: Segment, xs: Blend, ys: Blend, sway: F64) {
   spec (point, from, to) = (
     Point { x: xs.whole, y: ys.whole },
     Point { x: xs.from, y: ys.from },
@@ -119,12 +119,12 @@ pub proof fn point_is_little_farther(segment: Segment, xs: Blend, ys: Blend, str
   require segment.is_on_map(), point.is_on_map(), from.is_on_map(), to.is_on_map()
   require xs.is_within(1.05e-14 * xs.size), ys.is_within(1.05e-14 * xs.size), xs.size <= 2e11
   require identical(xs.share, ys.share), identical(xs.size, ys.size)
-  require lengths.is_length(stray, xs.rest, ys.rest), stray <= 5e10
+  require lengths.is_length(sway, xs.rest, ys.rest), sway <= 5e10
 
   claim is_little_farther(
     root,
     farther,
-    stray * length,
+    sway * length,
     xs.size * length,
     segment.reach,
     segment.weight,
@@ -146,8 +146,8 @@ pub proof fn point_is_little_farther(segment: Segment, xs: Blend, ys: Blend, str
   score_is_a_number(segment, from)
   score_is_a_number(segment, to)
   rest = turned(segment, xs.rest, ys.rest)
-  sides_are_under(stray, xs.rest, ys.rest)
-  turned_is_product(segment, xs.rest, ys.rest, stray)
+  sides_are_under(sway, xs.rest, ys.rest)
+  turned_is_product(segment, xs.rest, ys.rest, sway)
   lengths.blend_is_no_longer(
     segment.residual(point),
     segment.residual(from),
@@ -171,7 +171,7 @@ pub proof fn point_is_little_farther(segment: Segment, xs: Blend, ys: Blend, str
     root,
     farther,
     rest.length,
-    stray * length,
+    sway * length,
     turned(segment, x, y).length,
     offset * length,
     xs.size * length,
@@ -186,13 +186,13 @@ pub proof fn point_is_little_farther(segment: Segment, xs: Blend, ys: Blend, str
 pub spec fn is_little_farther(
   root: F64,
   farther: F64,
-  stray: F64,
+  sway: F64,
   extent: F64,
   reach: F64,
   weight: F64,
 ) -> Bool {
   root
-    <= (farther + stray) * (1.0 + 6e-14)
+    <= (farther + sway) * (1.0 + 6e-14)
       + 6.5e-13 * root
       + 3.5e-13 * reach
       + 5.5e-13 * extent
@@ -311,7 +311,7 @@ proof fn errors_add_up(
   root: F64,
   farther: F64,
   rest: F64,
-  stray: F64,
+  sway: F64,
   turned: F64,
   offset: F64,
   extent: F64,
@@ -322,7 +322,7 @@ proof fn errors_add_up(
   require 0.0 <= root <= 1e24,
     0.0 <= farther <= 1e24,
     0.0 <= rest <= 1e24,
-    0.0 <= stray <= 1e24,
+    0.0 <= sway <= 1e24,
     0.0 <= turned <= 1e24
   require 0.0 <= offset <= 1e24,
     0.0 <= extent <= 1e24,
@@ -330,9 +330,9 @@ proof fn errors_add_up(
     0.0 <= reach <= 1e21,
     0.0 <= weight <= 1e21
   require root <= (farther + rest + 2.2 * (1.1e-13 * larger)) * (1.0 + 3e-14) + 4e-33
-  require rest <= stray * (1.0 + 2e-14) + 1e-23 * weight + 1e-33
+  require rest <= sway * (1.0 + 2e-14) + 1e-23 * weight + 1e-33
   require offset <= turned * (1.0 + 2e-14) + 1e-23 * weight + 1e-33,
     turned <= 2.01 * root + 1.01 * reach + 2e-33
   require larger <= 2.13 * extent + 1.03 * offset + 1e-21
-  claim is_little_farther(root, farther, stray, extent, reach, weight)
+  claim is_little_farther(root, farther, sway, extent, reach, weight)
 }

@@ -9,7 +9,7 @@ spec fn Place.is_on_map(self) -> Bool {
   0 <= @step < block and @from.is_on_map() and @to.is_on_map() and @point.is_on_map()
 }
 
-// Where a steady walk along a chord is after `row * 4 + column` steps, as `squared_strays` has it.
+// Where a steady walk along a chord is after `row * 4 + column` steps, as `squared_sways` has it.
 spec fn steady_coordinate(from: F64, to: F64, column: Int, row: Int) -> F64 {
   require 0 <= column < 4, row >= 0
 
@@ -30,22 +30,22 @@ spec fn share_of(step: Int) -> F64 {
   }
 }
 
-spec fn stray_of(from: F64, to: F64, point: F64, step: Int) -> F64 {
+spec fn sway_of(from: F64, to: F64, point: F64, step: Int) -> F64 {
   require step >= 0
 
   point - steady_coordinate(from, to, step % 4, step / 4)
 }
 
-spec fn Place.squared_stray(self) -> F64 {
+spec fn Place.squared_sway(self) -> F64 {
   require @step >= 0
 
-  (x, y) = (stray_of(@from.x, @to.x, @point.x, @step), stray_of(@from.y, @to.y, @point.y, @step))
+  (x, y) = (sway_of(@from.x, @to.x, @point.x, @step), sway_of(@from.y, @to.y, @point.y, @step))
   x * x + y * y
 }
 
 // The lengths that a block's margin is a share of.
-spec fn extent_of(from: Point, to: Point, stray: F64) -> F64 {
-  stray + ((to.x - from.x).abs() + (to.y - from.y).abs()) + from.x.abs() + from.y.abs()
+spec fn extent_of(from: Point, to: Point, sway: F64) -> F64 {
+  sway + ((to.x - from.x).abs() + (to.y - from.y).abs()) + from.x.abs() + from.y.abs()
 }
 
 // What `Group.of` works out.
@@ -53,12 +53,12 @@ spec fn slack_of(from: Point, to: Point, widest: F64) -> F64 {
   widest.sqrt() + margin * extent_of(from, to, widest.sqrt())
 }
 
-// Says that the slack is more than the point strays, by nearly all of its margin.
+// Says that the slack is more than the point sways, by nearly all of its margin.
 spec fn Place.is_covered_by(self, slack: F64) -> Bool {
   require @step >= 0
 
-  stray = @squared_stray().sqrt()
-  0.0 <= slack <= 1e11 and stray + 0.95 * margin * extent_of(@from, @to, stray) <= slack + 1e-33
+  sway = @squared_sway().sqrt()
+  0.0 <= slack <= 1e11 and sway + 0.95 * margin * extent_of(@from, @to, sway) <= slack + 1e-33
 }
 
 proof fn steady_is_near_chord(from: F64, to: F64, step: Int) {
@@ -124,23 +124,23 @@ proof fn nearness_adds_up(steady: F64, direct: F64, middle: F64, larger: F64) {
   prove steady.abs() <= 1.01 * larger + 1e-54
 }
 
-proof fn stray_is_a_number(place: Place) {
+proof fn sway_is_a_number(place: Place) {
   require place.is_on_map()
-  claim 0.0 <= place.squared_stray() <= 1e21
+  claim 0.0 <= place.squared_sway() <= 1e21
 
   steady_is_near_chord(place.from.x, place.to.x, place.step)
   steady_is_near_chord(place.from.y, place.to.y, place.step)
 }
 
 proof fn slack_covers(place: Place, widest: F64) {
-  require place.is_on_map(), place.squared_stray() <= widest <= 2e21
+  require place.is_on_map(), place.squared_sway() <= widest <= 2e21
   claim place.is_covered_by(slack_of(place.from, place.to, widest))
 
-  stray_is_a_number(place)
-  roots_keep_order(place.squared_stray(), widest)
+  sway_is_a_number(place)
+  roots_keep_order(place.squared_sway(), widest)
   chord = (place.to.x - place.from.x).abs() + (place.to.y - place.from.y).abs()
   margin_covers(
-    place.squared_stray().sqrt(),
+    place.squared_sway().sqrt(),
     widest.sqrt(),
     chord,
     place.from.x.abs(),
@@ -155,13 +155,13 @@ proof fn roots_keep_order(low: F64, high: F64) {
     lengths.is_about_under(low.sqrt(), high.sqrt())
 }
 
-proof fn margin_covers(stray: F64, widest: F64, chord: F64, x: F64, y: F64) {
+proof fn margin_covers(sway: F64, widest: F64, chord: F64, x: F64, y: F64) {
   spec slack = widest + margin * (widest + chord + x + y)
 
-  require 0.0 <= stray <= 3e23, 0.0 <= widest <= 5e10, lengths.is_about_under(stray, widest)
+  require 0.0 <= sway <= 3e23, 0.0 <= widest <= 5e10, lengths.is_about_under(sway, widest)
   require 0.0 <= chord <= 4.1e10, 0.0 <= x <= 1e10, 0.0 <= y <= 1e10
 
-  claim 0.0 <= slack <= 1e11, stray + 0.95 * margin * (stray + chord + x + y) <= slack + 1e-33
+  claim 0.0 <= slack <= 1e11, sway + 0.95 * margin * (sway + chord + x + y) <= slack + 1e-33
 }
 
 // A search whose target is at most a point's score measures that point's block.
@@ -181,17 +181,17 @@ proof fn covered_point_is_in_reach(start: Point, end: Point, place: Place, slack
   geometry.score_is_a_number(segment, place.point)
   if segment.reach == 0.0 { geometry.loop_has_scale(segment, start, place.point) }
 
-  stray_is_a_number(place)
-  stray = place.squared_stray().sqrt()
-  extent = extent_of(place.from, place.to, stray)
+  sway_is_a_number(place)
+  sway = place.squared_sway().sqrt()
+  extent = extent_of(place.from, place.to, sway)
   size = 1.01 * extent + 1e-32
   place_is_a_blend(place, size)
-  geometry.point_is_little_farther(segment, place.xs(size), place.ys(size), stray)
+  geometry.point_is_little_farther(segment, place.xs(size), place.ys(size), sway)
 
   length = segment.weight.sqrt()
   farther = max(segment.score(place.from).sqrt(), segment.score(place.to).sqrt())
   length_is_in_range(segment.weight)
-  slack_scales(slack, stray, extent, length)
+  slack_scales(slack, sway, extent, length)
   roots_keep_order(score, own)
   root_has_scale(own)
   needed = higher(Target.new(segment, score).root - slack * length, 0.0)
@@ -200,7 +200,7 @@ proof fn covered_point_is_in_reach(start: Point, end: Point, place: Place, slack
     own.sqrt(),
     farther,
     slack * length,
-    stray * length,
+    sway * length,
     size * length,
     length,
     segment.reach,
@@ -220,7 +220,7 @@ spec fn blend_of(from: F64, to: F64, point: F64, step: Int, size: F64) -> Blend 
     whole: point,
     from,
     to,
-    rest: stray_of(from, to, point, step),
+    rest: sway_of(from, to, point, step),
     share: share_of(step),
     size,
   }
@@ -239,46 +239,46 @@ spec fn Place.ys(self, size: F64) -> Blend {
 }
 
 proof fn place_is_a_blend(place: Place, size: F64) {
-  spec stray = place.squared_stray().sqrt()
+  spec sway = place.squared_sway().sqrt()
   spec (xs, ys) = (place.xs(size), place.ys(size))
 
-  require place.is_on_map(), identical(size, 1.01 * extent_of(place.from, place.to, stray) + 1e-32)
+  require place.is_on_map(), identical(size, 1.01 * extent_of(place.from, place.to, sway) + 1e-32)
 
-  claim 0.0 <= stray <= 5e10, 0.0 <= extent_of(place.from, place.to, stray) <= 1.2e11, size <= 2e11
-  claim stray <= 1.001 * extent_of(place.from, place.to, stray) + 1e-68
-  claim lengths.is_length(stray, xs.rest, ys.rest)
+  claim 0.0 <= sway <= 5e10, 0.0 <= extent_of(place.from, place.to, sway) <= 1.2e11, size <= 2e11
+  claim sway <= 1.001 * extent_of(place.from, place.to, sway) + 1e-68
+  claim lengths.is_length(sway, xs.rest, ys.rest)
   claim xs.is_within(1.05e-14 * size), ys.is_within(1.05e-14 * size)
 
-  stray_is_a_number(place)
+  sway_is_a_number(place)
   steady_is_near_chord(place.from.x, place.to.x, place.step)
   steady_is_near_chord(place.from.y, place.to.y, place.step)
   prove xs.rest.abs() <= 2.1e10 and ys.rest.abs() <= 2.1e10
-  lengths.sqrt_is_root(place.squared_stray())
-  lengths.length_is_like_its_sides(stray, xs.rest, ys.rest)
-  prove 0.0 <= stray <= 5e10
-  extent_bounds(place.from, place.to, stray, xs.rest, ys.rest)
+  lengths.sqrt_is_root(place.squared_sway())
+  lengths.length_is_like_its_sides(sway, xs.rest, ys.rest)
+  prove 0.0 <= sway <= 5e10
+  extent_bounds(place.from, place.to, sway, xs.rest, ys.rest)
   coordinate_is_a_blend(place.from.x, place.to.x, place.point.x, place.step, size)
   coordinate_is_a_blend(place.from.y, place.to.y, place.point.y, place.step, size)
 }
 
-proof fn extent_bounds(from: Point, to: Point, stray: F64, x: F64, y: F64) {
-  spec size = 1.01 * extent_of(from, to, stray) + 1e-32
+proof fn extent_bounds(from: Point, to: Point, sway: F64, x: F64, y: F64) {
+  spec size = 1.01 * extent_of(from, to, sway) + 1e-32
 
   require from.is_on_map(),
     to.is_on_map(),
-    0.0 <= stray <= 5e10,
+    0.0 <= sway <= 5e10,
     x.abs() <= 2.1e10,
     y.abs() <= 2.1e10
-  require lengths.is_about_under(x.abs(), stray), lengths.is_about_under(y.abs(), stray)
+  require lengths.is_about_under(x.abs(), sway), lengths.is_about_under(y.abs(), sway)
 
-  claim stray <= 1.001 * extent_of(from, to, stray) + 1e-68
-  claim 0.0 <= extent_of(from, to, stray) <= 1.2e11, 1e-33 <= size <= 2e11
+  claim sway <= 1.001 * extent_of(from, to, sway) + 1e-68
+  claim 0.0 <= extent_of(from, to, sway) <= 1.2e11, 1e-33 <= size <= 2e11
   claim 1.005 * (from.x.abs() + x.abs()) <= size, 1.005 * (to.x.abs() + x.abs()) <= size
   claim 1.005 * (from.y.abs() + y.abs()) <= size, 1.005 * (to.y.abs() + y.abs()) <= size
 }
 
 proof fn coordinate_is_a_blend(from: F64, to: F64, point: F64, step: Int, size: F64) {
-  spec rest = stray_of(from, to, point, step)
+  spec rest = sway_of(from, to, point, step)
 
   require from.abs() <= 1e10,
     to.abs() <= 1e10,
@@ -292,7 +292,7 @@ proof fn coordinate_is_a_blend(from: F64, to: F64, point: F64, step: Int, size: 
   steady_is_near_chord(from, to, step)
   larger = max(from.abs(), to.abs())
   mix_is_between(from, to, share_of(step), larger)
-  stray_is_the_rest(
+  sway_is_the_rest(
     point,
     steady_coordinate(from, to, step % 4, step / 4),
     blends.mix(from, to, share_of(step)),
@@ -306,7 +306,7 @@ proof fn mix_is_between(from: F64, to: F64, share: F64, larger: F64) {
   claim blends.mix(from, to, share).abs() <= 1.001 * larger + 1e-55
 }
 
-proof fn stray_is_the_rest(point: F64, steady: F64, middle: F64, larger: F64, size: F64) {
+proof fn sway_is_the_rest(point: F64, steady: F64, middle: F64, larger: F64, size: F64) {
   require point.abs() <= 1e10, steady.abs() <= 1.01e10, 0.0 <= larger <= 1e10, 1e-33 <= size <= 2e11
   require middle.abs() <= 1.001 * larger + 1e-55,
     blends.is_near(steady, middle, 8e-15 * larger + 1e-55)
@@ -335,28 +335,28 @@ proof fn root_has_scale(score: F64) {
   claim if score >= 5e-19 { score.sqrt() >= 7e-10 }
 }
 
-proof fn slack_scales(slack: F64, stray: F64, extent: F64, length: F64) {
+proof fn slack_scales(slack: F64, sway: F64, extent: F64, length: F64) {
   spec size = 1.01 * extent + 1e-32
 
   require 0.0 <= slack <= 1e11,
-    0.0 <= stray <= 5e10,
+    0.0 <= sway <= 5e10,
     0.0 <= extent <= 1.2e11,
-    stray <= 1.001 * extent + 1e-68,
+    sway <= 1.001 * extent + 1e-68,
     0.0 <= length <= 3.1e10
-  require stray + 0.95 * margin * extent <= slack + 1e-33
+  require sway + 0.95 * margin * extent <= slack + 1e-33
 
-  claim 0.0 <= slack * length <= 1e22, 0.0 <= stray * length <= 1e22, 0.0 <= size * length <= 1e22
-  claim stray * length <= size * length + 1e-55
-  claim stray * length + 0.9 * margin * (size * length) <= slack * length + 2e-33 * length + 1e-55
+  claim 0.0 <= slack * length <= 1e22, 0.0 <= sway * length <= 1e22, 0.0 <= size * length <= 1e22
+  claim sway * length <= size * length + 1e-55
+  claim sway * length + 0.9 * margin * (size * length) <= slack * length + 2e-33 * length + 1e-55
 }
 
-// Here `slack`, `stray` and `size` have been multiplied by `length`.
+// Here `slack`, `sway` and `size` have been multiplied by `length`.
 proof fn margin_outweighs_rounding(
   target: F64,
   own: F64,
   farther: F64,
   slack: F64,
-  stray: F64,
+  sway: F64,
   size: F64,
   length: F64,
   reach: F64,
@@ -369,13 +369,13 @@ proof fn margin_outweighs_rounding(
     0.0 <= farther <= 3e23,
     lengths.is_about_under(target, own)
   require 0.0 <= slack <= 1e22,
-    0.0 <= stray <= 1e22,
+    0.0 <= sway <= 1e22,
     0.0 <= size <= 1e22,
     0.0 <= length <= 1.01 + weight
   require 9e-19 <= weight <= 9e20,
     reach == weight or (reach == 0.0 and weight == 1.0 and own >= 7e-10)
-  require stray <= size + 1e-55, stray + 0.9 * margin * size <= slack + 2e-33 * length + 1e-55
-  require geometry.is_little_farther(own, farther, stray, size, reach, weight)
+  require sway <= size + 1e-55, sway + 0.9 * margin * size <= slack + 2e-33 * length + 1e-55
+  require geometry.is_little_farther(own, farther, sway, size, reach, weight)
 
   claim needed == 0.0 or (0.0 <= needed <= 3e23 and needed * (1.0 + 1e-13) + 1e-32 <= farther)
 }

@@ -63,8 +63,8 @@ proof fn window_describes(knots: Group, window: [Point], trail: [Point], number:
   claim knots.is_made_from(trail, number)
 }
 
-// What `squared_strays` works out for the point that's `step` steps into the block at `knot`.
-spec fn squared_stray(points: [Point], knot: Int, step: Int) -> F64 {
+// What `squared_sways` works out for the point that's `step` steps into the block at `knot`.
+spec fn squared_sway(points: [Point], knot: Int, step: Int) -> F64 {
   require 0 <= knot < points.size - block, 0 <= step < block
 
   Place {
@@ -72,14 +72,14 @@ spec fn squared_stray(points: [Point], knot: Int, step: Int) -> F64 {
     to: points[knot + block],
     point: points[knot + step],
     step,
-  }.squared_stray()
+  }.squared_sway()
 }
 
 spec fn square_at(points: [Point], knot: Int, lane: Int, row: Int) -> F64 {
   require 0 <= knot < points.size - block, 0 <= lane < lanes, 0 <= row < 4
 
-  stray = coordinate(points[knot + row * 4 + lane / 2], lane) - steady_at(points, knot, lane, row)
-  stray * stray
+  sway = coordinate(points[knot + row * 4 + lane / 2], lane) - steady_at(points, knot, lane, row)
+  sway * sway
 }
 
 spec fn steady_at(points: [Point], knot: Int, lane: Int, row: Int) -> F64 {
@@ -93,17 +93,17 @@ spec fn steady_at(points: [Point], knot: Int, lane: Int, row: Int) -> F64 {
   )
 }
 
-// Says that this is the highest of the block's squared strays.
+// Says that this is the highest of the block's squared sways.
 spec fn is_widest(widest: F64, points: [Point], knot: Int) -> Bool {
   require 0 <= knot < points.size - block
 
-  widest <= 2e21 and every step in 0..block { squared_stray(points, knot, step) <= widest }
+  widest <= 2e21 and every step in 0..block { squared_sway(points, knot, step) <= widest }
 }
 
-proof fn strays_are_numbers(points: [Point], knot: Int) {
+proof fn sways_are_numbers(points: [Point], knot: Int) {
   require 0 <= knot < points.size - block, every point in points { point.is_on_map() }
-  claim every step in 0..block { 0.0 <= squared_stray(points, knot, step) <= 2e21 } by {
-    stray_is_a_number(Place {
+  claim every step in 0..block { 0.0 <= squared_sway(points, knot, step) <= 2e21 } by {
+    sway_is_a_number(Place {
       from: points[knot],
       to: points[knot + block],
       point: points[knot + step],

@@ -2,7 +2,7 @@
 
 part of outline
 
-// What `Group.of` tests, given the highest of a block's squared strays.
+// What `Group.of` tests, given the highest of a block's squared sways.
 spec fn is_bounded_block(from: Point, to: Point, widest: F64) -> Bool {
   chord = (to.x - from.x).abs() + (to.y - from.y).abs()
   from.x.abs() + from.y.abs() + (chord + slack_of(from, to, widest)) < 1e12
@@ -12,13 +12,12 @@ proof fn bounded_block_is_in_range(place: Place, widest: F64) {
   spec (from, to, point) = (place.from, place.to, place.point)
 
   require 0 <= place.step < block,
-    place.squared_stray() <= widest,
+    place.squared_sway() <= widest,
     is_bounded_block(from, to, widest)
 
   claim point.is_in_range()
 
-  (x, y) =
-    (stray_of(from.x, to.x, point.x, place.step), stray_of(from.y, to.y, point.y, place.step))
+  (x, y) = (sway_of(from.x, to.x, point.x, place.step), sway_of(from.y, to.y, point.y, place.step))
   sides_leave_room(
     from.x.abs(),
     from.y.abs(),
@@ -32,13 +31,13 @@ proof fn bounded_block_is_in_range(place: Place, widest: F64) {
 }
 
 // Near the limit, the margin is about 1, which is far more than any rounding.
-proof fn sides_leave_room(x: F64, y: F64, dx: F64, dy: F64, stray: F64) {
-  require not (x < 0.0), not (y < 0.0), not (dx < 0.0), not (dy < 0.0), not (stray < 0.0)
-  require x + y + (dx + dy + (stray + margin * (stray + (dx + dy) + x + y))) < 1e12
-  claim 0.0 <= stray <= 1e12, x <= 1e12, y <= 1e12, dx <= 1e12, dy <= 1e12
-  claim x + dx + stray <= 1e12 - 0.5, y + dy + stray <= 1e12 - 0.5
+proof fn sides_leave_room(x: F64, y: F64, dx: F64, dy: F64, sway: F64) {
+  require not (x < 0.0), not (y < 0.0), not (dx < 0.0), not (dy < 0.0), not (sway < 0.0)
+  require x + y + (dx + dy + (sway + margin * (sway + (dx + dy) + x + y))) < 1e12
+  claim 0.0 <= sway <= 1e12, x <= 1e12, y <= 1e12, dx <= 1e12, dy <= 1e12
+  claim x + dx + sway <= 1e12 - 0.5, y + dy + sway <= 1e12 - 0.5
 
-  prove 0.0 <= dx + dy <= 1e12 and 0.0 <= stray <= 1e12 and 0.0 <= x <= 1e12 and 0.0 <= y <= 1e12
+  prove 0.0 <= dx + dy <= 1e12 and 0.0 <= sway <= 1e12 and 0.0 <= x <= 1e12 and 0.0 <= y <= 1e12
   prove 0.0 <= dx <= 1e12 and 0.0 <= dy <= 1e12
 }
 
@@ -50,12 +49,12 @@ proof fn sides_are_under_root(x: F64, y: F64, widest: F64) {
   lengths.sqrt_is_root(square)
 }
 
-proof fn coordinate_is_in_range(from: F64, to: F64, point: F64, step: Int, stray: F64) {
+proof fn coordinate_is_in_range(from: F64, to: F64, point: F64, step: Int, sway: F64) {
   spec steady = steady_coordinate(from, to, step % 4, step / 4)
 
-  require 0 <= step < block, 0.0 <= stray <= 1e12, from.abs() <= 1e12, (to - from).abs() <= 1e12
-  require from.abs() + (to - from).abs() + stray <= 1e12 - 0.5
-  require stray_of(from, to, point, step).abs() <= stray + 0.1
+  require 0 <= step < block, 0.0 <= sway <= 1e12, from.abs() <= 1e12, (to - from).abs() <= 1e12
+  require from.abs() + (to - from).abs() + sway <= 1e12 - 0.5
+  require sway_of(from, to, point, step).abs() <= sway + 0.1
 
   claim point.abs() <= 1e12
 
