@@ -74,7 +74,7 @@ pub fn Walk.fit(self, tolerance: F64, take is_kept: List<Bool>, spare: Int) -> F
     runs_out(@trail, given, tolerance, spare)
   }
 
-  claim if @is_on_map() and tolerance >= 0.0 {
+  claim if @has_known_rounding() and tolerance >= 0.0 {
     result.gap >= 0.0
       and is_unsplit(@trail, result.indices, result.gap)
       and result.is_tolerance_met == (result.gap <= tolerance)
@@ -253,18 +253,21 @@ fn Walk.gap(self, indices: [Size], worst: Stray?, tolerance: F64) -> F64 {
   }
 
   proved require rise_below(indices, @trail.size)
-  claim if @is_on_map() and tolerance >= 0.0 and agrees {
+  claim if @has_known_rounding() and tolerance >= 0.0 and agrees {
     result >= 0.0
       and is_unsplit(@trail, indices, result)
       and (worst is none) == (result <= tolerance)
   }
 
   if worst is some(stray) {
-    proof if @is_on_map() and agrees { infinity_splits_nothing(@trail, stray.start, stray.end) }
+    proof if @has_known_rounding() and agrees {
+      infinity_splits_nothing(@trail, stray.start, stray.end)
+    }
+
     least = tolerance.nextafter(F64.infinity())
     @raised_until_met(least.max_ignoring_nan(stray.distance.to_float()), indices)
   } else {
-    proof if @is_on_map() and tolerance >= 0.0 and agrees {
+    proof if @has_known_rounding() and tolerance >= 0.0 and agrees {
       all_stay_unsplit(@trail, indices, tolerance, tolerance.abs())
     }
 
@@ -288,12 +291,14 @@ fn Walk.widest_gap(self, indices: [Size]) -> F64 {
 fn Walk.raised_until_met(self, gap: F64, indices: [Size]) -> F64 {
   proved require rise_below(indices, @trail.size)
   claim if gap >= 0.0 { result >= gap }
-  claim if @is_on_map() and gap >= 0.0 { is_unsplit(@trail, indices, result) }
+  claim if @has_known_rounding() and gap >= 0.0 { is_unsplit(@trail, indices, result) }
 
   var raised = gap
   for at in 1..indices.size {
     // Raising the gap for a later stretch can't split an earlier one.
-    invariant if @is_on_map() and gap >= 0.0 { is_unsplit(@trail, indices.first_items(at), raised) }
+    invariant if @has_known_rounding() and gap >= 0.0 {
+      is_unsplit(@trail, indices.first_items(at), raised)
+    }
 
     spec before = raised
     while raised < F64.infinity() and @stray(indices[at - 1], indices[at], raised) is not none {
@@ -302,7 +307,7 @@ fn Walk.raised_until_met(self, gap: F64, indices: [Size]) -> F64 {
       raised = raised.nextafter(F64.infinity())
     }
 
-    proof if @is_on_map() and gap >= 0.0 {
+    proof if @has_known_rounding() and gap >= 0.0 {
       all_stay_unsplit(@trail, indices.first_items(at), before, raised)
       infinity_splits_nothing(@trail, indices[at - 1], indices[at])
     }

@@ -24,7 +24,7 @@ pub fn kept_parts(trail: [Point], outline: Outline, tolerance: F64) -> List<Part
   spec job = Outline.job(trail, tolerance)
 
   proved require outline.describes(trail), trail.size >= min_size
-  claim job.is_route(indices_of(result) + [trail.size - 1], 0, trail.size - 1)
+  claim job.is_route(joined(result) + [trail.size - 1], 0, trail.size - 1)
   claim terminates
 
   sections = cut(trail, outline, tolerance)
@@ -42,8 +42,8 @@ pub fn kept_parts(trail: [Point], outline: Outline, tolerance: F64) -> List<Part
 }
 
 // Returns how many points these parts keep.
-pub fn kept_count(parts: [Part]) -> Size {
-  proved require indices_of(parts).size <= 1 << 56
+pub fn joined_size(parts: [Part]) -> Size {
+  proved require joined(parts).size <= 1 << 56
 
   var count: Size = 0
   for number, part in parts {
@@ -54,10 +54,10 @@ pub fn kept_count(parts: [Part]) -> Size {
   count
 }
 
-// The indices of the points that these parts keep.
-pub spec fn indices_of(parts: [Part]) -> [Int] {
+// Joins these parts into one list of the indices that they keep.
+pub spec fn joined(parts: [Part]) -> [Int] {
   last = parts.last() else return []
-  indices_of(parts[..parts.size - 1]) + last.offsets.map(offset => last.start + offset)
+  joined(parts[..parts.size - 1]) + last.offsets.map(offset => last.start + offset)
 }
 
 // Splits just the stretches that it has to, to get a kept point near each multiple of a share.

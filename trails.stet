@@ -343,7 +343,7 @@ fn slim(trail: [Point], tolerance: F64) -> Kept fails Problem {
     // Settled stretches that meet end to end can only rise.
     proof progress.answer_rises(
       Outline.job(trail, tolerance),
-      sections.indices_of(parts) + [trail.size - 1],
+      sections.joined(parts) + [trail.size - 1],
     )
     return :in_parts(parts, trail.size - 1)
   }
@@ -375,9 +375,9 @@ inline fn Kept.map<T: Owned>(self, item: fn(Size) -> T) -> List<T> {
     :listed(listed) => listed.map(item)
     :in_parts(parts, finish) => {
       var items = List<T>()
-      items.reserve_exact(sections.kept_count(parts) + 1)
+      items.reserve_exact(sections.joined_size(parts) + 1)
       for number, part in parts {
-        invariant items.size == sections.indices_of(parts[..number]).size
+        invariant items.size == sections.joined(parts[..number]).size
 
         proof sections.part_is_in_place(parts, number)
         for offset in part.offsets {
@@ -396,7 +396,7 @@ inline fn Kept.map<T: Owned>(self, item: fn(Size) -> T) -> List<T> {
 spec fn Kept.indices(self) -> [Int] {
   match self {
     :listed(indices) => indices
-    :in_parts(parts, finish) => sections.indices_of(parts) + [finish]
+    :in_parts(parts, finish) => sections.joined(parts) + [finish]
   }
 }
 

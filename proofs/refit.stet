@@ -11,7 +11,8 @@ pub spec fn runs_out(trail: [Point], given: [Bool], tolerance: F64, spare: Int) 
     and any stray: Stray { is_candidate(trail, last, tolerance, stray) }
 }
 
-spec fn Walk.is_on_map(self) -> Bool { @is_ordinary and geometry.fits_a_map(@trail) }
+// Says that the proofs can follow this walk's rounding: it fits a map, and isn't rescaled.
+spec fn Walk.has_known_rounding(self) -> Bool { @is_ordinary and geometry.fits_a_map(@trail) }
 
 proof fn product_keeps_order(a: F64, b: F64, c: F64, d: F64) {
   require 0.0 <= a <= b, 0.0 <= c <= d

@@ -29,20 +29,20 @@ proof fn parts_make_a_route(job: Job, parts: [Part], stop: Int) {
     )
   }
 
-  claim job.is_route(indices_of(parts) + [stop], 0, stop)
+  claim job.is_route(joined(parts) + [stop], 0, stop)
 
   if parts.last() is some(last) { parts_make_a_route(job, parts[..parts.size - 1], last.start) }
 }
 
 pub proof fn part_is_in_place(parts: [Part], number: Int) {
-  spec base = indices_of(parts[..number]).size
+  spec base = joined(parts[..number]).size
 
   require 0 <= number < parts.size
 
-  claim indices_of(parts[..number + 1]).size == base + parts[number].offsets.size
-  claim base + parts[number].offsets.size <= indices_of(parts).size
+  claim joined(parts[..number + 1]).size == base + parts[number].offsets.size
+  claim base + parts[number].offsets.size <= joined(parts).size
   claim every at, offset in parts[number].offsets {
-    indices_of(parts)[base + at] == parts[number].start + offset
+    joined(parts)[base + at] == parts[number].start + offset
   }
 
   if number + 1 < parts.size { part_is_in_place(parts[..parts.size - 1], number) }
