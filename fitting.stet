@@ -7,6 +7,7 @@ part proofs/fitting, proofs/growth, proofs/legs, proofs/narrowest, proofs/refit
 import ./distance { Distance }
 import ./geometry { Point }
 import ./model
+import ./proofs/index_lists { has_all, lists, rise_below }
 import ./proofs/progress { is_unsplit }
 import ./scale
 import ./stepwise

@@ -5,6 +5,7 @@ part proofs/stepwise
 
 import ./geometry { Point }
 import ./model
+import ./proofs/index_lists { has_all, rise_below }
 import ./proofs/progress { Job, is_unsplit }
 import ./scale
 import ./search
@@ -25,7 +26,7 @@ pub fn kept_indices(trail: [Point], is_ordinary: Bool, tolerance: F64) -> List<S
 
 // Returns the indices that are kept with a step limit, given those that are kept without one.
 pub fn limit_steps(trail: [Point], given: [Size], tolerance: F64, step_limit: Int) -> List<Size> {
-  proved require every at in 1..given.size { given[at - 1] < given[at] < trail.size }
+  proved require rise_below(given, trail.size)
   claim result.first() == given.first() and result.last() == given.last()
   claim is_spaced(trail, result, step_limit) and has_all(result, given)
   claim if is_spaced(trail, given, step_limit) { result == given }

@@ -14,6 +14,7 @@ import ./fitting { Walk }
 import ./geometry
 import ./model
 import ./outline { Outline }
+import ./proofs/index_lists { has_all, rise_below }
 import ./proofs/progress { Job }
 import ./scale
 import ./sections { Part }
@@ -98,9 +99,7 @@ pub fn kept_indices(trail: [Point], tolerance: F64, step_limit: Int = no_limit) 
   claim if fails problem { is_the_problem(problem, trail, tolerance) }
   claim if succeeds and trail.size > 0 { result.first() == 0 and result.last() == trail.size - 1 }
 
-  claim if succeeds {
-    is_rising(result) and every index in result { index < trail.size }
-  }
+  claim if succeeds { rise_below(result, trail.size) }
 
   // No two neighbors are more steps apart than the limit, and one of 1 or less keeps every point.
   claim if succeeds and step_limit >= 1 {
@@ -149,7 +148,7 @@ pub proof fn step_limit_only_adds(trail: [Point], tolerance: F64, step_limit: In
   claim if kept_indices(trail, tolerance) returns unlimited
       and kept_indices(trail, tolerance, step_limit) returns limited {
     is_met = every at in 1..unlimited.size { unlimited[at] - unlimited[at - 1] <= step_limit }
-    stepwise.has_all(limited, unlimited) and (not is_met or limited == unlimited)
+    has_all(limited, unlimited) and (not is_met or limited == unlimited)
   }
 }
 
@@ -166,20 +165,16 @@ pub fn fit(trail: [Point], tolerance: F64, marks: [Int], budget: Int) -> Fit fai
   claim if fails problem { is_the_fit_problem(problem, trail, tolerance, marks) }
 
   claim if succeeds {
-    is_rising(result.indices)
+    rise_below(result.indices, trail.size)
       and result.points.size == result.indices.size
-      and every at, index in result.indices {
-        index < trail.size and identical(result.points[at], trail[index])
-      }
+      and every at, index in result.indices { identical(result.points[at], trail[index]) }
   }
 
   // The start, the finish and every marked point survive.
   claim if succeeds and trail.size > 0 {
     result.indices.first() == 0
       and result.indices.last() == trail.size - 1
-      and every mark in marks {
-        any index in result.indices { index == mark }
-      }
+      and has_all(result.indices, marks)
   }
 
   claim if succeeds { result.indices.size <= budget }
@@ -279,9 +274,7 @@ pub proof fn larger_budget_only_adds(
   require geometry.fits_a_map(trail), less <= more
   claim if fit(trail, tolerance, marks, less) returns small
       and fit(trail, tolerance, marks, more) returns large {
-    every index in small.indices {
-      any other in large.indices { other == index }
-    }
+    has_all(large.indices, small.indices)
   }
 
   count = fitting.needed_count(trail.size, marks)
@@ -304,9 +297,7 @@ pub proof fn gap_works_as_tolerance(trail: [Point], tolerance: F64, marks: [Int]
   claim if fit(trail, tolerance, marks, budget) returns first {
     fit(trail, first.gap, marks, budget) returns again
       and again.is_tolerance_met
-      and every index in again.indices {
-        any other in first.indices { other == index }
-      }
+      and has_all(first.indices, again.indices)
   }
 
   if fit(trail, tolerance, marks, budget) returns first
@@ -331,9 +322,7 @@ fn slim(trail: [Point], tolerance: F64) -> Kept fails Problem {
   claim if fails problem { is_the_problem(problem, trail, tolerance) }
   claim if succeeds { job_of(trail, tolerance).is_answer(result.indices()) }
   claim if succeeds {
-    is_rising(result.indices())
-      and result.indices().size <= trail.size
-      and every index in result.indices() { 0 <= index < trail.size }
+    rise_below(result.indices(), trail.size) and result.indices().size <= trail.size
   }
 
   if tolerance.is_nan() or tolerance < 0.0 { fail :bad_tolerance }
@@ -452,7 +441,3 @@ spec fn are_indices(marks: [Int], size: Int) -> Bool {
 
 spec fn is_finite(point: Point) -> Bool { point.x.is_finite() and point.y.is_finite() }
 spec fn is_too_large(point: Point) -> Bool { point.x.abs() > 1e12 or point.y.abs() > 1e12 }
-
-spec fn is_rising(indices: [Int]) -> Bool {
-  every at in 1..indices.size { indices[at - 1] < indices[at] }
-}

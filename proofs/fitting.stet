@@ -10,16 +10,6 @@ spec fn is_part_of(fewer: [Bool], more: [Bool]) -> Bool {
   }
 }
 
-pub spec fn lists(indices: [Int], index: Int) -> Bool {
-  any other in indices { other == index }
-}
-
-spec fn rise_below(indices: [Int], size: Int) -> Bool {
-  every at in 0..indices.size {
-    0 <= indices[at] < size and every earlier in 0..at { indices[earlier] < indices[at] }
-  }
-}
-
 pub spec fn are_indices_of(indices: [Int], is_kept: [Bool]) -> Bool {
   rise_below(indices, is_kept.size)
     and indices.size == kept_count(is_kept)

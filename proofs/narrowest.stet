@@ -144,7 +144,7 @@ pub proof fn later_best_only_adds(
   require is_best_fit(trail, given, tolerance, fewer, small)
   require is_best_fit(trail, given, tolerance, more, large)
 
-  claim every index in small { lists(large, index) }
+  claim has_all(large, small)
 
   prove every a in 0..=fewer {
     every b in 0..=more {

@@ -3,6 +3,7 @@
 
 import ../geometry { Point }
 import ../model
+import ./index_lists { rise_below }
 
 // One call's input. If `is_exact`, each of its searches is known to agree with the model. Otherwise
 // these words only say that indices rise and belong to the trail.
@@ -85,8 +86,8 @@ pub proof fn search_makes_progress(job: Job, start: Int, end: Int, split: Int) {
 
 pub proof fn answer_rises(job: Job, indices: [Int]) {
   require job.is_answer(indices)
-  claim every at in 1..indices.size { indices[at - 1] < indices[at] }
-  claim every at in 0..indices.size { at <= indices[at] < job.trail.size }
+  claim rise_below(indices, job.trail.size)
+  claim every at in 0..indices.size { at <= indices[at] }
   claim indices.size <= job.trail.size
 }
 

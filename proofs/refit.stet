@@ -201,11 +201,11 @@ pub proof fn refit_adds_nothing(
   require is_best_fit(trail, given, tolerance, spare, first), is_unsplit(trail, first, gap)
   require is_best_fit(trail, given, gap, spare, again)
 
-  claim not runs_out(trail, given, gap, spare) and every index in again { lists(first, index) }
+  claim not runs_out(trail, given, gap, spare) and has_all(first, again)
 
   prove every steps in 0..=spare {
     if are_indices_of(first, grown(trail, given, tolerance, steps)) {
-      not runs_out(trail, given, gap, spare) and every index in again { lists(first, index) }
+      not runs_out(trail, given, gap, spare) and has_all(first, again)
     }
   } by {
     refit_stays_inside(trail, given, tolerance, steps, first, gap, spare)

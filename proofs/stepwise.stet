@@ -4,16 +4,8 @@ part of stepwise
 
 // Says that the indices rise, belong to the trail, and are never too many steps apart.
 pub spec fn is_spaced(trail: [Point], indices: [Int], step_limit: Int) -> Bool {
-  every at in 1..indices.size {
-    0 <= indices[at - 1] < indices[at] < trail.size
-      and indices[at] - indices[at - 1] <= max(step_limit, 1)
-  }
-}
-
-pub spec fn has_all(indices: [Int], given: [Int]) -> Bool {
-  every index in given {
-    any other in indices { other == index }
-  }
+  rise_below(indices, trail.size)
+    and every at in 1..indices.size { indices[at] - indices[at - 1] <= max(step_limit, 1) }
 }
 
 // What the model keeps of the stretches from `start` to each of `ends`, from the last one back.
