@@ -8,7 +8,7 @@ import ./distance { Distance }
 import ./geometry { Point }
 import ./model
 import ./proofs/index_lists { has_all, lists, rise_below }
-import ./proofs/progress { is_unsplit }
+import ./proofs/progress { Job, is_unsplit }
 import ./scale
 import ./stepwise
 

@@ -12,6 +12,7 @@ import ./geometry { Point }
 import ./proofs/ledger { Ledger }
 import ./slot { Slot }
 import ./model
+import ./proofs/progress
 import ./rows { lanes }
 
 // Longer stretches fill a row well enough by themselves.
@@ -98,7 +99,15 @@ pub fn Queues.finish(
         }
 
         (start, offset) = (Int(found.starts[at]), Int(found.offsets[at]))
-        proof split_is_the_models(book, section, tolerance, start, span)
+        spec first = book.origin + start
+        proof progress.slice_splits_alike(
+          book.job.trail,
+          book.origin,
+          book.origin + slots.size,
+          tolerance,
+          first,
+          first + span,
+        )
         proof ledger.open_stretch_is_clear(book, start)
         @split(edit slots, start, span, offset, edit book)
       }

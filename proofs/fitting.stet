@@ -27,18 +27,17 @@ spec fn is_stretch(is_kept: [Bool], start: Int, end: Int) -> Bool {
     and every index in start + 1..end { not is_kept[index] }
 }
 
-// Says that a search of this stretch may answer `split`. The model doesn't cover a rescaled trail.
-spec fn Walk.splits_at(self, start: Int, end: Int, tolerance: F64, split: Int) -> Bool {
-  0 <= start <= split < end < @trail.size
-    and (not @is_ordinary or split == model.split_point(@trail, start, end, tolerance))
+// The model doesn't cover a rescaled trail.
+spec fn Walk.job(self, tolerance: F64) -> Job {
+  Job { trail: @trail, tolerance, is_exact: @is_ordinary }
 }
 
 spec fn Walk.has_stray(self, stray: Stray, tolerance: F64) -> Bool {
-  stray.start < stray.index and @splits_at(stray.start, stray.end, tolerance, stray.index)
+  stray.start < stray.index and @job(tolerance).splits_at(stray.start, stray.end, stray.index)
 }
 
 spec fn Walk.is_search(self, start: Int, end: Int, tolerance: F64, found: Stray?) -> Bool {
-  stray = found else return @splits_at(start, end, tolerance, start)
+  stray = found else return @job(tolerance).splits_at(start, end, start)
   stray.start == start and stray.end == end and @has_stray(stray, tolerance)
 }
 
@@ -54,7 +53,7 @@ spec fn Walk.are_strays(self, strays: [Stray], indices: [Int], count: Int, toler
 
 // Says that a stretch is within the tolerance, or is queued.
 spec fn Walk.is_handled(self, strays: [Stray], start: Int, end: Int, tolerance: F64) -> Bool {
-  @splits_at(start, end, tolerance, start) or any stray in strays { stray.start == start }
+  @job(tolerance).splits_at(start, end, start) or any stray in strays { stray.start == start }
 }
 
 spec fn Walk.is_queue(self, strays: [Stray], is_kept: [Bool], tolerance: F64) -> Bool {

@@ -73,24 +73,6 @@ proof fn leg_is_partway(
   }
 }
 
-// A stretch of a leg is split at the same point when the leg is a trail by itself.
-proof fn leg_splits_alike(
-  trail: [Point],
-  first: Int,
-  last: Int,
-  tolerance: F64,
-  start: Int,
-  end: Int,
-) {
-  spec leg = trail[first..last + 1]
-  spec (from, to) = (start - first, end - first)
-
-  require 0 <= first <= start < end <= last < trail.size
-
-  claim first + model.split_point(leg, from, to, tolerance)
-    == model.split_point(trail, start, end, tolerance)
-}
-
 proof fn finished_stretch_matches(
   trail: [Point],
   is_kept: [Bool],
@@ -112,7 +94,7 @@ proof fn finished_stretch_matches(
     )
   }
 
-  leg_splits_alike(trail, first, last, tolerance, start, end)
+  progress.slice_splits_alike(trail, first, last, tolerance, start, end)
   split = model.split_point(trail, start, end, tolerance)
   if is_stretch(is_kept, start, end) {
     prove split == start

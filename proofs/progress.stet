@@ -84,6 +84,21 @@ pub proof fn search_makes_progress(job: Job, start: Int, end: Int, split: Int) {
   }
 }
 
+// A stretch is split at the same point when the points from `first` to `last`, such as a section or
+// a leg, are a trail by themselves.
+pub proof fn slice_splits_alike(
+  trail: [Point],
+  first: Int,
+  last: Int,
+  tolerance: F64,
+  start: Int,
+  end: Int,
+) {
+  require 0 <= first <= start < end <= last < trail.size
+  claim first + model.split_point(trail[first..last + 1], start - first, end - first, tolerance)
+    == model.split_point(trail, start, end, tolerance)
+}
+
 pub proof fn answer_rises(job: Job, indices: [Int]) {
   require job.is_answer(indices)
   claim rise_below(indices, job.trail.size)

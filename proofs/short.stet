@@ -79,22 +79,6 @@ spec fn without(queued: [Int], taken: [Int]) -> [Int] {
   range_list(0, queued.size).map(start => if taken.has(start) { 0 } else { queued[start] })
 }
 
-// A stretch has the same split whether it's counted from the section's start or the trail's.
-proof fn split_is_the_models(
-  book: Ledger,
-  section: [Point],
-  tolerance: F64,
-  start: Int,
-  span: Int,
-) {
-  spec first = book.origin + start
-
-  require book.is_of(section, tolerance), 0 <= start < start + span < section.size
-
-  claim book.origin + model.split_point(section, start, start + span, tolerance)
-    == model.split_point(book.job.trail, first, first + span, tolerance)
-}
-
 // The slots that pad a section hold no links.
 pub proof fn slots_can_be_cut(queues: Queues, slots: [Slot]) {
   require queues.is_linked(slots)
