@@ -31,6 +31,16 @@ pub data Walk { trail: [Point], is_ordinary: Bool }
 // The farthest point of the stretch from `start` to `end`.
 type Stray { start: Size, index: Size, end: Size, distance: Distance }
 
+// The narrowest of the trails that a fit has been through.
+type Narrowest {
+  // Its farthest stray, or none if it meets the tolerance.
+  farthest: Stray?,
+
+  // The points that have been taken since.
+  surplus: List<Size>,
+  snapshot: ProofOnly<Snapshot>,
+}
+
 // How many points are an end or are marked.
 pub spec fn needed_count(size: Int, marks: [Int]) -> Int { kept_count(needed(size, marks)) }
 
@@ -48,8 +58,8 @@ pub fn ends_and_marks(size: Size, marks: [Int]) -> List<Bool> {
   is_kept
 }
 
-// Takes up to `spare` more points, the farthest first, until none is beyond the tolerance. Returns
-// the trail on that way with the narrowest gap, or the last of several.
+// Returns the narrowest trail that's reached by taking up to `spare` points besides those that are
+// kept already, or the last of several.
 pub fn Walk.fit(self, tolerance: F64, take is_kept: List<Bool>, spare: Int) -> Fit {
   spec given = old is_kept
 
@@ -81,40 +91,47 @@ pub fn Walk.fit(self, tolerance: F64, take is_kept: List<Bool>, spare: Int) -> F
       and result.is_tolerance_met == (result.gap <= tolerance)
   }
 
-  leg_ends = indices_of(is_kept)
-  strays = @strays(leg_ends, tolerance)
-  spec found = strays
-  var queue = Heap.of(strays, comes_first)
-  proof {
-    strays_have_an_order(found)
-    strays_make_a_queue(self, found, leg_ends, is_kept, tolerance)
-    order_is_ignored(self, queue.items(), found, is_kept, tolerance)
+  narrowest = @take_points(tolerance, edit is_kept, spare)
+  narrowest.drop_surplus(edit is_kept)
+
+  indices = indices_of(is_kept)
+  proof if @is_ordinary {
+    empty_queue_is_unsplit(self, narrowest.snapshot.strays, indices, is_kept, tolerance)
   }
 
-  // `worst` is the farthest stray of the narrowest trail so far, and `surplus` has the points that
-  // were taken after that trail.
-  var worst: Stray? = queue.peek(), surplus = List<Size>()
-  spec var best = is_kept, best_queue = queue.items(), best_steps = 0
+  gap = @gap(indices, narrowest.farthest, tolerance)
+  points = indices.map(index => @trail[index])
+  Fit { indices, points, is_tolerance_met: narrowest.farthest is none, gap }
+}
+
+// Takes up to `spare` more points, the farthest first, until none is beyond the tolerance. Returns
+// the narrowest trail on that way.
+fn Walk.take_points(self, tolerance: F64, edit is_kept: List<Bool>, spare: Int) -> Narrowest {
+  spec given = old is_kept
+
+  proved require is_kept.size == @trail.size, spare >= 0
+  claim @is_narrowest_of(result, given, tolerance, spare) and result.is_behind(is_kept)
+  claim result.farthest is none or kept_count(given) + spare < @trail.size
+  claim if @is_ordinary and result.farthest is none {
+    result.snapshot.is_kept == grown(@trail, given, tolerance, spare)
+  }
+
+  claim if @is_ordinary and result.farthest is not none {
+    runs_out(@trail, given, tolerance, spare)
+  }
+
+  var queue = @queue_of(is_kept, tolerance)
+  spec first = Snapshot { is_kept, strays: queue.items(), steps: 0 }
+  var narrowest = Narrowest { farthest: queue.peek(), surplus: [], snapshot: proof_only(first) }
   for spent in 0..spare {
-    // The queue has a stray for each stretch that's beyond the tolerance.
-    invariant @is_queue(queue.items(), is_kept, tolerance)
-    invariant kept_count(is_kept) == kept_count(given) + spent and is_part_of(given, is_kept)
+    spec now = Snapshot { is_kept, strays: queue.items(), steps: spent }
 
-    // The queue's first stray is the farthest, so each pass takes one of `grown`'s steps.
-    invariant is_in_order(@trail, queue.items())
-    invariant if @is_ordinary { is_kept == grown(@trail, given, tolerance, spent) }
+    invariant @is_on_the_way(now, given, tolerance)
+    invariant @is_narrowest_of(narrowest, given, tolerance, spent) and narrowest.is_behind(is_kept)
 
-    // `best` is the narrowest trail so far, and `best_queue` was its queue.
-    invariant @is_queue(best_queue, best, tolerance) and is_in_order(@trail, best_queue)
-    invariant is_rest_of(best, is_kept, surplus) and is_part_of(given, best)
-    invariant kept_count(best) == kept_count(given) + best_steps and 0 <= best_steps <= spent
-    invariant identical(worst, best_queue.first())
-    invariant (best_queue.size == 0) == (queue.size == 0)
-    invariant if queue.size == 0 { best_steps == spent }
-    invariant if @is_ordinary {
-      best == grown(@trail, given, tolerance, best_steps)
-        and is_narrowest(@trail, given, tolerance, spent, best)
-    }
+    // A trail that meets the tolerance is the last on the way, and always the narrowest.
+    invariant (narrowest.farthest is none) == (queue.size == 0)
+    invariant if queue.size == 0 { narrowest.snapshot.steps == spent }
 
     proof if @is_ordinary {
       first_is_next(self, queue.items(), is_kept, tolerance)
@@ -122,21 +139,16 @@ pub fn Walk.fit(self, tolerance: F64, take is_kept: List<Bool>, spare: Int) -> F
       steps_only_add(@trail, given, tolerance, spent, spare)
     }
 
-    next = queue.peek() else break
-    surplus.push(next.index)
+    taken = (queue.peek() else break).index
     @keep_next(tolerance, edit is_kept, edit queue)
+    spec next = Snapshot { is_kept, strays: queue.items(), steps: spent + 1 }
+    spec best = narrowest.snapshot
     proof if @is_ordinary {
-      firsts_compare_gaps(self, tolerance, queue.items(), is_kept, best_queue, best)
-      narrower_one_wins(@trail, given, tolerance, spent, best)
+      firsts_compare_gaps(self, tolerance, queue.items(), is_kept, best.strays, best.is_kept)
+      narrower_one_wins(@trail, given, tolerance, spent, best.is_kept)
     }
 
-    if is_no_farther(queue.peek(), worst) {
-      worst = queue.peek()
-      surplus.clear()
-      spec best = is_kept
-      spec best_queue = queue.items()
-      spec best_steps = spent + 1
-    }
+    narrowest.offer(taken, queue.peek(), proof_only(next))
   }
 
   proof if queue.size > 0 {
@@ -144,20 +156,48 @@ pub fn Walk.fit(self, tolerance: F64, take is_kept: List<Bool>, spare: Int) -> F
     if @is_ordinary { first_is_farthest(self, queue.items(), is_kept, tolerance) }
   }
 
-  for at, index in surplus {
-    invariant is_rest_of(best, is_kept, surplus[at..])
+  narrowest
+}
+
+// Offers the trail that was reached by taking one more point. Between equal gaps, it wins.
+inline fn Narrowest.offer(edit self, taken: Size, farthest: Stray?, snapshot: ProofOnly<Snapshot>) {
+  if is_no_farther(farthest, @farthest) {
+    @farthest = farthest
+    @surplus.clear()
+    @snapshot = snapshot
+  } else {
+    @surplus.push(taken)
+  }
+}
+
+// Goes back to the narrowest trail.
+fn Narrowest.drop_surplus(self, edit is_kept: List<Bool>) {
+  proved require @is_behind(is_kept)
+  claim is_kept == @snapshot.is_kept
+
+  for at, index in @surplus {
+    invariant is_rest_of(@snapshot.is_kept, is_kept, @surplus[at..])
 
     is_kept[index] = false
   }
+}
 
-  prove is_kept == best
+// Returns a queue with the stray of each stretch that's beyond the tolerance.
+fn Walk.queue_of(self, is_kept: [Bool], tolerance: F64) -> Heap<Stray> {
+  proved require is_kept.size == @trail.size
+  claim @is_queue(result.items(), is_kept, tolerance) and is_in_order(@trail, result.items())
+
   indices = indices_of(is_kept)
-  proof if @is_ordinary {
-    empty_queue_is_unsplit(self, best_queue, indices, is_kept, tolerance)
+  strays = @strays(indices, tolerance)
+  spec found = strays
+  queue = Heap.of(strays, comes_first)
+  proof {
+    strays_have_an_order(found)
+    strays_make_a_queue(self, found, indices, is_kept, tolerance)
+    order_is_ignored(self, queue.items(), found, is_kept, tolerance)
   }
 
-  gap = @gap(indices, worst, tolerance)
-  Fit { indices, points: indices.map(index => @trail[index]), is_tolerance_met: worst is none, gap }
+  queue
 }
 
 // Keeps the queue's first point, and queues the strays on either side of it.
@@ -246,8 +286,8 @@ fn Walk.strays(self, indices: [Size], tolerance: F64) -> List<Stray> {
 // Returns the gap that these indices leave, given their farthest stray, if they have one. Scores
 // decide what's beyond a tolerance, as in the other calls. A distance rounds differently, and
 // mustn't contradict them by its last digit.
-fn Walk.gap(self, indices: [Size], worst: Stray?, tolerance: F64) -> F64 {
-  spec agrees = if worst is some(stray) {
+fn Walk.gap(self, indices: [Size], farthest: Stray?, tolerance: F64) -> F64 {
+  spec agrees = if farthest is some(stray) {
     @has_stray(stray, tolerance)
   } else {
     is_unsplit(@trail, indices, tolerance)
@@ -257,10 +297,10 @@ fn Walk.gap(self, indices: [Size], worst: Stray?, tolerance: F64) -> F64 {
   claim if @has_known_rounding() and tolerance >= 0.0 and agrees {
     result >= 0.0
       and is_unsplit(@trail, indices, result)
-      and (worst is none) == (result <= tolerance)
+      and (farthest is none) == (result <= tolerance)
   }
 
-  if worst is some(stray) {
+  if farthest is some(stray) {
     proof if @has_known_rounding() and agrees {
       infinity_splits_nothing(@trail, stray.start, stray.end)
     }
@@ -272,6 +312,7 @@ fn Walk.gap(self, indices: [Size], worst: Stray?, tolerance: F64) -> F64 {
       all_stay_unsplit(@trail, indices, tolerance, tolerance.abs())
     }
 
+    // The tolerance may be negative zero, which `min` would prefer, and a gap's sign is positive.
     min(@raised_until_met(@widest_gap(indices), indices), tolerance.abs())
   }
 }

@@ -69,6 +69,21 @@ spec fn Walk.is_queue(self, strays: [Stray], is_kept: [Bool], tolerance: F64) ->
     }
 }
 
+// A trail on a fit's way: the points that were kept after some steps, and their queue.
+spec data Snapshot { is_kept: List<Bool>, strays: List<Stray>, steps: Int }
+
+// Says that the points that are kept now are the narrowest trail's, and its surplus.
+spec fn Narrowest.is_behind(self, is_kept: [Bool]) -> Bool {
+  is_rest_of(@snapshot.is_kept, is_kept, @surplus)
+}
+
+// Says that dropping the surplus from the kept points leaves `best`.
+spec fn is_rest_of(best: [Bool], is_kept: [Bool], surplus: [Int]) -> Bool {
+  best.size == is_kept.size
+    and (every index in surplus { 0 <= index < best.size and not best[index] })
+    and every index in 0..best.size { best[index] == is_kept[index] or lists(surplus, index) }
+}
+
 spec fn listed(found: Stray?) -> [Stray] {
   if found is some(stray) { [stray] } else { [] }
 }

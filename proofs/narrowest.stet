@@ -49,11 +49,28 @@ spec fn is_as_narrow(trail: [Point], tolerance: F64, is_kept: [Bool], rival: [Bo
   }
 }
 
-// Says that dropping the surplus from the kept points leaves `best`.
-spec fn is_rest_of(best: [Bool], is_kept: [Bool], surplus: [Int]) -> Bool {
-  best.size == is_kept.size
-    and (every index in surplus { 0 <= index < best.size and not best[index] })
-    and every index in 0..best.size { best[index] == is_kept[index] or lists(surplus, index) }
+// Says that the snapshot is what its steps lead to from the points that were given.
+spec fn Walk.is_on_the_way(self, snapshot: Snapshot, given: [Bool], tolerance: F64) -> Bool {
+  @is_queue(snapshot.strays, snapshot.is_kept, tolerance)
+    and is_in_order(@trail, snapshot.strays)
+    and is_part_of(given, snapshot.is_kept)
+    and kept_count(snapshot.is_kept) == kept_count(given) + snapshot.steps
+    and (not @is_ordinary or snapshot.is_kept == grown(@trail, given, tolerance, snapshot.steps))
+}
+
+// Says that this really is the narrowest trail that's reached in `steps` or fewer.
+spec fn Walk.is_narrowest_of(
+  self,
+  narrowest: Narrowest,
+  given: [Bool],
+  tolerance: F64,
+  steps: Int,
+) -> Bool {
+  best = narrowest.snapshot
+  @is_on_the_way(best, given, tolerance)
+    and 0 <= best.steps <= steps
+    and identical(narrowest.farthest, best.strays.first())
+    and (not @is_ordinary or is_narrowest(@trail, given, tolerance, steps, best.is_kept))
 }
 
 proof fn firsts_compare_gaps(
