@@ -10,6 +10,8 @@ pub module
 
 must not panic
 
+part refusals, proofs/refusals
+
 import ./fitting { Walk }
 import ./geometry
 import ./model
@@ -23,45 +25,9 @@ import ./stepwise { no_limit }
 // A recorded position in flat map coordinates, as in `Point { x: 12.5, y: -3.0 }`.
 pub type Point = geometry.Point
 
-// Why a trail can't be simplified. `bad_tolerance` means that the tolerance is negative or NaN. The
-// others have the index of the first bad point, which is `not_finite` if it has a NaN or an
-// infinite coordinate, and otherwise `too_large` if it has one over 1e12 in size.
-pub type Problem = not_finite(Size) | too_large(Size) | bad_tolerance
-
-Problem is Shown {
-  fn text(self) -> Text {
-    match self {
-      :not_finite(index) => "point {index} has a coordinate that isn't finite"
-      :too_large(index) => "point {index} has a coordinate over 1e12 in size"
-      :bad_tolerance => "the tolerance has to be 0 or more"
-    }
-  }
-}
-
 // What `fit` returns: the `indices` that are kept, in rising order, their `points`,
 // `is_tolerance_met`, and the `gap`, which is the distance of the farthest dropped point.
 pub type Fit = fitting.Fit
-
-// Why a trail can't be fitted. The first three are a `Problem`'s. `bad_mark` has the first mark
-// that isn't an index of the trail, and `small_budget` has how many points the ends and marks need.
-pub type FitProblem =
-  | not_finite(Size)
-  | too_large(Size)
-  | bad_tolerance
-  | bad_mark(Int)
-  | small_budget(Size)
-
-FitProblem is Shown {
-  fn text(self) -> Text {
-    match self {
-      :not_finite(index) => Problem.not_finite(index).text()
-      :too_large(index) => Problem.too_large(index).text()
-      :bad_tolerance => Problem.bad_tolerance.text()
-      :bad_mark(mark) => "mark {mark} isn't a point of the trail"
-      :small_budget(needed) => "the budget has to be {needed} or more"
-    }
-  }
-}
 
 // Returns the points that keep the trail's shape, in order, always with its start and finish. Each
 // dropped point is within `tolerance` of the segment that replaces it, allowing for float rounding.
@@ -246,17 +212,14 @@ pub fn fit(trail: [Point], tolerance: F64, marks: [Int], budget: Int) -> Fit fai
   claim never panics
   claim terminates
 
-  if tolerance.is_nan() or tolerance < 0.0 { fail :bad_tolerance }
-
-  is_ordinary = scale.is_ordinary(trail)
-  if not is_ordinary and trail.find_where(point => not point.is_in_range()) is some(index) {
-    if trail[index].is_finite() { fail :too_large(index) } else { fail :not_finite(index) }
+  is_ordinary = {
+    check_tolerance(tolerance)
+    check_points(trail)
+  } catch problem {
+    fail FitProblem.of(problem)
   }
 
-  if marks.first_where(mark => mark < 0 or mark >= trail.size) is some(mark) {
-    fail :bad_mark(mark)
-  }
-
+  check_marks(marks, trail.size)
   is_kept = fitting.ends_and_marks(trail.size, marks)
   prove every mark in marks { is_kept[mark] }
   needed = is_kept.count(flag => flag)
@@ -325,7 +288,9 @@ fn slim(trail: [Point], tolerance: F64) -> Kept fails Problem {
     rise_below(result.indices(), trail.size) and result.indices().size <= trail.size
   }
 
-  if tolerance.is_nan() or tolerance < 0.0 { fail :bad_tolerance }
+  check_tolerance(tolerance)
+
+  // A trail only gets an outline if all of its points are in range.
   if trail.size >= sections.min_size and Outline.of(trail) is some(outline) {
     parts = sections.kept_parts(trail, outline, tolerance)
 
@@ -337,11 +302,7 @@ fn slim(trail: [Point], tolerance: F64) -> Kept fails Problem {
     return :in_parts(parts, trail.size - 1)
   }
 
-  is_ordinary = scale.is_ordinary(trail)
-  if not is_ordinary and trail.find_where(point => not point.is_in_range()) is some(index) {
-    fail if trail[index].is_finite() { Problem.too_large(index) } else { Problem.not_finite(index) }
-  }
-
+  is_ordinary = check_points(trail)
   indices = stepwise.kept_indices(trail, is_ordinary, tolerance)
   :listed(indices)
 }
@@ -396,48 +357,3 @@ spec fn job_of(trail: [Point], tolerance: F64) -> Job {
     Job { trail, tolerance, is_exact: scale.is_ordinary(trail) }
   }
 }
-
-spec fn is_acceptable(trail: [Point], tolerance: F64) -> Bool {
-  tolerance >= 0.0 and every point in trail { is_finite(point) and not is_too_large(point) }
-}
-
-// A bad tolerance is named before any point is, and otherwise the first bad point is.
-spec fn is_the_problem(problem: Problem, trail: [Point], tolerance: F64) -> Bool {
-  match problem {
-    :bad_tolerance => not (tolerance >= 0.0)
-    :not_finite(index) => index < trail.size
-      and not is_finite(trail[index])
-      and is_acceptable(trail[..index], tolerance)
-    :too_large(index) => index < trail.size
-      and is_finite(trail[index])
-      and is_too_large(trail[index])
-      and is_acceptable(trail[..index], tolerance)
-  }
-}
-
-// A bad mark is only named on an acceptable trail, and the budget only if all else is well.
-spec fn is_the_fit_problem(
-  problem: FitProblem,
-  trail: [Point],
-  tolerance: F64,
-  marks: [Int],
-) -> Bool {
-  match problem {
-    :bad_tolerance => is_the_problem(:bad_tolerance, trail, tolerance)
-    :not_finite(index) => is_the_problem(:not_finite(index), trail, tolerance)
-    :too_large(index) => is_the_problem(:too_large(index), trail, tolerance)
-    :bad_mark(mark) => is_acceptable(trail, tolerance)
-      and not (0 <= mark < trail.size)
-      and any at in 0..marks.size { marks[at] == mark and are_indices(marks[..at], trail.size) }
-    :small_budget(needed) => is_acceptable(trail, tolerance)
-      and are_indices(marks, trail.size)
-      and needed == fitting.needed_count(trail.size, marks)
-  }
-}
-
-spec fn are_indices(marks: [Int], size: Int) -> Bool {
-  every mark in marks { 0 <= mark < size }
-}
-
-spec fn is_finite(point: Point) -> Bool { point.x.is_finite() and point.y.is_finite() }
-spec fn is_too_large(point: Point) -> Bool { point.x.abs() > 1e12 or point.y.abs() > 1e12 }
