@@ -79,6 +79,16 @@ pub spec fn Point.is_within(self, tolerance: F64, start: Point, end: Point) -> B
   }
 }
 
+// Says that each point between two of these indices is within the tolerance of their segment.
+pub spec fn drops_are_within(trail: [Point], kept: [Int], tolerance: F64) -> Bool {
+  every at in 1..kept.size {
+    (start, end) = (kept[at - 1], kept[at])
+    0 <= start < end < trail.size and every index in start + 1..end {
+      trail[index].is_within(tolerance, trail[start], trail[end])
+    }
+  }
+}
+
 spec fn length_of(x: F64, y: F64) -> F64 { (x * x + y * y).sqrt() }
 
 // Says that the proofs can follow this trail's rounding. They follow no float over 1e60, and know

@@ -13,11 +13,11 @@ must not panic
 part refusals, slimming, proofs/refusals
 
 import ./fitting { Walk }
-import ./geometry
+import ./geometry { drops_are_within, fits_a_map }
 import ./model
 import ./outline { Outline }
 import ./proofs/index_lists { has_all, rise_below }
-import ./proofs/progress { Job }
+import ./proofs/progress { Job, is_unsplit }
 import ./scale
 import ./sections { Part }
 import ./stepwise { no_limit }
@@ -77,23 +77,18 @@ pub fn kept_indices(trail: [Point], tolerance: F64, step_limit: Int = no_limit) 
   }
 
   // Each dropped point is within the tolerance of the segment that replaces it.
-  claim if succeeds and geometry.fits_a_map(trail) {
-    every at in 1..result.size {
-      (start, end) = (result[at - 1], result[at])
-      every index in start + 1..end { trail[index].is_within(tolerance, trail[start], trail[end]) }
-    }
-  } by {
+  claim if succeeds and fits_a_map(trail) { drops_are_within(trail, result, tolerance) } by {
     progress.unsplit_is_within(trail, result, tolerance)
   }
 
   // These are the points that measuring one by one keeps, with a tie going to the earlier point.
-  claim if succeeds and geometry.fits_a_map(trail) and step_limit >= trail.size {
+  claim if succeeds and fits_a_map(trail) and step_limit >= trail.size {
     result == model.kept_indices(trail, tolerance)
   }
 
   // A step limit halves each stretch between those points until it's within the limit, and then
   // slims each piece by itself. It adds no other point.
-  claim if succeeds and geometry.fits_a_map(trail) {
+  claim if succeeds and fits_a_map(trail) {
     result == model.limited(trail, model.kept_indices(trail, tolerance), tolerance, step_limit)
   }
 
@@ -101,7 +96,7 @@ pub fn kept_indices(trail: [Point], tolerance: F64, step_limit: Int = no_limit) 
   claim terminates
 
   kept = slim(trail, tolerance)
-  proof if geometry.fits_a_map(trail) {
+  proof if fits_a_map(trail) {
     progress.answer_is_the_models(job_of(trail, tolerance), kept.indices())
     progress.answer_is_unsplit(job_of(trail, tolerance), kept.indices())
     if step_limit >= trail.size {
@@ -118,10 +113,11 @@ pub fn kept_indices(trail: [Point], tolerance: F64, step_limit: Int = no_limit) 
 // it returns the one with the narrowest gap, or with the most points among equal gaps. So it may
 // miss the tolerance and still leave budget unspent. Missing the tolerance isn't a failure.
 pub fn fit(trail: [Point], tolerance: F64, marks: [Int], budget: Int) -> Fit fails FitProblem {
+  spec needed = fitting.needed(trail.size, marks)
+  spec spare = spare_budget(trail, marks, budget)
+
   claim fails
-    == not (is_acceptable(trail, tolerance)
-      and are_indices(marks, trail.size)
-      and budget >= fitting.needed_count(trail.size, marks))
+    == not (is_acceptable(trail, tolerance) and are_indices(marks, trail.size) and spare >= 0)
   claim if fails problem { is_the_fit_problem(problem, trail, tolerance, marks) }
 
   claim if succeeds {
@@ -140,65 +136,46 @@ pub fn fit(trail: [Point], tolerance: F64, marks: [Int], budget: Int) -> Fit fai
   claim if succeeds { result.indices.size <= budget }
 
   // The other points are taken one at a time, the farthest first, and the narrowest trail wins.
-  claim if succeeds and geometry.fits_a_map(trail) {
-    spare = budget - fitting.needed_count(trail.size, marks)
-    fitting.is_best_fit(trail, fitting.needed(trail.size, marks), tolerance, spare, result.indices)
+  claim if succeeds and fits_a_map(trail) {
+    fitting.is_best_fit(trail, needed, tolerance, spare, result.indices)
   }
 
   // It only misses the tolerance after it has tried the whole budget.
-  claim if succeeds and geometry.fits_a_map(trail) and not result.is_tolerance_met {
-    spare = budget - fitting.needed_count(trail.size, marks)
-    fitting.runs_out(trail, fitting.needed(trail.size, marks), tolerance, spare)
+  claim if succeeds and fits_a_map(trail) and not result.is_tolerance_met {
+    fitting.runs_out(trail, needed, tolerance, spare)
   }
 
   // The gap is a tolerance that these points meet, and it agrees with the verdict.
-  claim if succeeds and geometry.fits_a_map(trail) {
+  claim if succeeds and fits_a_map(trail) {
     result.gap >= 0.0
-      and progress.is_unsplit(trail, result.indices, result.gap)
+      and is_unsplit(trail, result.indices, result.gap)
       and result.is_tolerance_met == (result.gap <= tolerance)
   }
 
   // No dropped point is farther than the gap.
-  claim if succeeds and geometry.fits_a_map(trail) {
-    every at in 1..result.indices.size {
-      (start, end) = (result.indices[at - 1], result.indices[at])
-      every index in start + 1..end { trail[index].is_within(result.gap, trail[start], trail[end]) }
-    }
+  claim if succeeds and fits_a_map(trail) {
+    drops_are_within(trail, result.indices, result.gap)
   } by {
     progress.unsplit_is_within(trail, result.indices, result.gap)
   }
 
   // The tolerance is met exactly if measuring one by one finds no dropped point beyond it.
-  claim if succeeds and geometry.fits_a_map(trail) {
-    result.is_tolerance_met == every at in 1..result.indices.size {
-      (start, end) = (result.indices[at - 1], result.indices[at])
-      model.split_point(trail, start, end, tolerance) == start
-    }
+  claim if succeeds and fits_a_map(trail) {
+    result.is_tolerance_met == is_unsplit(trail, result.indices, tolerance)
   }
 
   // Each dropped point is then within the tolerance of the segment that replaces it.
-  claim if succeeds and geometry.fits_a_map(trail) and result.is_tolerance_met {
-    every at in 1..result.indices.size {
-      (start, end) = (result.indices[at - 1], result.indices[at])
-      every index in start + 1..end { trail[index].is_within(tolerance, trail[start], trail[end]) }
-    }
+  claim if succeeds and fits_a_map(trail) and result.is_tolerance_met {
+    drops_are_within(trail, result.indices, tolerance)
   } by {
     progress.unsplit_is_within(trail, result.indices, tolerance)
   }
 
-  // Each leg between neighboring marks and ends then has the points that `kept_indices` keeps of
-  // it.
-  claim if succeeds and geometry.fits_a_map(trail) and result.is_tolerance_met {
-    fitting.matches_each_leg(trail, fitting.needed(trail.size, marks), tolerance, result.indices)
+  // Each leg between neighboring marks and ends then has what `kept_indices` keeps of it.
+  claim if succeeds and fits_a_map(trail) and result.is_tolerance_met {
+    fitting.matches_each_leg(trail, needed, tolerance, result.indices)
   } by {
-    spare = budget - fitting.needed_count(trail.size, marks)
-    fitting.finished_legs_match(
-      trail,
-      fitting.needed(trail.size, marks),
-      tolerance,
-      spare,
-      result.indices,
-    )
+    fitting.finished_legs_match(trail, needed, tolerance, spare, result.indices)
   }
 
   claim if succeeds and budget >= trail.size { result.is_tolerance_met }
@@ -216,9 +193,10 @@ pub fn fit(trail: [Point], tolerance: F64, marks: [Int], budget: Int) -> Fit fai
   check_marks(marks, trail.size)
   is_kept = fitting.ends_and_marks(trail.size, marks)
   prove every mark in marks { is_kept[mark] }
-  needed = is_kept.count(flag => flag)
-  if budget < needed { fail :small_budget(needed) }
-  Walk { trail, is_ordinary }.fit(tolerance, is_kept, budget - needed)
+  prove if trail.size > 0 { is_kept[0] and is_kept[trail.size - 1] }
+  count = is_kept.count(flag => flag)
+  if budget < count { fail :small_budget(count) }
+  Walk { trail, is_ordinary }.fit(tolerance, is_kept, budget - count)
 }
 
 // A step limit keeps every point that's kept without one. If no neighbors were too far apart
@@ -239,21 +217,20 @@ pub proof fn larger_budget_only_adds(
   less: Int,
   more: Int,
 ) {
-  require geometry.fits_a_map(trail), less <= more
+  require fits_a_map(trail), less <= more
   claim if fit(trail, tolerance, marks, less) returns small
       and fit(trail, tolerance, marks, more) returns large {
     has_all(large.indices, small.indices)
   }
 
-  count = fitting.needed_count(trail.size, marks)
   if fit(trail, tolerance, marks, less) returns small
       and fit(trail, tolerance, marks, more) returns large {
     fitting.later_best_only_adds(
       trail,
       fitting.needed(trail.size, marks),
       tolerance,
-      less - count,
-      more - count,
+      spare_budget(trail, marks, less),
+      spare_budget(trail, marks, more),
       small.indices,
       large.indices,
     )
@@ -263,7 +240,7 @@ pub proof fn larger_budget_only_adds(
 // If you fit the same trail, marks and budget again with a fit's gap as the tolerance, that's met,
 // and no point is kept that the first fit dropped.
 pub proof fn gap_works_as_tolerance(trail: [Point], tolerance: F64, marks: [Int], budget: Int) {
-  require geometry.fits_a_map(trail)
+  require fits_a_map(trail)
   claim if fit(trail, tolerance, marks, budget) returns first {
     fit(trail, first.gap, marks, budget) returns again
       and again.is_tolerance_met
@@ -276,10 +253,15 @@ pub proof fn gap_works_as_tolerance(trail: [Point], tolerance: F64, marks: [Int]
       trail,
       fitting.needed(trail.size, marks),
       tolerance,
-      budget - fitting.needed_count(trail.size, marks),
+      spare_budget(trail, marks, budget),
       first.indices,
       first.gap,
       again.indices,
     )
   }
+}
+
+// What's left of the budget once the ends and marks are kept.
+spec fn spare_budget(trail: [Point], marks: [Int], budget: Int) -> Int {
+  budget - fitting.needed_count(trail.size, marks)
 }

@@ -121,9 +121,10 @@ pub proof fn answer_is_unsplit(job: Job, indices: [Int]) {
 
 pub proof fn unsplit_is_within(trail: [Point], indices: [Int], tolerance: F64) {
   require geometry.fits_a_map(trail), tolerance >= 0.0, is_unsplit(trail, indices, tolerance)
-  claim every at in 1..indices.size {
-    (start, end) = (indices[at - 1], indices[at])
-    every index in start + 1..end { trail[index].is_within(tolerance, trail[start], trail[end]) }
+  claim geometry.drops_are_within(trail, indices, tolerance)
+
+  prove every at in 1..indices.size {
+    geometry.drops_are_within(trail, [indices[at - 1], indices[at]], tolerance)
   } by {
     settled_is_within(trail, indices[at - 1], indices[at], tolerance)
   }
