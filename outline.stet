@@ -113,7 +113,7 @@ inline fn Group.of(points: [Point]) -> Group {
     invariant if total.all(sum => sum.is_finite()) {
       every done in 0..number {
         (every square in sways[done] { not square.is_nan() }) and every step in 0..block {
-          squared_sway(points, done * block, step) <= sways[done][step % 4 * 2 + step / 4 % 2]
+          squared_sway(points, done * block, step) <= sways[done][lane_of(step)]
         }
       }
     }
@@ -121,7 +121,7 @@ inline fn Group.of(points: [Point]) -> Group {
     invariant if is_on_map(points) {
       every done in 0..number {
         (every square in sways[done] { 0.0 <= square <= 2e21 }) and every step in 0..block {
-          squared_sway(points, done * block, step) <= sways[done][step % 4 * 2 + step / 4 % 2]
+          squared_sway(points, done * block, step) <= sways[done][lane_of(step)]
         }
       }
     }
@@ -141,8 +141,8 @@ inline fn Group.of(points: [Point]) -> Group {
 
     prove every done in 0..number { identical(sways[done], old_sways[done]) }
     prove every lane in 0..lanes {
-      identical(near[lane], squared_sway(points, number * block, lane % 2 * 4 + lane / 2))
-        and identical(far[lane], squared_sway(points, number * block, 8 + lane % 2 * 4 + lane / 2))
+      identical(near[lane], squared_sway(points, number * block, step_in(lane)))
+        and identical(far[lane], squared_sway(points, number * block, 8 + step_in(lane)))
     }
 
     prove every lane in 0..lanes {
@@ -210,12 +210,13 @@ inline fn Group.of(points: [Point]) -> Group {
   Group { xs, ys, slacks }
 }
 
-// Returns the squared sways of a block's points, in no special order. The other rows here hold four
-// points as they lie in memory, with x and y in turn, which saves shuffling them.
+// Returns the squared sways of a block's points, eight steps to a row, in the order that `lane_of`
+// gives. The other rows here hold four points as they lie in memory, with x and y in turn, which
+// saves shuffling them.
 inline fn squared_sways(points: [Point], knot: Size) -> [Row; 2] {
   proved require knot + block < points.size
   claim every step in 0..block {
-    identical(result[step / 8][step % 4 * 2 + step / 4 % 2], squared_sway(points, knot, step))
+    identical(result[step / 8][lane_of(step)], squared_sway(points, knot, step))
   }
 
   var steady = [0.0; lanes], advance = [0.0; lanes]

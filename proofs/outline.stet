@@ -75,6 +75,13 @@ spec fn squared_sway(points: [Point], knot: Int, step: Int) -> F64 {
   }.squared_sway()
 }
 
+// The lane in which `squared_sways` leaves a step. Its rows interleave four steps with the next
+// four, so the first row has steps 0, 4, 1, 5, 2, 6, 3 and 7.
+spec fn lane_of(step: Int) -> Int { step % 4 * 2 + step / 4 % 2 }
+
+// The step that's in this lane of the first row. The second row's is 8 more.
+spec fn step_in(lane: Int) -> Int { lane % 2 * 4 + lane / 2 }
+
 spec fn square_at(points: [Point], knot: Int, lane: Int, row: Int) -> F64 {
   require 0 <= knot < points.size - block, 0 <= lane < lanes, 0 <= row < 4
 
