@@ -46,18 +46,21 @@ fn FitProblem.of(problem: Problem) -> FitProblem {
   }
 }
 
-fn check_tolerance(tolerance: F64) fails Problem {
+inline fn check_tolerance(tolerance: F64) fails Problem {
   if tolerance.is_nan() or tolerance < 0.0 { fail :bad_tolerance }
 }
 
 // Refuses the first bad point. If there's none, this returns whether the trail is ordinary, as
 // scale.stet defines it, since one quick pass usually settles both.
-fn check_points(trail: [Point]) -> Bool fails Problem {
-  if scale.is_ordinary(trail) { return true }
-  index = trail.find_where(point => not point.is_in_range()) else return false
-  if trail[index].is_finite() { fail :too_large(index) } else { fail :not_finite(index) }
+inline fn check_points(trail: [Point]) -> Bool fails Problem {
+  is_ordinary = scale.is_ordinary(trail)
+  if not is_ordinary and trail.find_where(point => not point.is_in_range()) is some(index) {
+    if trail[index].is_finite() { fail :too_large(index) } else { fail :not_finite(index) }
+  }
+
+  is_ordinary
 }
 
-fn check_marks(marks: [Int], size: Size) fails FitProblem {
+inline fn check_marks(marks: [Int], size: Size) fails FitProblem {
   if marks.first_where(mark => mark < 0 or mark >= size) is some(mark) { fail :bad_mark(mark) }
 }
