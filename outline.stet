@@ -102,44 +102,129 @@ simd fn fill(edit groups: [Group], first: Size, trail: [Point]) -> Bool {
   true
 }
 
-// The points end with the next group's first knot.
+// Fails unless the points are ordinary. They end with the next group's first knot.
 inline fn Group.of(points: [Point]) -> Group {
   require points.size == group + 1
   claim if succeeds { result.is_made_from(points, 0) }
 
-  // `higher` can lose a NaN, but `total` doesn't.
-  var sways = [[0.0; lanes]; lanes], total = [0.0; lanes]
+  sways = Sways.of(points)
+  knots = Group.new(points, sways)
+  is_ordinary = knots.is_clearly_ordinary(points, sways) or scale.is_ordinary(points)
+  if not is_ordinary { fail NotOrdinary {} }
+  knots
+}
+
+// Takes each block's knot, and works out its slack.
+inline fn Group.new(points: [Point], sways: Sways) -> Group {
+  require points.size == group + 1
+  proved require sways.are_of(points)
+  claim result.has_slacks_of(points, sways, lanes) and result.describes(points, 0)
+
+  var xs = [0.0; lanes], ys = [0.0; lanes], slacks = [0.0; lanes]
+  for lane in 0..lanes {
+    invariant Group { xs, ys, slacks }.has_slacks_of(points, sways, lane)
+
+    (from, to) = (points[lane * block], points[lane * block + block])
+    sway = sways.widest[lane].sqrt()
+    slacks[lane] = sway + margin * (sway + chord_of(from, to) + from.x.abs() + from.y.abs())
+    (xs[lane], ys[lane]) = (from.x, from.y)
+  }
+
+  prove if is_on_map(points) {
+    every index in 0..group { place_of(points, index).is_covered_by(slacks[index / block]) }
+  } by {
+    prove every index in 0..group {
+      place_of(points, index).is_covered_by(slacks[index / block])
+    } by {
+      slack_covers(place_of(points, index), sways.widest[index / block])
+    }
+  }
+
+  Group { xs, ys, slacks }
+}
+
+// Says whether the blocks' bounds show that the points are ordinary, which saves testing each one.
+inline fn Group.is_clearly_ordinary(self, points: [Point], sways: Sways) -> Bool {
+  require points.size == group + 1
+  proved require sways.are_of(points), @has_slacks_of(points, sways, lanes)
+  claim if result { is_group_in_range(points, 0) }
+
+  var doubts: u8 = 0
+  for lane in 0..lanes {
+    invariant if doubts == 0 {
+      every done in 0..lane {
+        sways.total[done].is_finite()
+          and is_bounded_block(
+            points[done * block],
+            points[done * block + block],
+            sways.widest[done],
+          )
+      }
+    }
+
+    // A block that's clear of both axes, and isn't huge, has only ordinary coordinates.
+    (from, to) = (points[lane * block], points[lane * block + block])
+    (x, y) = (from.x.abs(), from.y.abs())
+    radius = chord_of(from, to) + @slacks[lane]
+    is_clear = (x - radius > scale.smallest) & (y - radius > scale.smallest)
+    is_bounded = (x + y + radius < geometry.max_coordinate) & sways.total[lane].is_finite()
+    doubts |= if is_clear & is_bounded { 0 } else { u8(1) << lane }
+  }
+
+  prove if doubts == 0 {
+    every index in 0..group { points[index].is_in_range() }
+  } by {
+    prove every index in 0..group { points[index].is_in_range() } by {
+      bounded_block_is_in_range(place_of(points, index), sways.widest[index / block])
+    }
+  }
+
+  doubts == 0
+}
+
+// Returns the length of a block's chord along one axis, plus its length along the other.
+inline fn chord_of(from: Point, to: Point) -> F64 { (to.x - from.x).abs() + (to.y - from.y).abs() }
+
+// `widest` has the highest squared sway of each of a group's blocks. Finding those can lose a NaN,
+// so every square is also added to some lane of `total`, which keeps it.
+type Sways { widest: Row, total: Row }
+
+inline fn Sways.of(points: [Point]) -> Sways {
+  require points.size == group + 1
+  claim result.are_of(points)
+
+  var squares = [[0.0; lanes]; lanes], total = [0.0; lanes]
   for number in 0..lanes {
     invariant if total.all(sum => sum.is_finite()) {
       every done in 0..number {
-        (every square in sways[done] { not square.is_nan() }) and every step in 0..block {
-          squared_sway(points, done * block, step) <= sways[done][lane_of(step)]
+        (every square in squares[done] { not square.is_nan() }) and every step in 0..block {
+          squared_sway(points, done * block, step) <= squares[done][lane_of(step)]
         }
       }
     }
 
     invariant if is_on_map(points) {
       every done in 0..number {
-        (every square in sways[done] { 0.0 <= square <= 2e21 }) and every step in 0..block {
-          squared_sway(points, done * block, step) <= sways[done][lane_of(step)]
+        (every square in squares[done] { 0.0 <= square <= 2e21 }) and every step in 0..block {
+          squared_sway(points, done * block, step) <= squares[done][lane_of(step)]
         }
       }
     }
 
-    spec (earlier, old_sways) = (total, sways)
+    spec (earlier, old_squares) = (total, squares)
     proof if is_on_map(points) { sways_are_numbers(points, number * block) }
     for at in 0..block by 4 { points.prefetch(lookahead + number * block + at) }
     [near, far] = squared_sways(points, number * block)
     for lane in 0..lanes {
-      sways[number][lane] = higher(near[lane], far[lane])
+      squares[number][lane] = higher(near[lane], far[lane])
       total[lane] += near[lane] + far[lane]
     }
 
     prove every lane in 0..lanes {
-      identical(sways[number][lane], higher(near[lane], far[lane]))
+      identical(squares[number][lane], higher(near[lane], far[lane]))
     }
 
-    prove every done in 0..number { identical(sways[done], old_sways[done]) }
+    prove every done in 0..number { identical(squares[done], old_squares[done]) }
     prove every lane in 0..lanes {
       identical(near[lane], squared_sway(points, number * block, step_in(lane)))
         and identical(far[lane], squared_sway(points, number * block, 8 + step_in(lane)))
@@ -152,62 +237,7 @@ inline fn Group.of(points: [Point]) -> Group {
     }
   }
 
-  widest = highest_of_each(sways)
-  prove if is_on_map(points) {
-    every lane in 0..lanes { is_widest(widest[lane], points, lane * block) }
-  }
-
-  var xs = [0.0; lanes], ys = [0.0; lanes], slacks = [0.0; lanes], doubts: u8 = 0
-  for lane in 0..lanes {
-    invariant every done in 0..lane {
-      identical(
-        slacks[done],
-        slack_of(points[done * block], points[done * block + block], widest[done]),
-      )
-    }
-
-    invariant if doubts == 0 {
-      every done in 0..lane {
-        total[done].is_finite()
-          and is_bounded_block(points[done * block], points[done * block + block], widest[done])
-      }
-    }
-
-    (from, to) = (points[lane * block], points[lane * block + block])
-    (x, y) = (from.x.abs(), from.y.abs())
-    chord = (to.x - from.x).abs() + (to.y - from.y).abs()
-    sway = widest[lane].sqrt()
-    (xs[lane], ys[lane], slacks[lane]) = (from.x, from.y, sway + margin * (sway + chord + x + y))
-
-    // A block that's clear of both axes, and isn't huge, has only ordinary coordinates.
-    radius = chord + slacks[lane]
-    is_clear = (x - radius > scale.smallest) & (y - radius > scale.smallest)
-    is_bounded = (x + y + radius < geometry.max_coordinate) & total[lane].is_finite()
-    doubts |= if is_clear & is_bounded { 0 } else { u8(1) << lane }
-  }
-
-  if doubts != 0 and not scale.is_ordinary(points) { fail NotOrdinary {} }
-
-  // With no doubts, no point was tested by itself, so the bounds alone have to keep it in range.
-  prove if doubts == 0 {
-    every index in 0..group { points[index].is_in_range() }
-  } by {
-    prove every index in 0..group { points[index].is_in_range() } by {
-      bounded_block_is_in_range(place_of(points, index), widest[index / block])
-    }
-  }
-
-  prove if is_on_map(points) {
-    every index in 0..group { place_of(points, index).is_covered_by(slacks[index / block]) }
-  } by {
-    prove every index in 0..group {
-      place_of(points, index).is_covered_by(slacks[index / block])
-    } by {
-      slack_covers(place_of(points, index), widest[index / block])
-    }
-  }
-
-  Group { xs, ys, slacks }
+  Sways { widest: highest_of_each(squares), total }
 }
 
 // Returns the squared sways of a block's points, eight steps to a row, in the order that `lane_of`

@@ -48,7 +48,7 @@ spec fn extent_of(from: Point, to: Point, sway: F64) -> F64 {
   sway + ((to.x - from.x).abs() + (to.y - from.y).abs()) + from.x.abs() + from.y.abs()
 }
 
-// What `Group.of` works out.
+// What `Group.new` works out.
 spec fn slack_of(from: Point, to: Point, widest: F64) -> F64 {
   widest.sqrt() + margin * extent_of(from, to, widest.sqrt())
 }

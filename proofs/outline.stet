@@ -107,6 +107,25 @@ spec fn is_widest(widest: F64, points: [Point], knot: Int) -> Bool {
   widest <= 2e21 and every step in 0..block { squared_sway(points, knot, step) <= widest }
 }
 
+// Says that no squared sway is over its block's widest, on a map or if the total is finite.
+spec fn Sways.are_of(self, points: [Point]) -> Bool {
+  points.size == group + 1
+    and (not is_on_map(points)
+      or every lane in 0..lanes { is_widest(@widest[lane], points, lane * block) })
+    and (not @total.all(sum => sum.is_finite()) or every lane in 0..lanes {
+      every step in 0..block { squared_sway(points, lane * block, step) <= @widest[lane] }
+    })
+}
+
+// Says that the first `count` blocks have their knots, and the slacks that these sways call for.
+spec fn Group.has_slacks_of(self, points: [Point], sways: Sways, count: Int) -> Bool {
+  points.size == group + 1 and every lane in 0..min(count, lanes) {
+    (from, to) = (points[lane * block], points[lane * block + block])
+    identical(@knot(lane), from)
+      and identical(@slacks[lane], slack_of(from, to, sways.widest[lane]))
+  }
+}
+
 proof fn sways_are_numbers(points: [Point], knot: Int) {
   require 0 <= knot < points.size - block, every point in points { point.is_on_map() }
   claim every step in 0..block { 0.0 <= squared_sway(points, knot, step) <= 2e21 } by {

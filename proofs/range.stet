@@ -2,7 +2,7 @@
 
 part of outline
 
-// What `Group.of` tests, given the highest of a block's squared sways.
+// What `Group.is_clearly_ordinary` tests, given the highest of a block's squared sways.
 spec fn is_bounded_block(from: Point, to: Point, widest: F64) -> Bool {
   chord = (to.x - from.x).abs() + (to.y - from.y).abs()
   from.x.abs() + from.y.abs() + (chord + slack_of(from, to, widest)) < 1e12
