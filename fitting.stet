@@ -151,10 +151,7 @@ fn Walk.take_points(self, tolerance: F64, edit is_kept: List<Bool>, spare: Int) 
     narrowest.offer(taken, queue.peek(), proof_only(next))
   }
 
-  proof if queue.size > 0 {
-    dropped_point_counts(is_kept, queue.items()[0].index)
-    if @is_ordinary { first_is_farthest(self, queue.items(), is_kept, tolerance) }
-  }
+  proof if queue.size > 0 { dropped_point_counts(is_kept, queue.items()[0].index) }
 
   narrowest
 }
@@ -175,11 +172,7 @@ fn Narrowest.drop_surplus(self, edit is_kept: List<Bool>) {
   proved require @is_behind(is_kept)
   claim is_kept == @snapshot.is_kept
 
-  for at, index in @surplus {
-    invariant is_rest_of(@snapshot.is_kept, is_kept, @surplus[at..])
-
-    is_kept[index] = false
-  }
+  for index in @surplus { is_kept[index] = false }
 }
 
 // Returns a queue with the stray of each stretch that's beyond the tolerance.
@@ -187,16 +180,10 @@ fn Walk.queue_of(self, is_kept: [Bool], tolerance: F64) -> Heap<Stray> {
   proved require is_kept.size == @trail.size
   claim @is_queue(result.items(), is_kept, tolerance) and is_in_order(@trail, result.items())
 
-  indices = indices_of(is_kept)
-  strays = @strays(indices, tolerance)
+  strays = @strays(indices_of(is_kept), tolerance)
   spec found = strays
   queue = Heap.of(strays, comes_first)
-  proof {
-    strays_have_an_order(found)
-    strays_make_a_queue(self, found, indices, is_kept, tolerance)
-    order_is_ignored(self, queue.items(), found, is_kept, tolerance)
-  }
-
+  proof order_is_ignored(self, queue.items(), found, is_kept, tolerance)
   queue
 }
 

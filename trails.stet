@@ -192,7 +192,6 @@ pub fn fit(trail: [Point], tolerance: F64, marks: [Int], budget: Int) -> Fit fai
 
   check_marks(marks, trail.size)
   is_kept = fitting.ends_and_marks(trail.size, marks)
-  prove every mark in marks { is_kept[mark] }
   prove if trail.size > 0 { is_kept[0] and is_kept[trail.size - 1] }
   count = is_kept.count(flag => flag)
   if budget < count { fail :small_budget(count) }

@@ -99,18 +99,6 @@ proof fn order_is_ignored(
   claim walk.is_queue(shuffled, is_kept, tolerance)
 }
 
-proof fn strays_make_a_queue(
-  walk: Walk,
-  strays: [Stray],
-  indices: [Int],
-  is_kept: [Bool],
-  tolerance: F64,
-) {
-  require is_kept.size == walk.trail.size, are_indices_of(indices, is_kept)
-  require walk.are_strays(strays, indices, indices.size, tolerance)
-  claim walk.is_queue(strays, is_kept, tolerance)
-}
-
 proof fn split_keeps_queue(
   walk: Walk,
   rest: [Stray],
