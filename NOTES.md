@@ -52,5 +52,6 @@
 - `fit` compares the gaps of the trails on its way with more digits than a float has. So of two gaps
   that print alike, the narrower can still win with fewer points.
 - If a `fit` has no marks, `simplify` at its gap keeps no point that the fit dropped.
+- A huge step limit is the same as none, and a huge budget for `fit` costs nothing extra.
 - `fit` accepts an empty trail with a budget of 0. A negative budget is too small even for that, and
   a negative mark is a bad mark.
