@@ -117,8 +117,8 @@ inline fn Group.of(points: [Point]) -> Group {
 // Takes each block's knot, and works out its slack.
 inline fn Group.new(points: [Point], sways: Sways) -> Group {
   require points.size == group + 1
-  proved require sways.are_of(points)
-  claim result.has_slacks_of(points, sways, lanes) and result.describes(points, 0)
+  claim result.has_slacks_of(points, sways, lanes)
+  claim if sways.are_of(points) { result.describes(points, 0) }
 
   var xs = [0.0; lanes], ys = [0.0; lanes], slacks = [0.0; lanes]
   for lane in 0..lanes {
@@ -130,7 +130,7 @@ inline fn Group.new(points: [Point], sways: Sways) -> Group {
     (xs[lane], ys[lane]) = (from.x, from.y)
   }
 
-  prove if is_on_map(points) {
+  prove if sways.are_of(points) and is_on_map(points) {
     every index in 0..group { place_of(points, index).is_covered_by(slacks[index / block]) }
   } by {
     prove every index in 0..group {
@@ -145,13 +145,15 @@ inline fn Group.new(points: [Point], sways: Sways) -> Group {
 
 // Says whether the blocks' bounds show that the points are ordinary, which saves testing each one.
 inline fn Group.is_clearly_ordinary(self, points: [Point], sways: Sways) -> Bool {
+  // If this were a `proved require`, an app couldn't prove that it never panics.
+  spec is_measured = sways.are_of(points) and @has_slacks_of(points, sways, lanes)
+
   require points.size == group + 1
-  proved require sways.are_of(points), @has_slacks_of(points, sways, lanes)
-  claim if result { is_group_in_range(points, 0) }
+  claim if result and is_measured { is_group_in_range(points, 0) }
 
   var doubts: u8 = 0
   for lane in 0..lanes {
-    invariant if doubts == 0 {
+    invariant if is_measured and doubts == 0 {
       every done in 0..lane {
         sways.total[done].is_finite()
           and is_bounded_block(
@@ -171,7 +173,7 @@ inline fn Group.is_clearly_ordinary(self, points: [Point], sways: Sways) -> Bool
     doubts |= if is_clear & is_bounded { 0 } else { u8(1) << lane }
   }
 
-  prove if doubts == 0 {
+  prove if is_measured and doubts == 0 {
     every index in 0..group { points[index].is_in_range() }
   } by {
     prove every index in 0..group { points[index].is_in_range() } by {
