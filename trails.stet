@@ -168,6 +168,7 @@ pub fn fit(trail: [Point], tolerance: F64, marks: [Int], budget: Int) -> Fit fai
   claim if succeeds and fits_a_map(trail) and result.is_tolerance_met {
     drops_are_within(trail, result.indices, tolerance)
   } by {
+    // By the last claim, a search would split none of these stretches.
     progress.unsplit_is_within(trail, result.indices, tolerance)
   }
 
